@@ -1,0 +1,27 @@
+test "a fix has a time, a point and an accuracy" {
+  expect parse("fix 1970-01-01T01:00:05+01:00  -0.5,11.25 4.5")
+    == :fix(Moment.from_seconds(5), Point { latitude: -0.5, longitude: 11.25 }, 4.5)
+}
+
+expect parse(each("", "  ", "# Lopé, day 2")) == :blank
+
+test "a damaged fix is refused" {
+  rest = each(
+    "",
+    "08:00 0,11 5",
+    "2027-01-07T08:00:00Z 0,11",
+    "2027-01-07T08:00:00Z 0 11 5",
+    "2027-01-07T08:00:00Z 0,5,11,2 5",
+    "2027-01-07T08:00:00Z 90.1,11 5",
+    "2027-01-07T08:00:00Z 0,-180.1 5",
+    "2027-01-07T08:00:00Z nan,11 5",
+    "2027-01-07T08:00:00Z 0,11 0",
+    "2027-01-07T08:00:00Z 0,11 -1",
+    "2027-01-07T08:00:00Z 0,11 1e999",
+  )
+  expect parse("fix {rest}") fails Refusal { .. }
+}
+
+test "any bytes are read or refused" (line: List<u8>) {
+  _ = parse(line) catch _ {}
+}
