@@ -1,11 +1,12 @@
 // One inspection, from a client's lines to the server's replies. Nothing here waits.
 import ./command { Refusal }
-import ./geo { Point }
+import ./geo
+import ./track { Fix, Limits, Step, Track }
 
 pub type Session {
   pub readonly lines_read: Size = 0,
   pub readonly is_over: Bool = false,
-  last: Point? = none,
+  track: Track = track.new(Limits {}),
   meters: F64 = 0.0,
 }
 
@@ -30,14 +31,25 @@ pub fn Session.answer(edit self, lines: [List<u8>]) -> Text {
 fn Session.run(edit self, line: [u8]) -> Text {
   match command.parse(line) {
     :blank => ""
-    :fix(_, point, _) => {
-      if @last is some(last) { @meters += geo.meters_between(last, point) }
-      @last = point
-      ""
-    }
+    :fix(time, point, accuracy) =>
+      @follow(@track.add(Fix { line: @lines_read, time, point, accuracy }))
     :end => {
       @is_over = true
-      "total surveyed={@meters.round()}\n"
+      skips = @follow(@track.finish())
+      "{skips}total surveyed={@meters.round()}\n"
     }
   }
+}
+
+fn Session.follow(edit self, steps: [Step]) -> Text {
+  var replies = ""
+  for step in steps {
+    match step {
+      :skip(fix, reason) => replies += "skip line={fix.line} reason={reason.name}\n"
+      :start(_) => {}
+      :walk(from, to) => @meters += geo.meters_between(from.point, to.point)
+    }
+  }
+
+  replies
 }

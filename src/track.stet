@@ -1,0 +1,106 @@
+// Decides which fixes to believe, and which of them are joined by road.
+import ./geo { Point }
+
+// A fix is joined to the road across at most this many skipped ones. Past that, nobody knows where
+// the road went, and a straight line could cut through land that the road goes around.
+const max_bridged = 2
+
+// `line` is where the client sent it, and `accuracy` is in meters.
+pub data Fix { line: Size, time: Moment, point: Point, accuracy: F64 }
+
+pub data Limits { speed_kmh: F64 = 20.0, pause: Duration = 5m, accuracy: F64 = 100.0 }
+
+pub type SkipReason = jump | isolated | out_of_order | inaccurate
+
+pub type Step =
+  | skip(Fix, SkipReason)
+  | start(Fix)  // The road begins here, or resumes after a gap.
+  | walk(from: Fix, to: Fix)
+
+// `number` counts the fixes so far, apart from those that only repeat a time.
+data Numbered { fix: Fix, number: Size }
+
+pub type Track {
+  pub readonly limits: Limits,
+  count: Size = 0,
+  previous_time: Moment? = none,
+  road_end: Numbered? = none,
+  // Fixes that follow each other but not the road. They're either a glitch or where it resumes.
+  held: List<Numbered> = [],
+}
+
+pub fn new(limits: Limits) -> Track { Track { limits } }
+
+// Returns true if nobody could get from one fix to the other in time, even if each is off by its
+// whole accuracy.
+fn Limits.is_jump(self, from: Fix, to: Fix) -> Bool {
+  reach = @speed_kmh / 3.6 * (to.time - from.time).float_seconds()
+  geo.meters_between(from.point, to.point) > reach + from.accuracy + to.accuracy
+}
+
+fn Limits.can_walk(self, from: Fix, to: Fix) -> Bool {
+  from.time < to.time and to.time - from.time <= @pause and not @is_jump(from, to)
+}
+
+fn Limits.joins(self, from: Numbered, to: Numbered) -> Bool {
+  to.number - from.number <= max_bridged + 1 and @can_walk(from.fix, to.fix)
+}
+
+// Returns what this fix settles, which may include earlier fixes or be nothing yet.
+pub fn Track.add(edit self, fix: Fix) -> List<Step> {
+  if @previous_time == fix.time { return [:skip(fix, :out_of_order)] }
+  @previous_time = fix.time
+  @count += 1
+  if fix.accuracy > @limits.accuracy { return [:skip(fix, :inaccurate)] }
+
+  next = Numbered { fix, number: @count }
+  if @road_end is some(end) {
+    if fix.time <= end.fix.time { return [:skip(fix, :out_of_order)] }
+    if @limits.joins(end, next) {
+      skips = @skip_held()
+      @road_end = next
+      return skips + [:walk(end.fix, fix)]
+    }
+  }
+
+  @hold(next)
+}
+
+// The road moves to the held fixes once they outnumber any glitch that could be bridged. If there's
+// no road to contradict them, two are enough.
+fn Track.hold(edit self, next: Numbered) -> List<Step> {
+  if @held.last() is some(last) and not @limits.joins(last, next) {
+    skips = @skip_held()
+    @held.push(next)
+    return skips
+  }
+
+  @held.push(next)
+  needed = if @road_end is none { 2 } else { max_bridged + 1 }
+  if @held.size < needed { return [] }
+
+  var steps: List<Step> = [:start(@held[0].fix)]
+  for i in 1..@held.size { steps.push(:walk(@held[i - 1].fix, @held[i].fix)) }
+  @held.clear()
+  @road_end = next
+  steps
+}
+
+fn Track.skip_held(edit self) -> List<Step> {
+  var skips = List<Step>()
+  for held in @held {
+    is_jump = @road_end is some(end) and @limits.is_jump(end.fix, held.fix)
+    skips.push(:skip(held.fix, if is_jump { :jump } else { :isolated }))
+  }
+
+  @held.clear()
+  skips
+}
+
+// Ends the road, and settles every fix. The next fix may be at any time and place.
+pub fn Track.finish(edit self) -> List<Step> {
+  skips = @skip_held()
+  @previous_time = none
+  @road_end = none
+  skips
+}

@@ -1,0 +1,99 @@
+// Each fix is its time in seconds, its meters east along the equator, and its accuracy.
+fn steps_for(fixes: [(Int, Int, Int)]) -> List<Step> {
+  var track = new(Limits {}), steps = List<Step>()
+  for index, (seconds, east, accuracy) in fixes {
+    point = Point { latitude: 0.0, longitude: 11.0 + F64(east) / 111_319.49 }
+    time = Moment.from_seconds(seconds)
+    steps += track.add(Fix { line: index + 1, time, point, accuracy: F64(accuracy) })
+  }
+
+  steps + track.finish()
+}
+
+fn story(fixes: [(Int, Int, Int)]) -> Text {
+  steps_for(fixes)
+    .map(step => match step {
+      :skip(fix, reason) => "{reason.name} {fix.line}"
+      :start(fix) => "start {fix.line}"
+      :walk(from, to) => "{from.line}-{to.line}"
+    })
+    .join(", ")
+}
+
+test "a glitch of one or two fixes is skipped, and the road is joined across it" {
+  expect story([(0, 0, 5), (1, 1, 5), (2, 900, 5), (3, 3, 5)]) == "start 1, 1-2, jump 3, 2-4"
+  expect story([(0, 0, 5), (1, 1, 5), (2, 900, 5), (3, 901, 5), (4, 4, 5)])
+    == "start 1, 1-2, jump 3, jump 4, 2-5"
+}
+
+test "a wild first or last fix is skipped" {
+  expect story([(0, 900, 5), (1, 1, 5), (2, 2, 5), (3, 900, 5)])
+    == "isolated 1, start 2, 2-3, jump 4"
+}
+
+test "the road resumes where three fixes agree, and the jump isn't road" {
+  expect story([(0, 0, 5), (1, 1, 5), (2, 900, 5), (3, 901, 5), (4, 902, 5), (5, 903, 5)])
+    == "start 1, 1-2, start 3, 3-4, 4-5, 5-6"
+}
+
+test "both accuracies count toward what's possible" {
+  // 20 km/h is 50 m in 9 s.
+  expect story([(0, 0, 3), (9, 59, 7)]) == "start 1, 1-2"
+  expect story([(0, 0, 3), (9, 61, 7)]) == "isolated 1, isolated 2"
+}
+
+test "a long pause isn't road" {
+  expect story([(0, 0, 5), (300, 50, 5), (601, 99, 5), (602, 99, 5), (603, 99, 5)])
+    == "start 1, 1-2, start 3, 3-4, 4-5"
+}
+
+test "the road isn't guessed across three skipped fixes" {
+  expect story([(0, 0, 5), (1, 1, 100), (2, 2, 101), (3, 3, 101), (4, 4, 101), (5, 5, 5)])
+    == "start 1, 1-2, inaccurate 3, inaccurate 4, inaccurate 5, isolated 6"
+}
+
+test "a date far in the future doesn't block the fixes after it" {
+  expect story([(9_000_000_000, 0, 5), (0, 0, 5), (1, 1, 5), (9_000_000_000, 2, 5), (3, 3, 5)])
+    == "isolated 1, start 2, 2-3, isolated 4, 3-5"
+}
+
+test "repeated and late fixes are skipped" {
+  expect story([(5, 0, 5), (5, 0, 5), (6, 1, 5), (2, 2, 5), (7, 3, 5)])
+    == "out_of_order 2, start 1, 1-3, out_of_order 4, 3-5"
+}
+
+type Seconds = Int where -2 <= it <= 320
+type Stride = Int where -400 <= it <= 400
+type Accuracy = Int where 1 <= it <= 110
+
+test "each fix is used or skipped once, and the road is a possible walk" (
+  moves: [(Seconds, Stride, Accuracy)],
+) {
+  var fixes = List<(Int, Int, Int)>(), now = 0, east = 0
+  for (seconds, stride, accuracy) in moves {
+    now += seconds
+    east += stride
+    fixes.push((now, east, accuracy))
+  }
+
+  var settled = List<Int>(), road_end = 0
+  for step in steps_for(fixes) {
+    match step {
+      :skip(fix, _) => settled.push(fix.line)
+      :start(fix) => {
+        settled.push(fix.line)
+        road_end = fix.line
+      }
+      :walk(from, to) => {
+        expect from.line == road_end
+        (a, b) = (fixes[from.line - 1], fixes[to.line - 1])
+        expect 0 < b.0 - a.0 <= 300 and max(a.2, b.2) <= 100
+        expect ((b.1 - a.1).abs() - a.2 - b.2) * 3600 <= 20_000 * (b.0 - a.0)
+        settled.push(to.line)
+        road_end = to.line
+      }
+    }
+  }
+
+  expect settled.sorted() == List.filled_by(fixes.size, i => i + 1)
+}
