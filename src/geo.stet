@@ -1,5 +1,9 @@
-// Positions on the WGS 84 ellipsoid, and short distances between them.
+// Positions on the WGS 84 ellipsoid, and how they lie beside a straight leg of road.
+//
+// Each leg has a flat frame of its own, in meters at its middle latitude. So there's no projection
+// zone to leave, and a line that's straight in degrees is straight in every frame.
 import vectors { Vec2, vec2 }
+import ./spans { Span }
 
 const equator_radius = 6_378_137.0
 const eccentricity_squared = 0.006_694_379_990_14
@@ -23,4 +27,74 @@ fn Point.offset_from(self, origin: Point, scale: Vec2<F64>) -> Vec2<F64> {
 
 pub fn meters_between(from: Point, to: Point) -> F64 {
   to.offset_from(from, scale_at((from.latitude + to.latitude) / 2.0)).length()
+}
+
+// In a leg's frame, x is meters along it and y is meters to its left.
+pub type Leg {
+  from: Point,
+  to: Point,
+  scale: Vec2<F64>,
+  direction: Vec2<F64>,
+  pub readonly meters: F64,
+}
+
+// Returns none if the points are the same.
+pub fn leg_between(from: Point, to: Point) -> Leg? {
+  scale = scale_at((from.latitude + to.latitude) / 2.0)
+  offset = to.offset_from(from, scale)
+  Leg { from, to, scale, direction: try offset.normalize(), meters: offset.length() }
+}
+
+pub fn to_millimeters(meters: F64) -> Int {
+  (meters * 1000.0).round().to_int() else panic("a distance on Earth fits in an Int")
+}
+
+pub fn span_between(from: F64, to: F64) -> Span {
+  Span { from: to_millimeters(from), to: to_millimeters(to) }
+}
+
+pub fn Leg.point_at(self, millimeters: Int) -> Point {
+  share = F64(millimeters) / 1000.0 / @meters
+  Point {
+    latitude: @from.latitude + (@to.latitude - @from.latitude) * share,
+    longitude: @from.longitude + (@to.longitude - @from.longitude) * share,
+  }
+}
+
+fn Leg.locate(self, point: Point) -> Vec2<F64> {
+  offset = point.offset_from(@from, @scale)
+  vec2(@direction.dot(offset), @direction.cross(offset))
+}
+
+// An end that's exactly on the axis counts as below it, so a ring crosses an even number of times.
+fn axis_crossing(a: Vec2<F64>, b: Vec2<F64>) -> F64? {
+  if (a.y > 0.0) == (b.y > 0.0) { return none }
+  a.x + (b.x - a.x) * (a.y / (a.y - b.y))
+}
+
+// Returns the meters along the leg's line, extended both ways, at which an edge crosses it.
+pub fn Leg.crossing(self, start: Point, end: Point) -> F64? {
+  axis_crossing(@locate(start), @locate(end))
+}
+
+// Returns the part of the leg's line that is within `radius` meters of an edge. That area is
+// convex, and is bounded by a circle around each end and by the edge moved to either side.
+pub fn Leg.span_near(self, start: Point, end: Point, radius: F64) -> Span? {
+  (a, b) = (@locate(start), @locate(end))
+  var low = F64.infinity(), high = -F64.infinity()
+  for center in [a, b] {
+    if center.y.abs() > radius { continue }
+    half_chord = (radius * radius - center.y * center.y).sqrt()
+    low = min(low, center.x - half_chord)
+    high = max(high, center.x + half_chord)
+  }
+
+  side = (b - a).normalize_or_zero().perpendicular().scale(radius)
+  for shift in [side, side.scale(-1.0)] {
+    x = axis_crossing(a + shift, b + shift) else continue
+    low = min(low, x)
+    high = max(high, x)
+  }
+
+  if low < high { span_between(low, high) } else { none }
 }

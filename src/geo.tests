@@ -6,3 +6,30 @@ test "a degree has its published length" {
   expect meters_between(at(-15.0, 11.0), at(-15.0, 12.0)).is_near(107_550.0, 1.0)
   expect meters_between(at(44.5, 11.0), at(45.5, 11.0)).is_near(111_132.0, 1.0)
 }
+
+// Returns the point that's so many meters east and north of where the equator meets 11° E.
+fn near_origin(east: Int, north: Int) -> Point {
+  at(F64(north) / 110_574.276, 11.0 + F64(east) / 111_319.491)
+}
+
+fn eastward() -> Leg {
+  leg_between(near_origin(0, 0), near_origin(100, 0)) else panic("a leg")
+}
+
+test "a leg is near an edge along its side and around its ends" {
+  leg = eastward()
+  expect leg.span_near(near_origin(50, -90), near_origin(50, 90), 10.0) == span_between(40.0, 60.0)
+  expect leg.span_near(near_origin(50, 3), near_origin(50, 90), 5.0) == span_between(46.0, 54.0)
+  expect leg.span_near(near_origin(20, 3), near_origin(70, 3), 5.0) == span_between(16.0, 74.0)
+  expect leg.span_near(near_origin(50, 3), near_origin(50, 3), 5.0) == span_between(46.0, 54.0)
+  expect leg.span_near(near_origin(20, 6), near_origin(70, 6), 5.0) is none
+}
+
+test "an edge crosses a leg's line, even behind the leg" {
+  leg = eastward()
+  expect leg.crossing(near_origin(-40, -10), near_origin(0, 30)).map(to_millimeters) == -30_000
+  expect leg.crossing(near_origin(0, 1), near_origin(100, 30)) is none
+  expect meters_between(leg.point_at(25_000), near_origin(25, 0)) < 0.001
+}
+
+expect leg_between(at(1.0, 11.0), at(1.0, 11.0)) is none
