@@ -98,3 +98,50 @@ pub fn Leg.span_near(self, start: Point, end: Point, radius: F64) -> Span? {
 
   if low < high { span_between(low, high) } else { none }
 }
+
+// The points between two latitudes and two longitudes.
+pub data Bounds { southwest: Point, northeast: Point }
+
+pub fn Point.bounds(self) -> Bounds { Bounds { southwest: self, northeast: self } }
+
+pub fn Bounds.union(self, other: Bounds) -> Bounds {
+  Bounds {
+    southwest: Point {
+      latitude: min(@southwest.latitude, other.southwest.latitude),
+      longitude: min(@southwest.longitude, other.southwest.longitude),
+    },
+    northeast: Point {
+      latitude: max(@northeast.latitude, other.northeast.latitude),
+      longitude: max(@northeast.longitude, other.northeast.longitude),
+    },
+  }
+}
+
+pub fn Bounds.center(self) -> Point {
+  Point {
+    latitude: (@southwest.latitude + @northeast.latitude) / 2.0,
+    longitude: (@southwest.longitude + @northeast.longitude) / 2.0,
+  }
+}
+
+// Returns the center and the half size of a rectangle in the leg's frame that holds the bounds,
+// with a millimeter to spare for rounding.
+fn Leg.enclose(self, bounds: Bounds) -> (Vec2<F64>, Vec2<F64>) {
+  half = bounds.northeast.offset_from(bounds.southwest, @scale).scale(0.5)
+  along = half.dot(@direction.abs())
+  across = half.dot(@direction.perpendicular().abs())
+  (@locate(bounds.center()), vec2(along + 0.001, across + 0.001))
+}
+
+// Returns false only if nothing in the bounds is within `radius` meters of the leg.
+pub fn Leg.may_reach(self, bounds: Bounds, radius: F64) -> Bool {
+  (center, half) = @enclose(bounds)
+  middle = @meters / 2.0
+  center.y.abs() <= half.y + radius and (center.x - middle).abs() <= half.x + middle + radius
+}
+
+// Returns false only if the leg's line, extended both ways, misses the bounds.
+pub fn Leg.may_cross(self, bounds: Bounds) -> Bool {
+  (center, half) = @enclose(bounds)
+  center.y.abs() <= half.y
+}
