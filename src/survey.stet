@@ -1,0 +1,79 @@
+// Follows one track over a map, and reports its stretches, gaps and skipped fixes as they're
+// settled.
+import ./atlas { Atlas }
+import ./geo { Point }
+import ./label { Piece }
+import ./ledger { Ledger, Stretch }
+import ./track { Fix, Limits, SkipReason, Step, Track }
+
+pub type Event =
+  | stretch(Stretch)
+  | skip(line: Size, reason: SkipReason)
+  | gap(from: Point, to: Point)
+
+pub data Counts { fixes: Size = 0, skipped: Size = 0, gaps: Size = 0 }
+
+pub type Survey {
+  atlas: Frozen<Atlas>,
+  track: Track,
+  road_end: Point? = none,
+  pub readonly ledger: Ledger = ledger.new(),
+  pub readonly counts: Counts = Counts {},
+}
+
+pub fn new(take map: Atlas, limits: Limits) -> Survey {
+  Survey { atlas: Frozen.of(map), track: track.new(limits) }
+}
+
+pub fn Survey.add(edit self, fix: Fix) -> List<Event> {
+  @counts.fixes += 1
+  @follow(@track.add(fix))
+}
+
+// Ends the road that's being walked, and reports all that's left of it.
+pub fn Survey.finish(edit self) -> List<Event> {
+  var events = @follow(@track.finish())
+  @end_road(edit events)
+  events
+}
+
+fn Survey.follow(edit self, steps: [Step]) -> List<Event> {
+  var events = List<Event>()
+  for step in steps {
+    match step {
+      :skip(fix, reason) => {
+        @counts.skipped += 1
+        events.push(:skip(fix.line, reason))
+      }
+      :start(fix) => @start_road(fix, edit events)
+      :walk(from, to) => {
+        @measure(from.point, to.point, max(from.accuracy, to.accuracy), edit events)
+        @road_end = to.point
+      }
+    }
+  }
+
+  events
+}
+
+fn Survey.start_road(edit self, fix: Fix, edit events: List<Event>) {
+  @end_road(edit events)
+  if @road_end is some(end) {
+    @counts.gaps += 1
+    events.push(:gap(end, fix.point))
+  }
+
+  @road_end = fix.point
+}
+
+fn Survey.end_road(edit self, edit events: List<Event>) {
+  if @ledger.close() is some(stretch) { events.push(:stretch(stretch)) }
+}
+
+fn Survey.measure(edit self, from: Point, to: Point, accuracy: F64, edit events: List<Event>) {
+  leg = geo.leg_between(from, to) else return
+  for Piece { span, label } in @atlas.value.cut(leg, accuracy) {
+    closed = @ledger.add(label, leg.point_at(span.from), span.to - span.from)
+    if closed is some(stretch) { events.push(:stretch(stretch)) }
+  }
+}
