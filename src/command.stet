@@ -1,23 +1,76 @@
 // Reads the lines that a client sends, and checks the range of each number in them.
 import time
+import ./atlas { Kind }
 import ./geo { Point }
 
-pub type Command = fix(time: Moment, point: Point, accuracy: F64) | end | blank
+// The most points that one inspection's map may have.
+pub const max_points = 500_000
+
+const max_name_size = 100
+const max_width = 10_000.0
+
+pub type Command =
+  | zone(name: Text, kind: Kind, lines: List<List<Point>>)
+  | fix(time: Moment, point: Point, accuracy: F64)
+  | end
+  | blank
 
 // Why a line is refused, in words for the client.
 pub data Refusal { reason: Text }
+
+pub fn too_many_points() -> Refusal {
+  Refusal { reason: "a map may have at most {max_points} points" }
+}
 
 pub fn parse(line: [u8]) -> Command {
   text = line.utf8() else fail Refusal { reason: "a line must be UTF-8" }
   if text.is_blank() or text.trim_start().starts_with("#") { return :blank }
 
-  match text.words().list() {
+  if text.words().count() > 2 * max_points { fail too_many_points() }
+
+  words = text.words().list()
+  match words {
+    ["permit", name, _, ..] => :zone(parse_name(name), :permit, parse_lines(words[2..], 3))
+    ["protected", name, _, ..] => :zone(parse_name(name), :protected, parse_lines(words[2..], 3))
+    ["permit" | "protected", ..] => fail Refusal { reason: "write {words[0]} NAME LAT,LON ..." }
+    ["stream", name, width, _, ..] =>
+      :zone(parse_name(name), :stream(parse_width(width)), parse_lines(words[3..], 2))
+    ["stream", ..] => fail Refusal { reason: "write stream NAME WIDTH LAT,LON ..." }
     ["fix", when, point, accuracy] =>
       :fix(parse_time(when), parse_point(point), parse_accuracy(accuracy))
     ["fix", ..] => fail Refusal { reason: "write fix TIME LAT,LON ACCURACY" }
     ["end"] => :end
     else => fail Refusal { reason: "unknown command" }
   }
+}
+
+// A comma is refused so that a forgotten name can't swallow the first corner.
+fn parse_name(word: Str) -> Text {
+  if word.size > max_name_size or word.chars.any(c => c == ',' or c.is_unsafe_to_print()) {
+    fail Refusal { reason: "a name must be one word of up to {max_name_size} bytes, with no comma" }
+  }
+
+  word
+}
+
+fn parse_width(word: Str) -> F64 {
+  if word.to_float() is some(meters) and 0.0 < meters <= max_width { return meters }
+  fail Refusal { reason: "a width must be a number of meters above 0 and up to {max_width}" }
+}
+
+// Reads lists of points with `/` between them.
+fn parse_lines(words: [Str], min_points: Int) -> List<List<Point>> {
+  var lines = List<List<Point>>(), line = List<Point>()
+  for word in words {
+    if word == "/" { lines.push(replace(edit line, [])) } else { line.push(parse_point(word)) }
+  }
+
+  lines.push(line)
+  if lines.any(points => points.size < min_points) {
+    fail Refusal { reason: "each part of this shape needs at least {min_points} points" }
+  }
+
+  lines
 }
 
 fn parse_time(word: Str) -> Moment {

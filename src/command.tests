@@ -25,3 +25,20 @@ test "a damaged fix is refused" {
 test "any bytes are read or refused" (line: List<u8>) {
   _ = parse(line) catch _ {}
 }
+
+test "a damaged zone is refused" {
+  line = each(
+    "permit",
+    "permit A",
+    "permit A 0,0 0,1",
+    "permit 0,0 0,1 1,1 1,0",
+    "permit A 0,0 0,1 1,1 /",
+    "permit \u{1b}[2J 0,0 0,1 1,1",
+    "protected {"P".repeat(101)} 0,0 0,1 1,1",
+    "stream S 0,0 0,1 1,1",
+    "stream S 30 0,0",
+    "stream S 0 0,0 0,1",
+    "stream S 10001 0,0 0,1",
+  )
+  expect parse(line) fails Refusal { .. }
+}

@@ -1,4 +1,5 @@
 // These tests run the real main on a simulated network and clock.
+import tasks
 import server/scenarios { checkpoint, send_sigterm, wait, write_bytes }
 
 fn with_server(scenario: fn()) {
@@ -10,12 +11,44 @@ fn send(connection: Str, text: Str) -> Text {
   write_bytes(connection, text, 1s).bytes().utf8_lossy()
 }
 
-test "a track is measured, however its lines are split" with scenarios {
+const permit = "permit A -0.01,11 -0.01,11.001 0.01,11.001 0.01,11\n"
+
+test "stretches come as the track does, however its lines are split" with scenarios {
   with_server(() => {
-    expect send("a", "fix 2027-01-07T08:00:00Z 0,11 5\r\nfix 2027-01-07T08:0") == ""
-    reply = write_bytes("a", "2:00Z 0,11.001 5\nend\n", 1s)
-    expect reply.bytes() == "total surveyed=111\n"
+    expect send("a", permit + "fix 2027-01-07T08:00:00Z 0,11 5\r\nfix 2027-01-07T08:0") == ""
+    expect send("a", "2:00Z 0,11.002 5\n") == """
+      stretch start=0 meters=111 entry=0.0000000,11.0000000 land=permit:A verdict=allowed
+      stretch start=111 meters=5 entry=0.0000000,11.0010000 land=outside verdict=uncertain
+
+      """
+
+    reply = write_bytes("a", "end\n", 1s)
+    expect reply.bytes() == """
+      stretch start=116 meters=107 entry=0.0000000,11.0010449 land=outside verdict=violation breach=outside
+      total land permit=111 outside=112 buffer=0 protected=0
+      total verdict allowed=111 uncertain=5 violation=107
+      total breach outside=107 buffer=0 protected=0
+      total survey meters=223 fixes=2 skipped=0 gaps=0
+
+      """
     expect reply.is_closed()
+  })
+}
+
+test "inspectors who send at once each get their own map" with scenarios {
+  with_server(() => {
+    replies = simulate(only: [], () => tasks.map_index(3, i => {
+      _ = send("client-{i}", permit.replace(" A ", " P{i} "))
+      send(
+        "client-{i}",
+        "fix 2027-01-07T08:00:00Z 0,11 5\nfix 2027-01-07T08:02:00Z 0,11.001 5\nend\n",
+      )
+    }))
+
+    for i, reply in replies {
+      expect reply.lines()[0]
+        == "stretch start=0 meters=111 entry=0.0000000,11.0000000 land=permit:P{i} verdict=allowed"
+    }
   })
 }
 

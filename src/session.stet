@@ -1,13 +1,21 @@
 // One inspection, from a client's lines to the server's replies. Nothing here waits.
-import ./command { Refusal }
-import ./geo
-import ./track { Fix, Limits, Step, Track }
+import ./atlas { Kind, Zone }
+import ./command { Refusal, max_points }
+import ./geo { Point }
+import ./report
+import ./shape
+import ./survey { Survey }
+import ./track { Fix, Limits }
 
+const max_zones = 50_000
+
+// A session is copied for each batch of lines, so what's large in it is Frozen.
 pub type Session {
   pub readonly lines_read: Size = 0,
   pub readonly is_over: Bool = false,
-  track: Track = track.new(Limits {}),
-  meters: F64 = 0.0,
+  zones: List<Frozen<Zone>> = [],  // These move into the survey when the track begins.
+  points: Size = 0,
+  survey: Survey? = none,
 }
 
 pub fn new() -> Session { Session {} }
@@ -31,25 +39,55 @@ pub fn Session.answer(edit self, lines: [List<u8>]) -> Text {
 fn Session.run(edit self, line: [u8]) -> Text {
   match command.parse(line) {
     :blank => ""
-    :fix(time, point, accuracy) =>
-      @follow(@track.add(Fix { line: @lines_read, time, point, accuracy }))
+    :zone(name, kind, lines) => {
+      @add_zone(name, kind, lines)
+      ""
+    }
+    :fix(time, point, accuracy) => {
+      fix = Fix { line: @lines_read, time, point, accuracy }
+      @with_survey(current => report.event_lines(current.add(fix)))
+    }
     :end => {
       @is_over = true
-      skips = @follow(@track.finish())
-      "{skips}total surveyed={@meters.round()}\n"
+      @with_survey(current => {
+        last_lines = report.event_lines(current.finish())
+        last_lines + report.total_lines(current.ledger.totals, current.counts)
+      })
     }
   }
 }
 
-fn Session.follow(edit self, steps: [Step]) -> Text {
-  var replies = ""
-  for step in steps {
-    match step {
-      :skip(fix, reason) => replies += "skip line={fix.line} reason={reason.name}\n"
-      :start(_) => {}
-      :walk(from, to) => @meters += geo.meters_between(from.point, to.point)
-    }
+fn Session.add_zone(edit self, name: Str, kind: Kind, lines: [List<Point>]) {
+  if @survey is not none {
+    fail Refusal { reason: "the map must come before the track" }
   }
 
+  if @zones.size >= max_zones {
+    fail Refusal { reason: "a map may have at most {max_zones} zones" }
+  }
+
+  @points += lines.sum(line => line.size)
+  if @points > max_points { fail command.too_many_points() }
+
+  drawn = match kind {
+    :permit | :protected => shape.of_rings(lines)
+    :stream(_) => shape.of_lines(lines)
+  }
+
+  @zones.push(Frozen.of(Zone { name, kind, shape: drawn }))
+}
+
+// Begins the survey if this is the track's first line, and then runs `work` on it.
+fn Session.with_survey(edit self, work: fn(edit Survey) -> Text) -> Text {
+  if edit @survey is some(current) { return work(edit current) }
+
+  // With no permit, every meter would be a violation.
+  if not @zones.any(zone => zone.kind is :permit) {
+    fail Refusal { reason: "a permit must come before the track" }
+  }
+
+  var begun = survey.new(atlas.new(replace(edit @zones, [])), Limits {})
+  replies = work(edit begun)
+  @survey = begun
   replies
 }

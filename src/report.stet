@@ -1,0 +1,48 @@
+// Writes the lines of a report.
+import ./geo { Point }
+import ./label { Place, Verdict }
+import ./ledger { Totals }
+import ./survey { Counts, Event }
+
+// Seven places are about a centimeter.
+fn degrees(angle: F64) -> Text {
+  text = angle.to_fixed(7)
+  if text == "-0.0000000" { "0.0000000" } else { text }
+}
+
+fn point_text(point: Point) -> Text { "{degrees(point.latitude)},{degrees(point.longitude)}" }
+
+fn place_text(place: Place) -> Text {
+  if place.land == :outside { "outside" } else { "{place.land.name}:{place.name}" }
+}
+
+fn verdict_text(verdict: Verdict) -> Text {
+  match verdict {
+    :allowed => "allowed"
+    :uncertain => "uncertain"
+    :violation(place) => "violation breach={place_text(place)}"
+  }
+}
+
+fn event_line(event: Event) -> Text {
+  match event {
+    :stretch(stretch) =>
+      "stretch start={stretch.start} meters={stretch.meters} entry={point_text(stretch.entry)}"
+        + " land={place_text(stretch.label.place)} verdict={verdict_text(stretch.label.verdict)}\n"
+    :skip(line, reason) => "skip line={line} reason={reason.name}\n"
+    :gap(from, to) => "gap from={point_text(from)} to={point_text(to)}\n"
+  }
+}
+
+pub fn event_lines(events: [Event]) -> Text { events.map(event_line).join("") }
+
+pub fn total_lines(totals: Totals, counts: Counts) -> Text {
+  Totals { surveyed, land, allowed, uncertain, violation, breaches } = totals
+  """
+    total land permit={land.permit} outside={land.outside} buffer={land.buffer} protected={land.protected}
+    total verdict allowed={allowed} uncertain={uncertain} violation={violation}
+    total breach outside={breaches.outside} buffer={breaches.buffer} protected={breaches.protected}
+    total survey meters={surveyed} fixes={counts.fixes} skipped={counts.skipped} gaps={counts.gaps}
+
+    """
+}

@@ -1,0 +1,62 @@
+fn answer(text: Str) -> Text {
+  var inspection = new()
+  inspection.answer(text.lines().map(line => copy line.bytes))
+}
+
+const permit = "permit A -0.01,11 -0.01,11.01 0.01,11.01 0.01,11\n"
+const fix = "fix 2027-01-07T08:00:00Z 0,11 5\n"
+
+// Walks 1113 m east along the equator, across the permit, and returns each stretch's length and
+// label.
+fn crossing(map: Str) -> List<Text> {
+  answer("{map}\n{fix}fix 2027-01-07T08:05:00Z 0,11.01 5\nend")
+    .lines()
+    .filter(line => line.starts_with("stretch"))
+    .map(line => {
+      words = line.words().list()
+      "{words[2]} {words[4..].join(" ")}"
+    })
+}
+
+test "protected land comes before a permit, in whichever order they're loaded" {
+  patch = "protected P -1,11.005 -1,12 1,12 1,11.005\n"
+  expect crossing(each(permit + patch, patch + permit)) == [
+    "meters=557 land=permit:A verdict=allowed",
+    "meters=5 land=protected:P verdict=uncertain",
+    "meters=551 land=protected:P verdict=violation breach=protected:P",
+  ]
+}
+
+test "a buffer reaches its width to each side of the stream" {
+  expect crossing(permit + "stream Offoué 30 -1,11.005 1,11.005") == [
+    "meters=527 land=permit:A verdict=allowed",
+    "meters=5 land=buffer:Offoué verdict=uncertain",
+    "meters=50 land=buffer:Offoué verdict=violation breach=buffer:Offoué",
+    "meters=5 land=buffer:Offoué verdict=uncertain",
+    "meters=526 land=permit:A verdict=allowed",
+  ]
+}
+
+test "a ring inside a permit is a hole in it" {
+  expect crossing("permit A -2,10 -2,13 2,13 2,10 / -1,11.005 -1,12 1,12 1,11.005 -1,11.005") == [
+    "meters=557 land=permit:A verdict=allowed",
+    "meters=5 land=outside verdict=uncertain",
+    "meters=551 land=outside verdict=violation breach=outside",
+  ]
+}
+
+test "nothing lies between two permits that share a boundary" {
+  expect crossing("permit B -1,10 -1,11 1,11.01 1,10\npermit A -1,11 -1,12 1,12 1,11.01")
+    == ["meters=557 land=permit:B verdict=allowed", "meters=556 land=permit:A verdict=allowed"]
+}
+
+test "an empty track has totals of 0" {
+  expect answer(permit + "end").lines().last() == "total survey meters=0 fixes=0 skipped=0 gaps=0"
+}
+
+test "a map that's late or has no permit gets no totals" {
+  expect answer(permit + fix + permit + "end")
+    == "error line 3: the map must come before the track\n"
+  expect answer("stream S 30 0,11 1,11\n" + each(fix, "") + "end")
+    == "error line 2: a permit must come before the track\n"
+}
