@@ -66,6 +66,9 @@ fn Leg.locate(self, point: Point) -> Vec2<F64> {
   vec2(@direction.dot(offset), @direction.cross(offset))
 }
 
+// Returns how far the point is from the leg's line, on either side.
+pub fn Leg.meters_aside(self, point: Point) -> F64 { @locate(point).y.abs() }
+
 // An end that's exactly on the axis counts as below it, so a ring crosses an even number of times.
 fn axis_crossing(a: Vec2<F64>, b: Vec2<F64>) -> F64? {
   if (a.y > 0.0) == (b.y > 0.0) { return none }

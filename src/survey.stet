@@ -4,6 +4,7 @@ import ./atlas { Atlas }
 import ./geo { Point }
 import ./label { Piece }
 import ./ledger { Ledger, Stretch }
+import ./pen { Pen, Stroke }
 import ./track { Fix, Limits, SkipReason, Step, Track }
 
 pub type Event =
@@ -16,7 +17,7 @@ pub data Counts { fixes: Size = 0, skipped: Size = 0, gaps: Size = 0 }
 pub type Survey {
   atlas: Frozen<Atlas>,
   track: Track,
-  road_end: Point? = none,
+  pen: Pen? = none,
   pub readonly ledger: Ledger = ledger.new(),
   pub readonly counts: Counts = Counts {},
 }
@@ -46,9 +47,9 @@ fn Survey.follow(edit self, steps: [Step]) -> List<Event> {
         events.push(:skip(fix.line, reason))
       }
       :start(fix) => @start_road(fix, edit events)
-      :walk(from, to) => {
-        @measure(from.point, to.point, max(from.accuracy, to.accuracy), edit events)
-        @road_end = to.point
+      :walk(_, to) => {
+        edit current = @pen else panic("a road starts before it's walked")
+        if current.add(to) is some(stroke) { @measure(stroke, edit events) }
       }
     }
   }
@@ -58,20 +59,22 @@ fn Survey.follow(edit self, steps: [Step]) -> List<Event> {
 
 fn Survey.start_road(edit self, fix: Fix, edit events: List<Event>) {
   @end_road(edit events)
-  if @road_end is some(end) {
+  if @pen is some(before) {
     @counts.gaps += 1
-    events.push(:gap(end, fix.point))
+    events.push(:gap(before.position(), fix.point))
   }
 
-  @road_end = fix.point
+  @pen = pen.new(fix)
 }
 
 fn Survey.end_road(edit self, edit events: List<Event>) {
+  edit current = @pen else return
+  if current.catch_up() is some(stroke) { @measure(stroke, edit events) }
   if @ledger.close() is some(stretch) { events.push(:stretch(stretch)) }
 }
 
-fn Survey.measure(edit self, from: Point, to: Point, accuracy: F64, edit events: List<Event>) {
-  leg = geo.leg_between(from, to) else return
+fn Survey.measure(edit self, stroke: Stroke, edit events: List<Event>) {
+  Stroke { leg, accuracy } = stroke
   for Piece { span, label } in @atlas.value.cut(leg, accuracy) {
     closed = @ledger.add(label, leg.point_at(span.from), span.to - span.from)
     if closed is some(stretch) { events.push(:stretch(stretch)) }

@@ -65,3 +65,20 @@ test "a gap ends a stretch, and has no length" {
 
 expect story([]) == []
 expect story([(0, 0, 0, 5), (10, 0, 0, 5)]) == []
+
+test "an hour of standing still outside the permit isn't kilometers of road" {
+  wander = [(200, 0), (202, 1), (199, 2), (200, -2), (198, 0), (201, 1), (200, 1)]
+  fixes = List.filled_by(3600, i => (i, wander[i % 7].0, wander[i % 7].1, 5))
+  expect story(fixes) == ["violation 17"]
+}
+
+test "a walk in steps shorter than the accuracy keeps its whole length" {
+  expect story(List.filled_by(134, i => (i, i, 0, 10)))
+    == ["allowed 100", "uncertain 10", "violation 23"]
+}
+
+test "a fix that's passed over still speaks for the road" {
+  // The middle fix is too close to move the pen, but it's within its accuracy of the permit.
+  middle = each((10, 103, 0, 10), (10, 111, 5, 12))
+  expect story([(0, 111, 0, 10), middle, (20, 111, 11, 10)]) == ["uncertain 11"]
+}
