@@ -9,9 +9,18 @@ pub const max_points = 500_000
 const max_name_size = 100
 const max_width = 10_000.0
 
+// What `limit` can set. The ceilings keep a leg short enough to be treated as flat.
+pub table Setting | unit: Str | ceiling: F64 {
+  speed           | "km/h"    | 200.0
+  pause           | "seconds" | 3600.0
+  accuracy        | "meters"  | 10_000.0
+}
+
 pub type Command =
   | zone(name: Text, kind: Kind, lines: List<List<Point>>)
+  | limit(Setting, F64)
   | fix(time: Moment, point: Point, accuracy: F64)
+  | break_road
   | end
   | blank
 
@@ -33,12 +42,19 @@ pub fn parse(line: [u8]) -> Command {
     ["permit", name, _, ..] => :zone(parse_name(name), :permit, parse_lines(words[2..], 3))
     ["protected", name, _, ..] => :zone(parse_name(name), :protected, parse_lines(words[2..], 3))
     ["permit" | "protected", ..] => fail Refusal { reason: "write {words[0]} NAME LAT,LON ..." }
-    ["stream", name, width, _, ..] =>
-      :zone(parse_name(name), :stream(parse_width(width)), parse_lines(words[3..], 2))
+    ["stream", name, width, _, ..] => :zone(
+      parse_name(name),
+      :stream(parse_amount(width, "width", "meters", max_width)),
+      parse_lines(words[3..], 2),
+    )
     ["stream", ..] => fail Refusal { reason: "write stream NAME WIDTH LAT,LON ..." }
+    ["limit", name, value] if Setting.from_name(name) is some(setting) =>
+      :limit(setting, parse_amount(value, name, setting.unit, setting.ceiling))
+    ["limit", ..] => fail Refusal { reason: "write limit speed|pause|accuracy NUMBER" }
     ["fix", when, point, accuracy] =>
       :fix(parse_time(when), parse_point(point), parse_accuracy(accuracy))
     ["fix", ..] => fail Refusal { reason: "write fix TIME LAT,LON ACCURACY" }
+    ["break"] => :break_road
     ["end"] => :end
     else => fail Refusal { reason: "unknown command" }
   }
@@ -53,9 +69,9 @@ fn parse_name(word: Str) -> Text {
   word
 }
 
-fn parse_width(word: Str) -> F64 {
-  if word.to_float() is some(meters) and 0.0 < meters <= max_width { return meters }
-  fail Refusal { reason: "a width must be a number of meters above 0 and up to {max_width}" }
+fn parse_amount(word: Str, what: Str, unit: Str, ceiling: F64) -> F64 {
+  if word.to_float() is some(amount) and 0.0 < amount <= ceiling { return amount }
+  fail Refusal { reason: "the {what} must be above 0 and at most {ceiling} {unit}" }
 }
 
 // Reads lists of points with `/` between them.

@@ -42,3 +42,8 @@ test "a damaged zone is refused" {
   )
   expect parse(line) fails Refusal { .. }
 }
+
+test "a limit that's unknown or out of range is refused" {
+  rest = each("", "height 5", "speed", "speed 0", "speed 201", "pause 3601", "accuracy 10001")
+  expect parse("limit {rest}") fails Refusal { .. }
+}

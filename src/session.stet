@@ -1,6 +1,6 @@
 // One inspection, from a client's lines to the server's replies. Nothing here waits.
 import ./atlas { Kind, Zone }
-import ./command { Refusal, max_points }
+import ./command { Refusal, Setting, max_points }
 import ./geo { Point }
 import ./report
 import ./shape
@@ -15,6 +15,7 @@ pub type Session {
   pub readonly is_over: Bool = false,
   zones: List<Frozen<Zone>> = [],  // These move into the survey when the track begins.
   points: Size = 0,
+  limits: Limits = Limits {},
   survey: Survey? = none,
 }
 
@@ -43,10 +44,15 @@ fn Session.run(edit self, line: [u8]) -> Text {
       @add_zone(name, kind, lines)
       ""
     }
+    :limit(setting, value) => {
+      @set_limit(setting, value)
+      ""
+    }
     :fix(time, point, accuracy) => {
       fix = Fix { line: @lines_read, time, point, accuracy }
       @with_survey(current => report.event_lines(current.add(fix)))
     }
+    :break_road => @with_survey(current => report.event_lines(current.finish()))
     :end => {
       @is_over = true
       @with_survey(current => {
@@ -77,6 +83,15 @@ fn Session.add_zone(edit self, name: Str, kind: Kind, lines: [List<Point>]) {
   @zones.push(Frozen.of(Zone { name, kind, shape: drawn }))
 }
 
+fn Session.set_limit(edit self, setting: Setting, value: F64) {
+  if @survey is not none { fail Refusal { reason: "limits must come before the track" } }
+  match setting {
+    :speed => @limits.speed_kmh = value
+    :pause => @limits.pause = Duration.from_float_seconds(value) else panic("it's at most an hour")
+    :accuracy => @limits.accuracy = value
+  }
+}
+
 // Begins the survey if this is the track's first line, and then runs `work` on it.
 fn Session.with_survey(edit self, work: fn(edit Survey) -> Text) -> Text {
   if edit @survey is some(current) { return work(edit current) }
@@ -86,7 +101,7 @@ fn Session.with_survey(edit self, work: fn(edit Survey) -> Text) -> Text {
     fail Refusal { reason: "a permit must come before the track" }
   }
 
-  var begun = survey.new(atlas.new(replace(edit @zones, [])), Limits {})
+  var begun = survey.new(atlas.new(replace(edit @zones, [])), @limits)
   replies = work(edit begun)
   @survey = begun
   replies

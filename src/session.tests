@@ -60,3 +60,35 @@ test "a map that's late or has no permit gets no totals" {
   expect answer("stream S 30 0,11 1,11\n" + each(fix, "") + "end")
     == "error line 2: a permit must come before the track\n"
 }
+
+test "each limit can be raised" {
+  (limit, second_fix) = each(
+    ("speed 70", "08:01:00Z 0,11.01 5"),
+    ("pause 900", "08:15:00Z 0,11.01 5"),
+    ("accuracy 150", "08:05:00Z 0,11.01 150"),
+  )
+  track = "{fix}fix 2027-01-07T{second_fix}\nend"
+  expect answer(permit + track).ends_with("meters=0 fixes=2 skipped=2 gaps=0\n")
+  expect answer("{permit}limit {limit}\n{track}")
+    .ends_with("meters=1113 fixes=2 skipped=0 gaps=0\n")
+  expect answer("{permit}{fix}limit {limit}") == "error line 3: limits must come before the track\n"
+}
+
+test "a break leaves a gap, and the next road may be from an earlier day" {
+  replies = answer("""
+    {permit}{fix}fix 2027-01-07T08:02:00Z 0,11.001 5
+    fix 2027-01-07T08:02:01Z 0,12 5
+    break
+    fix 2027-01-06T08:00:00Z 0,11.002 5
+    fix 2027-01-06T08:02:00Z 0,11.003 5
+    end
+    """)
+    .lines()
+  expect replies[..4] == [
+    "skip line=4 reason=jump",
+    "stretch start=0 meters=111 entry=0.0000000,11.0000000 land=permit:A verdict=allowed",
+    "gap from=0.0000000,11.0010000 to=0.0000000,11.0020000",
+    "stretch start=111 meters=112 entry=0.0000000,11.0020000 land=permit:A verdict=allowed",
+  ]
+  expect replies.last() == "total survey meters=223 fixes=5 skipped=1 gaps=1"
+}
