@@ -10,7 +10,7 @@ fn degrees(angle: F64) -> Text {
   if text == "-0.0000000" { "0.0000000" } else { text }
 }
 
-fn point_text(point: Point) -> Text { "{degrees(point.latitude)},{degrees(point.longitude)}" }
+pub fn point_text(point: Point) -> Text { "{degrees(point.latitude)},{degrees(point.longitude)}" }
 
 fn place_text(place: Place) -> Text {
   if place.land == :outside { "outside" } else { "{place.land.name}:{place.name}" }

@@ -92,3 +92,14 @@ test "a break leaves a gap, and the next road may be from an earlier day" {
   ]
   expect replies.last() == "total survey meters=223 fixes=5 skipped=1 gaps=1"
 }
+
+test "an outline that crosses itself is refused" {
+  expect answer(each("permit", "protected") + " A -1,10 -1,12 1,10 1,12\nend")
+    == "error line 1: the outline crosses itself at 0.0000000,11.0000000\n"
+  expect answer("permit A -1,10 -1,12 1,12 1,10 / 0,11 0,13 0.5,11").starts_with("error line 1")
+}
+
+test "rings may touch, and a stream may cross itself" {
+  expect answer("permit A -1,10 -1,12 1,12 1,10 / 0,11 0,12.000001 0.5,11") == ""
+  expect answer("stream S 30 -1,10 1,12 -1,12 1,10") == ""
+}
