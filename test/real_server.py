@@ -1,0 +1,114 @@
+#!/usr/bin/env python3
+"""Drives the built server over real sockets, with the largest map and a long track."""
+import math
+import os
+import socket
+import subprocess
+import time
+from concurrent.futures import ThreadPoolExecutor
+
+PORT = int(os.environ["PORT"])
+SQUARE = "permit A -1,11 -1,12 1,12 1,11\n"
+
+
+def point(east, north):
+    """Meters from where the equator meets 11 degrees east."""
+    return f"{north / 110574.276:.9f},{11 + east / 111319.491:.9f}"
+
+
+def fix(second, east, north, accuracy):
+    when = time.strftime("%Y-%m-%dT%H:%M:%SZ", time.gmtime(1_800_000_000 + second))
+    return f"fix {when} {point(east, north)} {accuracy}\n"
+
+
+def inspect(text):
+    """Sends everything before it reads anything, as the simplest client would."""
+    with socket.create_connection(("127.0.0.1", PORT), timeout=120) as client:
+        client.sendall(text.encode())
+        client.shutdown(socket.SHUT_WR)
+        return client.makefile(encoding="utf-8").read().splitlines()
+
+
+def fields(line):
+    return dict(word.split("=") for word in line.split() if "=" in word)
+
+
+def totals(report):
+    """Returns the four lines of totals, after checking them against the stretches."""
+    land, verdict, breach, survey = (
+        {name: int(value) for name, value in fields(line).items()} for line in report[-4:]
+    )
+    stretches = [fields(line) for line in report if line.startswith("stretch ")]
+    assert sum(int(stretch["meters"]) for stretch in stretches) == survey["meters"]
+    for key, table in (("land", land), ("verdict", verdict), ("breach", breach)):
+        for name, meters in table.items():
+            chosen = [s for s in stretches if s.get(key, "").split(":")[0] == name]
+            assert sum(int(s["meters"]) for s in chosen) == meters, (key, name)
+    return land, verdict, breach, survey
+
+
+def largest_map():
+    """A round permit of 50 km radius, with a stream every 2 m of easting to fill both limits.
+
+    Only every 50th stream reaches the equator, and the rest stop 1 km north of it.
+    """
+    corners = 500_000 - 2 * 49_999
+    turns = (math.tau * k / corners for k in range(corners))
+    outline = " ".join(point(50_000 * math.cos(a), 50_000 * math.sin(a)) for a in turns)
+    streams = (
+        f"stream S{k} 20 {point(2 * k - 49_950, 2000)} {point(2 * k - 49_950, 1000 if k % 50 else -1000)}\n"
+        for k in range(49_999)
+    )
+    return f"permit Round {outline}\n" + "".join(streams)
+
+
+def check_largest():
+    zones = largest_map()
+    # Four passes along the equator, from 60 km west to 60 km east and back, a meter at a time.
+    track = "".join(fix(s, abs(s % 240_000 - 120_000) - 60_000, 0, 0.5) for s in range(480_001))
+    land, verdict, _, survey = totals(inspect(zones + track + "end\n"))
+    assert survey == {"meters": 480_000, "fixes": 480_001, "skipped": 0, "gaps": 0}, survey
+    assert land == {"permit": 240_000, "outside": 80_000, "buffer": 160_000, "protected": 0}, land
+    assert verdict["allowed"] == 240_000, verdict
+
+    too_many_zones = SQUARE * 50_001
+    assert inspect(too_many_zones) == ["error line 50001: a map may have at most 50000 zones"]
+    too_many_points = SQUARE + "stream S 1" + " 0,0" * 499_997 + "\n"
+    assert inspect(too_many_points) == ["error line 2: a map may have at most 500000 points"]
+    too_long = "#" * (16 * 2**20 + 1) + "\n"
+    assert inspect(too_long) == ["error: a line is longer than 16777216 bytes"]
+
+
+def check_unread_replies():
+    """The report is far more than the sockets hold, and the client isn't reading it yet."""
+    track = "".join(fix(10 * s, 20 if s % 2 else -20, 0, 5) for s in range(200_001))
+    land, verdict, _, survey = totals(inspect(SQUARE + track + "end\n"))
+    assert (land["permit"], verdict["violation"]) == (4_000_000, 3_000_000), (land, verdict)
+
+
+def check_unfinished_track():
+    report = inspect(SQUARE + fix(0, 10, 0, 5) + fix(10, 20, 0, 5))
+    assert report == ["error: the input stopped before a whole `end` line"], report
+
+
+def check_clients_at_once():
+    def walk(meters):
+        report = inspect(SQUARE + fix(0, 0, 0, 5) + fix(60, meters, 0, 5) + "end\n")
+        return totals(report)[3]["meters"]
+
+    with ThreadPoolExecutor(8) as pool:
+        assert list(pool.map(walk, range(1, 101))) == list(range(1, 101))
+
+
+command = [os.environ["PROGRAM"], "--listen", f"127.0.0.1:{PORT}"]
+server = subprocess.Popen(command, stdout=subprocess.PIPE)
+try:
+    assert server.stdout.readline().startswith(b"listening on")
+    for check in (check_unfinished_track, check_clients_at_once, check_largest, check_unread_replies):
+        began = time.monotonic()
+        check()
+        print(f"{check.__name__}: {time.monotonic() - began:.1f} s", flush=True)
+    server.terminate()
+    assert server.wait(10) == 0
+finally:
+    server.kill()
