@@ -8,6 +8,7 @@ import ./survey { Survey }
 import ./track { Fix, Limits }
 
 const max_zones = 50_000
+const batch_reply_size = 1 << 20
 
 // A session is copied for each batch of lines, so what's large in it is Frozen.
 pub type Session {
@@ -21,12 +22,13 @@ pub type Session {
 
 pub fn new() -> Session { Session {} }
 
-// Returns the replies to these lines. A refused line ends the session, since a report that left out
-// part of the map or the track could accuse someone wrongly.
+// Returns the replies to these lines, or to just the first few if they're long. `lines_read` says
+// how many were taken. A refused line ends the session, since a report that left out part of the
+// map or the track could accuse someone wrongly.
 pub fn Session.answer(edit self, lines: [List<u8>]) -> Text {
   var replies = ""
   for line in lines {
-    if @is_over { break }
+    if @is_over or replies.size >= batch_reply_size { break }
     @lines_read += 1
     replies += @run(line) catch Refusal { reason } {
       @is_over = true

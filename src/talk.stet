@@ -15,17 +15,19 @@ const max_session_memory = 256 << 20
 pub const options: listener.Options = listener.Options {
   idle_timeout: 15m,
   shutdown_timeout: 4s,
-  limits: tasks.Limits { cpu: :per_slice(10s), memory: max_session_memory },
+  limits: tasks.Limits { cpu: :between_waits(60s), memory: max_session_memory },
   files_per_connection: 0,
   memory_per_connection: max_session_memory,
 }
 
 pub fn handle_connection(edit connection: listener.Connection) {
-  var inspection = session.new()
+  var inspection = session.new(), lines = List<List<u8>>()
   while not inspection.is_over {
-    connection.mark_idle()
-    lines = read_lines(edit connection) catch :closed {
-      return connection.send("error: the input stopped before a whole `end` line\n")
+    if lines.is_empty() {
+      connection.mark_idle()
+      lines = read_lines(edit connection) catch :closed {
+        return connection.send("error: the input stopped before a whole `end` line\n")
+      }
     }
 
     // A large map takes a while, so other clients are served meanwhile.
@@ -35,6 +37,7 @@ pub fn handle_connection(edit connection: listener.Connection) {
       (draft, text)
     }) else fail listener.EndReason.aborted
 
+    lines.remove_range(0, next.lines_read - inspection.lines_read)
     inspection = next
     connection.send_while_reading(replies, max_unread_input)
   }
@@ -57,6 +60,7 @@ pub fn send_goodbye(socket: net.Conn, reason: listener.EndReason) {
     :draining => "the server is shutting down"
     :idle => "the connection was silent for too long"
     :too_long => "a line is longer than {max_line_size} bytes"
+    :stopped(:cpu) => "the map and the track took too long to work out"
     :stopped(_) | :closed | :aborted => return
   }
 

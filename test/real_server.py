@@ -86,6 +86,15 @@ def check_unread_replies():
     assert (land["permit"], verdict["violation"]) == (4_000_000, 3_000_000), (land, verdict)
 
 
+def check_long_replies():
+    """Each leg crosses 1000 streams, so a few lines make megabytes of replies."""
+    streams = "".join(f"stream S{k} 0.25 {point(k + 0.5, -9)} {point(k + 0.5, 9)}\n" for k in range(1000))
+    track = "".join(fix(200 * s, 1000 * (s % 2), 0, 5) for s in range(51))
+    report = inspect(SQUARE + streams + track + "end\n")
+    assert totals(report)[3] == {"meters": 50_000, "fixes": 51, "skipped": 0, "gaps": 0}
+    assert sum("land=buffer" in line for line in report) == 50_000
+
+
 def check_unfinished_track():
     report = inspect(SQUARE + fix(0, 10, 0, 5) + fix(10, 20, 0, 5))
     assert report == ["error: the input stopped before a whole `end` line"], report
@@ -104,7 +113,13 @@ command = [os.environ["PROGRAM"], "--listen", f"127.0.0.1:{PORT}"]
 server = subprocess.Popen(command, stdout=subprocess.PIPE)
 try:
     assert server.stdout.readline().startswith(b"listening on")
-    for check in (check_unfinished_track, check_clients_at_once, check_largest, check_unread_replies):
+    for check in (
+        check_unfinished_track,
+        check_clients_at_once,
+        check_largest,
+        check_unread_replies,
+        check_long_replies,
+    ):
         began = time.monotonic()
         check()
         print(f"{check.__name__}: {time.monotonic() - began:.1f} s", flush=True)
