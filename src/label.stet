@@ -26,8 +26,66 @@ pub data Mark { span: Span, fact: Fact, name: Text }
 
 pub data Piece { span: Span, label: Label }
 
+// Whether some zone has this fact at the spot, and whether the named one does.
+spec fn holds(marks: [Mark], spot: Int, fact: Fact) -> Bool {
+  any mark in marks { mark.fact == fact and mark.span.from <= spot < mark.span.to }
+}
+
+spec fn holds_for(marks: [Mark], spot: Int, fact: Fact, name: Str) -> Bool {
+  any mark in marks {
+    mark.fact == fact and mark.name == name and mark.span.from <= spot < mark.span.to
+  }
+}
+
+// Protected land comes before a buffer, and both come before a permit.
+spec fn has_right_land(label: Label, marks: [Mark], spot: Int) -> Bool {
+  is_protected = holds(marks, spot, :in_protected)
+  is_restricted = is_protected or holds(marks, spot, :in_buffer)
+  match label.place.land {
+    :protected => holds_for(marks, spot, :in_protected, label.place.name)
+    :buffer => not is_protected and holds_for(marks, spot, :in_buffer, label.place.name)
+    :permit => not is_restricted and holds_for(marks, spot, :in_permit, label.place.name)
+    :outside => not is_restricted and not holds(marks, spot, :in_permit)
+  }
+}
+
+// A violation is beyond the accuracy, and uncertain road isn't.
+spec fn has_right_verdict(label: Label, marks: [Mark], spot: Int) -> Bool {
+  match label.verdict {
+    :allowed => label.place.land == :permit
+    :uncertain => label.place.land != :permit
+      and holds(marks, spot, :near_permit)
+      and not holds(marks, spot, :deep_in_protected)
+      and not holds(marks, spot, :deep_in_buffer)
+    :violation(breach) => label.place.land != :permit and match breach.land {
+      :protected => holds_for(marks, spot, :deep_in_protected, breach.name)
+      :buffer => holds_for(marks, spot, :deep_in_buffer, breach.name)
+      :outside => not holds(marks, spot, :near_permit)
+      :permit => false
+    }
+  }
+}
+
+spec fn is_right(piece: Piece, marks: [Mark]) -> Bool {
+  every spot in piece.span.from..piece.span.to {
+    has_right_land(piece.label, marks, spot) and has_right_verdict(piece.label, marks, spot)
+  }
+}
+
+spec fn are_in_line(pieces: [Piece]) -> Bool {
+  every i, piece in pieces {
+    piece.span.from == (if i == 0 { 0 } else { pieces[i - 1].span.to })
+      and piece.span.from < piece.span.to
+  }
+}
+
 // Where zones of one kind overlap, the first by name is reported, whichever was loaded first.
 fn find(marks: [Mark], fact: Fact, land: Land) -> Place? {
+  claim (result is none) == every mark in marks { mark.fact != fact }
+  claim if result is some(place) {
+    place.land == land and any mark in marks { mark.fact == fact and mark.name == place.name }
+  }
+
   mark = try marks.filter(each => each.fact == fact).min_by(each => each.name[..])
   Place { land, name: mark.name }
 }
@@ -55,10 +113,30 @@ fn label_for(marks: [Mark]) -> Label {
 
 // Cuts a leg of `length` millimeters wherever a mark begins or ends.
 pub fn cut(length: Size, marks: [Mark]) -> List<Piece> {
+  // The pieces follow each other from one end of the leg to the other.
+  claim result.sum(piece => piece.span.to - piece.span.from) == length
+  claim are_in_line(result)
+  claim every piece in result { is_right(piece, marks) }
+
+  // Whatever else is known of a spot, it's never allowed if it's in a protected patch.
+  claim every piece in result {
+    every spot in piece.span.from..piece.span.to {
+      if holds(marks, spot, :in_protected) { piece.label.verdict is not :allowed }
+    }
+  }
+
   waiting = marks.sorted_by(mark => mark.span.from)
   var pieces = List<Piece>(), active = List<Mark>(), next = 0, from = 0
   while from < length {
+    invariant from <= length and pieces.sum(piece => piece.span.to - piece.span.from) == from
+    invariant from == (if pieces.size == 0 { 0 } else { pieces[pieces.size - 1].span.to })
+    invariant are_in_line(pieces)
+    invariant every piece in pieces { is_right(piece, marks) }
+    invariant has_begun(active, waiting, next, from)
+
     while next < waiting.size and waiting[next].span.from <= from {
+      invariant has_begun(active, waiting, next, from)
+
       active.push(waiting[next])
       next += 1
     }
@@ -66,10 +144,49 @@ pub fn cut(length: Size, marks: [Mark]) -> List<Piece> {
     active.retain(mark => mark.span.to > from)
     var to = length
     if next < waiting.size { to = min(to, waiting[next].span.from) }
-    for mark in active { to = min(to, mark.span.to) }
-    pieces.push(Piece { span: Span { from, to }, label: label_for(active) })
+    for at, mark in active {
+      invariant from < to <= length
+      invariant every earlier in active[..at] { to <= earlier.span.to }
+
+      to = min(to, mark.span.to)
+    }
+
+    piece = Piece { span: Span { from, to }, label: label_for(active) }
+    prove has_begun(active, waiting, next, from)
+    prove every i in next..waiting.size { to <= waiting[i].span.from }
+    prove every mark in waiting {
+      if mark.span.from < to and from < mark.span.to { active.has(mark) }
+    }
+
+    prove every spot in from..to {
+      has_right_land(piece.label, marks, spot) and has_right_verdict(piece.label, marks, spot)
+    } by {
+      labels_rightly(active, marks, spot)
+    }
+
+    pieces.push(piece)
     from = to
   }
 
   pieces
+}
+
+// The active marks have begun, and include each of the first `next` that hasn't ended.
+spec fn has_begun(active: [Mark], waiting: [Mark], next: Int, from: Int) -> Bool {
+  0 <= next <= waiting.size
+    and every mark in active { waiting.has(mark) and mark.span.from <= from }
+    and every i in 0..next {
+      if from < waiting[i].span.to { active.has(waiting[i]) }
+    }
+}
+
+proof fn labels_rightly(active: [Mark], marks: [Mark], spot: Int) {
+  require active.size <= Size.max_items()
+  require every mark in active { marks.has(mark) and mark.span.has(spot) }
+  require every mark in marks {
+    if mark.span.has(spot) { active.has(mark) }
+  }
+
+  claim has_right_land(label_for(active), marks, spot)
+  claim has_right_verdict(label_for(active), marks, spot)
 }

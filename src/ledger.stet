@@ -26,6 +26,25 @@ pub type Ledger {
   pub readonly totals: Totals = Totals {},  // of the stretches that have been closed
   open: Opening? = none,
 }
+  claim adds_up(@totals)
+  claim 0 <= @totals.surveyed <= nearest_meter(@millimeters)
+  claim if @open is none { @totals.surveyed == nearest_meter(@millimeters) }
+
+pub spec fn nearest_meter(millimeters: Int) -> Int { (millimeters + 500) / 1000 }
+
+spec fn sum_of(lands: ByLand) -> Int {
+  lands.permit + lands.outside + lands.buffer + lands.protected
+}
+
+pub spec fn adds_up(totals: Totals) -> Bool {
+  sum_of(totals.land) == totals.surveyed
+    and totals.allowed + totals.uncertain + totals.violation == totals.surveyed
+    and sum_of(totals.breaches) == totals.violation
+}
+
+pub spec fn meters_of(stretch: Stretch?) -> Int {
+  if stretch is some(closed) { closed.meters } else { 0 }
+}
 
 pub fn new() -> Ledger { Ledger {} }
 
@@ -53,6 +72,9 @@ fn Totals.add(edit self, label: Label, meters: Int) {
 
 // Adds a piece of road that begins at `entry`. Returns the stretch that this ends, if any.
 pub fn Ledger.add(edit self, label: Label, entry: Point, millimeters: Size) -> Stretch? {
+  claim @millimeters == old @millimeters + millimeters
+  claim @totals.surveyed == old @totals.surveyed + meters_of(result)
+
   continues = @open is some(open) and open.label == label
   closed = if continues { none } else { @close() }
   if not continues { @open = Opening { label, entry } }
@@ -62,6 +84,11 @@ pub fn Ledger.add(edit self, label: Label, entry: Point, millimeters: Size) -> S
 
 // Ends the stretch that's open, if there is one.
 pub fn Ledger.close(edit self) -> Stretch? {
+  claim @millimeters == old @millimeters
+  claim @totals.surveyed == old @totals.surveyed + meters_of(result)
+  claim @totals.surveyed == nearest_meter(@millimeters)
+  claim meters_of(result) >= 0
+
   Opening { label, entry } = try @open.take()
   start = @totals.surveyed
   meters = (@millimeters + 500) / 1000 - start

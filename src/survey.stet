@@ -22,23 +22,37 @@ pub type Survey {
   pub readonly counts: Counts = Counts {},
 }
 
+spec fn meters_in(events: [Event]) -> Int {
+  events.sum(event => if event is :stretch(stretch) { stretch.meters } else { 0 })
+}
+
 pub fn new(take map: Atlas, limits: Limits) -> Survey {
+  claim result.ledger.totals.surveyed == 0
+
   Survey { atlas: Frozen.of(map), track: track.new(limits) }
 }
 
 pub fn Survey.add(edit self, fix: Fix) -> List<Event> {
+  // The surveyed length grows by just the stretches that are reported.
+  claim @ledger.totals.surveyed == old @ledger.totals.surveyed + meters_in(result)
+
   @counts.fixes += 1
   @follow(@track.add(fix))
 }
 
 // Ends the road that's being walked, and reports all that's left of it.
 pub fn Survey.finish(edit self) -> List<Event> {
+  claim @ledger.totals.surveyed == old @ledger.totals.surveyed + meters_in(result)
+  claim @ledger.totals.surveyed == ledger.nearest_meter(@ledger.millimeters)
+
   var events = @follow(@track.finish())
   @end_road(edit events)
   events
 }
 
 fn Survey.follow(edit self, steps: [Step]) -> List<Event> {
+  claim @ledger.totals.surveyed == old @ledger.totals.surveyed + meters_in(result)
+
   var events = List<Event>()
   for step in steps {
     match step {
@@ -68,12 +82,15 @@ fn Survey.start_road(edit self, fix: Fix, edit events: List<Event>) {
 }
 
 fn Survey.end_road(edit self, edit events: List<Event>) {
-  edit current = @pen else return
-  if current.catch_up() is some(stroke) { @measure(stroke, edit events) }
+  stroke = if edit @pen is some(current) { current.catch_up() } else { none }
+  if stroke is some(last) { @measure(last, edit events) }
   if @ledger.close() is some(stretch) { events.push(:stretch(stretch)) }
 }
 
 fn Survey.measure(edit self, stroke: Stroke, edit events: List<Event>) {
+  claim @ledger.totals.surveyed - meters_in(events)
+    == old (@ledger.totals.surveyed - meters_in(events))
+
   Stroke { leg, accuracy } = stroke
   for Piece { span, label } in @atlas.value.cut(leg, accuracy) {
     closed = @ledger.add(label, leg.point_at(span.from), span.to - span.from)

@@ -28,6 +28,14 @@ pub type Track {
   // Fixes that follow each other but not the road. They're either a glitch or where it resumes.
   held: List<Numbered> = [],
 }
+  claim every i in 1..@held.size { is_possible(@limits, @held[i - 1].fix, @held[i].fix) }
+
+// Time runs forward with no long pause, and the distance is within reach.
+spec fn is_possible(limits: Limits, from: Fix, to: Fix) -> Bool {
+  elapsed = to.time - from.time
+  reach = limits.speed_kmh / 3.6 * elapsed.float_seconds() + from.accuracy + to.accuracy
+  0s < elapsed <= limits.pause and not (geo.meters_between(from.point, to.point) > reach)
+}
 
 pub fn new(limits: Limits) -> Track { Track { limits } }
 
@@ -48,6 +56,15 @@ fn Limits.joins(self, from: Numbered, to: Numbered) -> Bool {
 
 // Returns what this fix settles, which may include earlier fixes or be nothing yet.
 pub fn Track.add(edit self, fix: Fix) -> List<Step> {
+  claim every step in result {
+    if step is :walk(from, to) { is_possible(@limits, from, to) }
+  }
+
+  claim identical(@limits, old @limits)
+
+  // Each step settles one fix, so none goes missing.
+  claim result.size + @held.size == (old @held).size + 1
+
   if @previous_time == fix.time { return [:skip(fix, :out_of_order)] }
   @previous_time = fix.time
   @count += 1
@@ -99,6 +116,9 @@ fn Track.skip_held(edit self) -> List<Step> {
 
 // Ends the road, and settles every fix. The next fix may be at any time and place.
 pub fn Track.finish(edit self) -> List<Step> {
+  claim every step in result { step is :skip(_, _) }
+  claim result.size == (old @held).size and @held.is_empty()
+
   skips = @skip_held()
   @previous_time = none
   @road_end = none
