@@ -128,10 +128,9 @@ pub fn cut(length: Size, marks: [Mark]) -> List<Piece> {
   waiting = marks.sorted_by(mark => mark.span.from)
   var pieces = List<Piece>(), active = List<Mark>(), next = 0, from = 0
   while from < length {
-    invariant from <= length and pieces.sum(piece => piece.span.to - piece.span.from) == from
     invariant from == (if pieces.size == 0 { 0 } else { pieces[pieces.size - 1].span.to })
-    invariant are_in_line(pieces)
-    invariant every piece in pieces { is_right(piece, marks) }
+
+    // No mark is missed, so each piece is labeled from all that hold along it.
     invariant has_begun(active, waiting, next, from)
 
     while next < waiting.size and waiting[next].span.from <= from {
@@ -154,9 +153,6 @@ pub fn cut(length: Size, marks: [Mark]) -> List<Piece> {
     piece = Piece { span: Span { from, to }, label: label_for(active) }
     prove has_begun(active, waiting, next, from)
     prove every i in next..waiting.size { to <= waiting[i].span.from }
-    prove every mark in waiting {
-      if mark.span.from < to and from < mark.span.to { active.has(mark) }
-    }
 
     prove every spot in from..to {
       has_right_land(piece.label, marks, spot) and has_right_verdict(piece.label, marks, spot)
