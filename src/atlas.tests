@@ -126,3 +126,18 @@ test "every piece has the label that the model gives along it" {
 
   expect (F64(covered) / 1000.0).is_near(from.distance(to), 0.001)
 }
+
+test "a zone counts even if the leg never enters its bounds" {
+  // The leg is beside the zones, or stops short of them.
+  (from, to) = each(
+    (Spot { x: -8.0, y: 10.0 }, Spot { x: -8.0, y: 20.0 }),
+    (Spot { x: -9.0, y: 10.0 }, Spot { x: -8.0, y: 10.0 }),
+  )
+  leg = geo.leg_between(from.point(), to.point()) else panic("a leg")
+  line: List<Spot> = [Spot { x: 0.0, y: 0.0 }, Spot { x: 0.0, y: 50.0 }, Spot { x: 50.0, y: 50.0 }]
+  stream = atlas_of([Drawing { name: "S", kind: :stream(30.0), lines: [line] }])
+  expect stream.cut(leg, 1.0).map(piece => piece.label.verdict)
+    == [:violation(Place { land: :buffer, name: "S" })]
+  permit = atlas_of([Drawing { name: "A", kind: :permit, lines: [line] }])
+  expect permit.cut(leg, 10.0).map(piece => piece.label.verdict) == [:uncertain]
+}
