@@ -8,6 +8,8 @@
   is cut again where it passes the accuracy, and the margin is reported as uncertain.
 - **What makes a jump impossible?** Here it's more than 20 km/h, after allowing for both fixes'
   accuracies. A client can change that speed.
+- **Is a receiver's wander road?** Here it isn't, or a lunch break outside the permit would add to
+  the violations. So a winding track can come out a little shorter than the sum of its steps.
 - **Is a road that's walked twice counted twice?** Here it is, since the totals are of the surveyed
   length.
 - **Should maps or reports be kept?** Here they aren't. Each connection is one inspection, and
@@ -17,8 +19,31 @@
 
 1. Nobody is accused on a doubtful position: a stretch is a violation only where it lies beyond the
    boundary by more than its stated accuracy.
-2. Road that is beyond a boundary by more than that is always called a violation.
+2. Measured road that is beyond a zone's boundary by more than that is always called a violation.
 3. Protected land is never reported as permitted, whatever permit covers it.
 4. The labeled lengths add up exactly to the surveyed length, in whole meters.
 5. An impossible jump is never counted as road, and no fix is skipped without a word.
 6. A map or a track that arrived damaged or incomplete never gets totals.
+
+## Other rules that a user would notice
+
+- The road is straight between fixes, and edges are straight in degrees. Distances are on the WGS 84
+  ellipsoid and ignore slope. They aren't meant for the poles, or for crossing longitude 180.
+- The road moves to a fix only when that fix is farther from the last one drawn than its own
+  accuracy, or after 600 fixes, or at the road's end.
+- A leg's accuracy is the worst of its fixes', plus the farthest that one of them lies to its side.
+- A road begins with two fixes that can be joined. After a jump or a pause it resumes once three
+  agree, and fewer than that are skipped.
+- The road is joined across one or two skipped fixes. More than that leave a gap.
+- A fix is out of order if its time is the previous fix's, or isn't after the road's end. A repeated
+  time doesn't count toward a gap, and `break` lets time start again.
+- Road within a millimeter of an outline is inside it, and a violation has to pass the accuracy by a
+  millimeter.
+- Each patch is judged by its own outline, and each buffer by the distance to its own stream. So
+  road on the seam between two patches is uncertain.
+- Where zones of one kind overlap, the first by name is reported. Zones may share a name.
+- An outline is refused if it crosses itself or another of its rings by more than 20 cm. Land is in
+  it if it's inside an odd number of its rings.
+- Stretches are rounded by their distance from the survey's start, so each is within a meter of its
+  true length. A very short one is still listed, with 0 or 1 meters.
+- A skip is reported when it's known, which may be before the stretch that it fell in.
