@@ -103,3 +103,61 @@ test "rings may touch, and a stream may cross itself" {
   expect answer("permit A -1,10 -1,12 1,12 1,10 / 0,11 0,12.000001 0.5,11") == ""
   expect answer("stream S 30 -1,10 1,12 -1,12 1,10") == ""
 }
+
+// A fix that's `seconds` after 08:00.
+fn fix_at(seconds: Int, point: Str, accuracy: Int = 5) -> Text {
+  "fix {Moment.from_seconds(1_799_308_800 + seconds)} {point} {accuracy}\n"
+}
+
+// The longitude that's this many hundred-thousandths of a degree, or 1.113 m, east of 11° E.
+fn longitude(steps: Int) -> Text { "11.{steps.zero_pad(5)}" }
+
+// Fixes 0 to `last` of a walk east from the middle of the permit, a second apart.
+fn walk(last: Int) -> List<Text> {
+  List.filled_by(last + 1, i => fix_at(i, "0,{longitude(500 + i)}"))
+}
+
+fn report_on(fixes: [Text]) -> List<Text> {
+  answer("{permit}{fixes.join("")}end").lines().map(line => copy line)
+}
+
+test "a lunch break outside the permit isn't road" {
+  hour = List.filled_by(361, i => fix_at(10 * i, ["0,11.01997", "0,11.02003"][i % 2]))
+  expect report_on(hour).last() == "total survey meters=0 fixes=361 skipped=0 gaps=0"
+}
+
+test "ten hours of standing still count only from the first fix to the last" {
+  day = List.filled_by(36_001, i => fix_at(i, ["0,11.01997", "0,11.02003"][i / 7 % 2]))
+  expect report_on(day).last() == "total survey meters=0 fixes=36001 skipped=0 gaps=0"
+  expect report_on(day[..35_994]).last() == "total survey meters=7 fixes=35994 skipped=0 gaps=0"
+}
+
+test "a straight walk in small steps is cut at the boundary, and keeps its length" {
+  lines = report_on(walk(1000))
+  expect lines[..3] == [
+    "stretch start=0 meters=557 entry=0.0000000,11.0050000 land=permit:A verdict=allowed",
+    "stretch start=557 meters=5 entry=0.0000000,11.0100000 land=outside verdict=uncertain",
+    "stretch start=562 meters=551 entry=0.0000000,11.0100449 land=outside verdict=violation"
+      + " breach=outside",
+  ]
+  expect lines.last() == "total survey meters=1113 fixes=1001 skipped=0 gaps=0"
+}
+
+test "steps to and fro that are longer than both accuracies are road" {
+  lines = report_on(List.filled_by(4, i => fix_at(60 * i, ["0,11.02", "0,11.0201"][i % 2])))
+  expect lines[0]
+    == "stretch start=0 meters=33 entry=0.0000000,11.0200000 land=outside"
+      + " verdict=violation breach=outside"
+  expect lines.last() == "total survey meters=33 fixes=4 skipped=0 gaps=0"
+}
+
+test "a poor first fix doesn't hide the walk after it" {
+  fixes = List.filled_by(101, i => {
+    fix_at(i, "0,{longitude(2000 + min(i, 100 - i))}", if i == 0 { 90 } else { 5 })
+  })
+
+  totals = report_on(fixes).last() else panic("a report ends with its totals")
+  expect any meters in 90..=112 {
+    totals == "total survey meters={meters} fixes=101 skipped=0 gaps=0"
+  }
+}
