@@ -1,3 +1,4 @@
+import vectors { Vec2, vec2 }
 import ./atlas { Zone }
 import ./shape
 
@@ -6,13 +7,15 @@ fn spot(east: Int, north: Int) -> Point {
   Point { latitude: F64(north) / 110_574.276, longitude: 11.0 + F64(east) / 111_319.491 }
 }
 
-// Each fix is its time in seconds, its meters east and north, and its accuracy. The permit is the
-// square within 100 m of the origin.
-fn story(fixes: [(Int, Int, Int, Int)]) -> List<Text> {
+// The permit is the square within 100 m of the origin.
+fn new_survey() -> Survey {
   square = shape.of_rings([[spot(-100, -100), spot(100, -100), spot(100, 100), spot(-100, 100)]])
-  var walk =
-    new(atlas.new([Frozen.of(Zone { name: "A", kind: :permit, shape: square })]), Limits {})
-  var events = List<Event>()
+  new(atlas.new([Frozen.of(Zone { name: "A", kind: :permit, shape: square })]), Limits {})
+}
+
+// Each fix is its time in seconds, its meters east and north, and its accuracy.
+fn story(fixes: [(Int, Int, Int, Int)]) -> List<Text> {
+  var walk = new_survey(), events = List<Event>()
   for index, (seconds, east, north, accuracy) in fixes {
     time = Moment.from_seconds(seconds)
     events += walk.add(Fix {
@@ -81,4 +84,131 @@ test "a fix that's passed over still speaks for the road" {
   // The middle fix is too close to move the pen, but it's within its accuracy of the permit.
   middle = each((10, 103, 0, 10), (10, 111, 5, 12))
   expect story([(0, 111, 0, 10), middle, (20, 111, 11, 10)]) == ["uncertain 11"]
+}
+
+// A made-up track, with a fix every 100 s so that no step is a jump.
+type Outing { here: Vec2<F64> = vec2(0.0, 0.0), fixes: List<(Vec2<F64>, F64)> = [] }
+
+fn toward(degrees: Int, meters: F64) -> Vec2<F64> {
+  angle = F64(degrees).to_radians()
+  vec2(angle.cos(), angle.sin()).scale(meters)
+}
+
+fn Outing.step(edit self, stride: Vec2<F64>, accuracy: Int) {
+  @here = @here + stride
+  @fixes.push((@here, F64(accuracy)))
+}
+
+// Returns the meters of road, having checked that it's in one piece and uses every fix.
+fn Outing.measure(self) -> F64 {
+  var walk = new_survey()
+  for index, (at, accuracy) in @fixes {
+    point = Point { latitude: at.y / 110_574.276, longitude: 11.0 + at.x / 111_319.491 }
+    _ = walk.add(Fix { line: index + 1, time: Moment.from_seconds(100 * index), point, accuracy })
+  }
+
+  _ = walk.finish()
+  if @fixes.size > 1 { expect walk.counts == Counts { fixes: @fixes.size } }
+  F64(walk.ledger.millimeters) / 1000.0
+}
+
+// Each leg is rounded to a millimeter.
+const rounding = 0.05
+
+type Degrees = Int where 0 <= it < 360
+type Accuracy = Int where 1 <= it <= 100
+type Percent = Int where 0 <= it <= 100
+type Steps = Int where 0 <= it <= 40
+type Stride = Int where 1 <= it <= 1500  // in centimeters
+type Repeats = Int where 1 <= it <= 100
+
+data Walk { heading: Degrees, stride: Stride, steps: Steps }
+
+// A fix that's off toward `bearing` by this share of its accuracy.
+data Wander { bearing: Degrees, share: Percent, accuracy: Accuracy }
+
+fn Wander.error(self) -> Vec2<F64> { toward(@bearing, F64(@accuracy * @share) / 100.0) }
+
+fn Walk.meters(self) -> F64 { F64(@stride * @steps) / 100.0 }
+
+fn Outing.walk(edit self, walk: Walk, accuracy: Int) {
+  for _ in 0..walk.steps {
+    @step(toward(walk.heading, F64(walk.stride) / 100.0), accuracy)
+  }
+}
+
+// The stand's first fix is where the outing has got to.
+fn Outing.stand(edit self, wander: [Wander], repeats: Int) {
+  center = @here - wander[0].error()
+  for _ in 0..repeats {
+    for fix in wander { @step(center + fix.error() - @here, fix.accuracy) }
+  }
+}
+
+test "a stand adds at most twice its worst accuracy, wherever it is in the road" (
+  before: Walk,
+  first: Wander,
+  others: List<Wander>,
+  repeats: Repeats,
+  after: Walk,
+  is_even: Bool,
+) {
+  // The bound is tightest when every fix is as good as the others, and is as far off as it may be.
+  wander = ([first] + others).map(fix => {
+    if is_even { Wander { ..fix, share: 100, accuracy: first.accuracy } } else { fix }
+  })
+
+  worst = wander.map(fix => fix.accuracy).max() else panic("it has a first fix")
+  (has_before, has_after) = (each(false, true), each(false, true))
+
+  var outing = Outing {}, allowed = 2.0 * F64(worst)
+  if has_before {
+    outing.step(vec2(0.0, 0.0), first.accuracy)
+    outing.walk(before, first.accuracy)
+    allowed += before.meters()
+  }
+
+  outing.stand(wander, repeats)
+  if has_after {
+    outing.walk(after, first.accuracy)
+    allowed += after.meters()
+  }
+
+  expect outing.measure() <= allowed + rounding
+}
+
+test "a straight walk keeps its whole length, whatever its steps and accuracies" (
+  heading: Degrees,
+  steps: List<(Stride, Accuracy)>,
+) {
+  var outing = Outing {}
+  outing.step(vec2(0.0, 0.0), 5)
+  for (stride, accuracy) in steps { outing.step(toward(heading, F64(stride) / 100.0), accuracy) }
+  expect (outing.measure() - outing.here.length()).abs() <= rounding
+}
+
+test "steps that are longer than both accuracies keep their whole length" (
+  steps: List<(Degrees, Stride, Accuracy)>,
+) {
+  var outing = Outing {}, previous = 5, walked = 0.0
+  outing.step(vec2(0.0, 0.0), previous)
+  for (heading, extra, accuracy) in steps {
+    meters = F64(previous + accuracy) + F64(extra) / 100.0
+    outing.step(toward(heading, meters), accuracy)
+    walked += meters
+    previous = accuracy
+  }
+
+  expect (outing.measure() - walked).abs() <= rounding
+}
+
+test "a poor fix doesn't hide a walk there and back" (heading: Degrees, poor: Percent) {
+  var outing = Outing {}
+  for i in 0..=100 {
+    outing.step(toward(heading, if i <= 50 { 1.0 } else { -1.0 }), if i == poor { 90 } else { 5 })
+  }
+
+  // The last 10 m before the turn and the first 10 m after it could be a stand. The poor fix may be
+  // the farthest, and then the good ones show a meter less each way.
+  expect 78.0 - rounding <= outing.measure() <= 100.0 + rounding
 }
