@@ -8,8 +8,12 @@
   is cut again where it passes the accuracy, and the margin is reported as uncertain.
 - **What makes a jump impossible?** Here it's more than 20 km/h, after allowing for both fixes'
   accuracies. A client can change that speed.
-- **Is a receiver's wander road?** Here it isn't, or a lunch break outside the permit would add to
-  the violations. So a winding track can come out a little shorter than the sum of its steps.
+- **Is a sharp turn in small steps a stand?** Here it is, since its fixes are within their accuracies
+  of one spot. So a right angle can lose a little over one accuracy of length, and a turn back four.
+- **How much of a leg that enters or leaves a stand is the stand's?** Here at most one leg has both
+  ends in a stand, and the survey is no longer than the track's other steps plus twice the stand's
+  worst accuracy. Several stands within about five accuracies of each other each meet that, but
+  together they can add a little more than the sum of their limits.
 - **Is a road that's walked twice counted twice?** Here it is, since the totals are of the surveyed
   length.
 - **Should maps or reports be kept?** Here they aren't. Each connection is one inspection, and
@@ -24,14 +28,20 @@
 4. The labeled lengths add up exactly to the surveyed length, in whole meters.
 5. An impossible jump is never counted as road, and no fix is skipped without a word.
 6. A map or a track that arrived damaged or incomplete never gets totals.
+7. However long a stand lasts, the road within it is at most twice its worst accuracy. Its fixes
+   aren't skipped, and it leaves no gap.
+8. A straight walk keeps its whole length, and so does each step that's longer than its two fixes'
+   accuracies together. A poor fix doesn't hide the walking that good ones show.
 
 ## Other rules that a user would notice
 
 - The road is straight between fixes, and edges are straight in degrees. Distances are on the WGS 84
   ellipsoid and ignore slope. They aren't meant for the poles, or for crossing longitude 180.
-- The road moves to a fix only when that fix is farther from the last one drawn than its own
-  accuracy, or after 600 fixes, or at the road's end.
+- A leg passes over fixes for as long as every two of them are within their accuracies together. Two
+  legs become one where their corner would make a stand too long, but three never do. So a stretch
+  that's walked in small steps is reported about three legs after it ends.
 - A leg's accuracy is the worst of its fixes', plus the farthest that one of them lies to its side.
+  Of 200 fixes or more, only the outermost in 32 directions count toward that distance.
 - A road begins with two fixes that can be joined. After a jump or a pause it resumes once three
   agree, and fewer than that are skipped.
 - The road is joined across one or two skipped fixes. More than that leave a gap.

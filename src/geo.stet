@@ -25,9 +25,12 @@ fn Point.offset_from(self, origin: Point, scale: Vec2<F64>) -> Vec2<F64> {
   vec2((@longitude - origin.longitude) * scale.x, (@latitude - origin.latitude) * scale.y)
 }
 
-pub fn meters_between(from: Point, to: Point) -> F64 {
-  to.offset_from(from, scale_at((from.latitude + to.latitude) / 2.0)).length()
+// Returns how many meters east (x) and north (y) it is from one point to the other.
+pub fn offset_between(from: Point, to: Point) -> Vec2<F64> {
+  to.offset_from(from, scale_at((from.latitude + to.latitude) / 2.0))
 }
+
+pub fn meters_between(from: Point, to: Point) -> F64 { offset_between(from, to).length() }
 
 // In a leg's frame, x is meters along it and y is meters to its left.
 pub type Leg {

@@ -1,37 +1,94 @@
 // Draws straight legs through a road's fixes. A receiver wanders while its owner stands still, so
-// the pen only moves to a fix that's farther away than that fix's accuracy.
+// the pen crosses each stand in one leg. A walk in small steps is a row of stands, each of which
+// goes on for as long as it can, and begins at the fix where the one before it ended.
 import ./geo { Leg, Point }
+import ./stand { Stand }
 import ./track { Fix }
-
-// After this many fixes the pen moves anyway, so that it doesn't keep them without end.
-const max_pending = 600
 
 pub data Stroke { leg: Leg, accuracy: F64 }
 
-// `pending` are the fixes since the one that the pen rests on.
-pub type Pen { rest: Fix, pending: List<Fix> = [] }
+// A stand that has ended, and the doubtful detour of the corner where it began.
+data Ended { stand: Stand, detour: F64 }
 
-pub fn new(start: Fix) -> Pen { Pen { rest: start } }
+// `undrawn` are the stands just before the current one.
+pub type Pen { current: Stand, undrawn: List<Ended> = [] }
 
-pub fn Pen.position(self) -> Point { @rest.point }
+pub fn new(start: Fix) -> Pen { Pen { current: stand.new(start) } }
 
-pub fn Pen.add(edit self, fix: Fix) -> Stroke? {
-  @pending.push(fix)
-  has_moved = geo.meters_between(@rest.point, fix.point) > fix.accuracy
-  if has_moved or @pending.size >= max_pending { @catch_up() } else { none }
+pub fn Pen.position(self) -> Point { @current.last.point }
+
+// Returns the strokes that this fix settles.
+pub fn Pen.add(edit self, fix: Fix) -> List<Stroke> {
+  last = @current.last
+
+  // No stand has both ends of so long a step, so it's drawn just as it is.
+  if geo.meters_between(last.point, fix.point) > last.accuracy + fix.accuracy {
+    var strokes = @catch_up()
+    @current.add(fix)
+    return strokes + @catch_up()
+  }
+
+  if @current.admits(fix) {
+    @current.add(fix)
+    return []
+  }
+
+  // The corner goes at the better of the two fixes, since a poor one may be far from the road.
+  if fix.accuracy < last.accuracy {
+    @current.add(fix)
+    @end_stand()
+  } else {
+    @end_stand()
+    @current.add(fix)
+  }
+
+  // A corner isn't settled until the next one's detour is known.
+  @draw(leaving: 2)
 }
 
-// Moves to the latest fix. The stroke's accuracy is the worst of its fixes', plus the farthest that
-// one of them strays from it, so it's never surer of where the road is than they were.
-pub fn Pen.catch_up(edit self) -> Stroke? {
-  fixes = replace(edit @pending, [])
-  last = try fixes.last()
-  first = replace(edit @rest, last)
-  leg = try geo.leg_between(first.point, last.point)
-  var worst = first.accuracy, stray = 0.0
-  for fix in fixes {
-    worst = max(worst, fix.accuracy)
-    stray = max(stray, leg.meters_aside(fix.point))
+// Draws the road as far as the latest fix.
+pub fn Pen.catch_up(edit self) -> List<Stroke> {
+  @end_stand()
+  @draw(leaving: 0)
+}
+
+fn Pen.end_stand(edit self) {
+  ended = replace(edit @current, stand.new(@current.last))
+  detour = if @undrawn.last() is some(before) {
+    stand.doubtful_detour(before.stand, ended)
+  } else {
+    0.0
+  }
+
+  @undrawn.push(Ended { stand: ended, detour })
+}
+
+// A corner with a doubtful detour is left out, unless leaving out the next would save more. Two in
+// a row never are, or a winding road could be cut short without limit.
+fn Pen.draw(edit self, leaving: Size) -> List<Stroke> {
+  var strokes = List<Stroke>()
+  while @undrawn.size > leaving {
+    count = match @undrawn {
+      [_, corner, next, ..] if next.detour > corner.detour => 1
+      [_, corner, ..] if corner.detour > 0.0 => 2
+      else => 1
+    }
+
+    if stroke_across(@undrawn[..count]) is some(stroke) { strokes.push(stroke) }
+    @undrawn.remove_range(0, count)
+  }
+
+  strokes
+}
+
+// The stroke's accuracy is the worst of its fixes', plus the farthest that one of them strays from
+// it, so it's never surer of where the road is than they were.
+fn stroke_across(row: [Ended]) -> Stroke? {
+  leg = try geo.leg_between(row[0].stand.first.point, row[row.size - 1].stand.last.point)
+  var worst = 0.0, stray = 0.0
+  for ended in row {
+    worst = max(worst, ended.stand.worst_accuracy)
+    stray = max(stray, ended.stand.stray_from(leg))
   }
 
   Stroke { leg, accuracy: worst + stray }

@@ -63,7 +63,7 @@ fn Survey.follow(edit self, steps: [Step]) -> List<Event> {
       :start(fix) => @start_road(fix, edit events)
       :walk(_, to) => {
         edit current = @pen else panic("a road starts before it's walked")
-        if current.add(to) is some(stroke) { @measure(stroke, edit events) }
+        for stroke in current.add(to) { @measure(stroke, edit events) }
       }
     }
   }
@@ -82,8 +82,8 @@ fn Survey.start_road(edit self, fix: Fix, edit events: List<Event>) {
 }
 
 fn Survey.end_road(edit self, edit events: List<Event>) {
-  stroke = if edit @pen is some(current) { current.catch_up() } else { none }
-  if stroke is some(last) { @measure(last, edit events) }
+  strokes: List<Stroke> = if edit @pen is some(current) { current.catch_up() } else { [] }
+  for stroke in strokes { @measure(stroke, edit events) }
   if @ledger.close() is some(stretch) { events.push(:stretch(stretch)) }
 }
 

@@ -72,7 +72,7 @@ expect story([(0, 0, 0, 5), (10, 0, 0, 5)]) == []
 test "an hour of standing still outside the permit isn't kilometers of road" {
   wander = [(200, 0), (202, 1), (199, 2), (200, -2), (198, 0), (201, 1), (200, 1)]
   fixes = List.filled_by(3600, i => (i, wander[i % 7].0, wander[i % 7].1, 5))
-  expect story(fixes) == ["violation 17"]
+  expect story(fixes) == ["violation 2"]
 }
 
 test "a walk in steps shorter than the accuracy keeps its whole length" {
@@ -87,7 +87,7 @@ test "a fix that's passed over still speaks for the road" {
 }
 
 // A made-up track, with a fix every 100 s so that no step is a jump.
-type Outing { here: Vec2<F64> = vec2(0.0, 0.0), fixes: List<(Vec2<F64>, F64)> = [] }
+type Outing { here: Vec2<F64> = vec2(0.0, 0.0), fixes: List<Fix> = [] }
 
 fn toward(degrees: Int, meters: F64) -> Vec2<F64> {
   angle = F64(degrees).to_radians()
@@ -96,23 +96,26 @@ fn toward(degrees: Int, meters: F64) -> Vec2<F64> {
 
 fn Outing.step(edit self, stride: Vec2<F64>, accuracy: Int) {
   @here = @here + stride
-  @fixes.push((@here, F64(accuracy)))
+  from = @fixes.last()?.point else spot(0, 0)
+  point = Point {
+    latitude: from.latitude + stride.y / 110_574.276,
+    longitude: from.longitude + stride.x / 111_319.491 / from.latitude.to_radians().cos(),
+  }
+
+  time = Moment.from_seconds(100 * @fixes.size)
+  @fixes.push(Fix { line: @fixes.size + 1, time, point, accuracy: F64(accuracy) })
 }
 
 // Returns the meters of road, having checked that it's in one piece and uses every fix.
 fn Outing.measure(self) -> F64 {
   var walk = new_survey()
-  for index, (at, accuracy) in @fixes {
-    point = Point { latitude: at.y / 110_574.276, longitude: 11.0 + at.x / 111_319.491 }
-    _ = walk.add(Fix { line: index + 1, time: Moment.from_seconds(100 * index), point, accuracy })
-  }
-
+  for fix in @fixes { _ = walk.add(fix) }
   _ = walk.finish()
   if @fixes.size > 1 { expect walk.counts == Counts { fixes: @fixes.size } }
   F64(walk.ledger.millimeters) / 1000.0
 }
 
-// Each leg is rounded to a millimeter.
+// Each leg is rounded to a millimeter, and this is for up to 100 of them.
 const rounding = 0.05
 
 type Degrees = Int where 0 <= it < 360
@@ -184,7 +187,7 @@ test "a straight walk keeps its whole length, whatever its steps and accuracies"
   var outing = Outing {}
   outing.step(vec2(0.0, 0.0), 5)
   for (stride, accuracy) in steps { outing.step(toward(heading, F64(stride) / 100.0), accuracy) }
-  expect (outing.measure() - outing.here.length()).abs() <= rounding
+  expect (outing.measure() - outing.here.length()).abs() <= 0.001 * F64(steps.size)
 }
 
 test "steps that are longer than both accuracies keep their whole length" (
@@ -199,7 +202,7 @@ test "steps that are longer than both accuracies keep their whole length" (
     previous = accuracy
   }
 
-  expect (outing.measure() - walked).abs() <= rounding
+  expect (outing.measure() - walked).abs() <= 0.001 * F64(steps.size)
 }
 
 test "a poor fix doesn't hide a walk there and back" (heading: Degrees, poor: Percent) {
@@ -211,4 +214,31 @@ test "a poor fix doesn't hide a walk there and back" (heading: Degrees, poor: Pe
   // The last 10 m before the turn and the first 10 m after it could be a stand. The poor fix may be
   // the farthest, and then the good ones show a meter less each way.
   expect 78.0 - rounding <= outing.measure() <= 100.0 + rounding
+}
+
+test "a slow straight walk keeps its whole length" (heading: Degrees) {
+  var outing = Outing {}
+  outing.step(vec2(0.0, 0.0), 5)
+  for _ in 0..5000 { outing.step(toward(heading, 0.01), 5) }
+  expect (outing.measure() - 50.0).abs() <= rounding
+}
+
+test "a bend in small steps loses little" {
+  // This is a circle of 20 m radius, and legs of 10 m are 1% shorter.
+  var outing = Outing {}
+  outing.step(vec2(0.0, 0.0), 5)
+  for turn in 0..120 { outing.step(toward(3 * turn, 1.05), 5) }
+  expect 0.99 * 126.0 <= outing.measure() <= 126.0
+}
+
+test "each of many stands along a road is held to twice its accuracy" (
+  stops: List<(Degrees, Degrees, Degrees)>,
+) {
+  var outing = Outing {}
+  for (heading, first, second) in stops.first_items(10) {
+    outing.stand([first, second].map(bearing => Wander { bearing, share: 100, accuracy: 5 }), 20)
+    outing.walk(Walk { heading, stride: 100, steps: 40 }, 5)
+  }
+
+  expect outing.measure() <= F64(min(stops.size, 10)) * (10.0 + 40.0) + rounding
 }

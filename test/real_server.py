@@ -67,8 +67,9 @@ def check_largest():
     # Four passes along the equator, from 60 km west to 60 km east and back, a meter at a time.
     track = "".join(fix(s, abs(s % 240_000 - 120_000) - 60_000, 0, 0.5) for s in range(480_001))
     land, verdict, _, survey = totals(inspect(zones + track + "end\n"))
-    assert survey == {"meters": 480_000, "fixes": 480_001, "skipped": 0, "gaps": 0}, survey
-    assert land == {"permit": 240_000, "outside": 80_000, "buffer": 160_000, "protected": 0}, land
+    # The three fixes at each turn are within 0.5 m of one spot, so its 2 m are a stand.
+    assert survey == {"meters": 479_994, "fixes": 480_001, "skipped": 0, "gaps": 0}, survey
+    assert land == {"permit": 240_000, "outside": 79_994, "buffer": 160_000, "protected": 0}, land
     assert verdict["allowed"] == 240_000, verdict
 
     too_many_zones = SQUARE * 50_001
