@@ -161,3 +161,67 @@ test "a poor first fix doesn't hide the walk after it" {
     totals == "total survey meters={meters} fixes=101 skipped=0 gaps=0"
   }
 }
+
+// The walk, with fixes 100 to `last_wild` put 5.5 km to the north.
+fn glitch(last: Int, last_wild: Int) -> List<Text> {
+  var fixes = walk(last)
+  for i in 100..=last_wild { fixes[i] = fix_at(i, "0.05,{longitude(500 + i)}") }
+  fixes
+}
+
+fn jumps(first_line: Int, last_line: Int) -> List<Text> {
+  List.filled_by(last_line - first_line + 1, i => "skip line={first_line + i} reason=jump")
+}
+
+const before_glitch =
+  "stretch start=0 meters=110 entry=0.0000000,11.0050000 land=permit:A verdict=allowed"
+
+test "a glitch of three seconds is skipped, and accuses nobody" {
+  expect report_on(glitch(200, 102))
+    == jumps(102, 104) + [
+      before_glitch,
+      "gap from=0.0000000,11.0059900 to=0.0000000,11.0060300",
+      "stretch start=110 meters=108 entry=0.0000000,11.0060300 land=permit:A verdict=allowed",
+      "total land permit=218 outside=0 buffer=0 protected=0",
+      "total verdict allowed=218 uncertain=0 violation=0",
+      "total breach outside=0 buffer=0 protected=0",
+      "total survey meters=218 fixes=201 skipped=3 gaps=1",
+    ]
+}
+
+test "a glitch of 59 seconds is skipped" {
+  expect report_on(glitch(200, 159))
+    == jumps(102, 161) + [
+      before_glitch,
+      "gap from=0.0000000,11.0059900 to=0.0000000,11.0066000",
+      "stretch start=110 meters=45 entry=0.0000000,11.0066000 land=permit:A verdict=allowed",
+      "total land permit=155 outside=0 buffer=0 protected=0",
+      "total verdict allowed=155 uncertain=0 violation=0",
+      "total breach outside=0 buffer=0 protected=0",
+      "total survey meters=155 fixes=201 skipped=60 gaps=1",
+    ]
+}
+
+test "after 60 seconds the road resumes, from the first fix after the jump" {
+  expect report_on(glitch(160, 160)) == [
+    before_glitch,
+    "gap from=0.0000000,11.0059900 to=0.0500000,11.0060000",
+    "stretch start=110 meters=67 entry=0.0500000,11.0060000 land=outside verdict=violation"
+      + " breach=outside",
+    "total land permit=110 outside=67 buffer=0 protected=0",
+    "total verdict allowed=110 uncertain=0 violation=67",
+    "total breach outside=67 buffer=0 protected=0",
+    "total survey meters=177 fixes=161 skipped=0 gaps=1",
+  ]
+}
+
+test "a glitch that's cut short by `end` or `break` is skipped" {
+  expect report_on(glitch(159, 159) + [each("", "break\n")])
+    == jumps(102, 161) + [
+      before_glitch,
+      "total land permit=110 outside=0 buffer=0 protected=0",
+      "total verdict allowed=110 uncertain=0 violation=0",
+      "total breach outside=0 buffer=0 protected=0",
+      "total survey meters=110 fixes=160 skipped=60 gaps=0",
+    ]
+}
