@@ -242,3 +242,29 @@ test "each of many stands along a road is held to twice its accuracy" (
 
   expect outing.measure() <= F64(min(stops.size, 10)) * (10.0 + 40.0) + rounding
 }
+
+type Interval = Int where 1 <= it <= 20
+type GlitchSeconds = Int where 0 <= it < 60
+type Meters = Int where 1000 <= it <= 9000
+
+// Each glitch is how many good fixes come before it, how long it lasts, and how far north it is.
+test "no glitch of less than a minute is taken for road" (
+  interval: Interval,
+  glitches: List<(Steps, GlitchSeconds, Meters)>,
+  good_at_end: Steps,
+) {
+  var norths: List<Int> = [0, 0]
+  for (good, seconds, north) in glitches.first_items(3) {
+    norths += List.filled(good + 3, 0) + List.filled(seconds / interval + 1, north)
+  }
+
+  norths += List.filled(good_at_end, 0)
+
+  // The inspector paces inside the permit.
+  lines =
+    story(List.filled_by(norths.size, i => (i * interval, (i % 100 - 50).abs(), norths[i], 5)))
+  expect lines.all(line => line.starts_with("allowed") or line.starts_with("skip") or line == "gap")
+  for index, north in norths {
+    if north != 0 { expect lines.has("skip {index + 1}") }
+  }
+}

@@ -29,12 +29,29 @@ pub type Track {
   held: List<Numbered> = [],
 }
   claim every i in 1..@held.size { is_possible(@limits, @held[i - 1].fix, @held[i].fix) }
+  // A run isn't kept waiting once it's road.
+  claim if @held.size > 0 {
+    not is_road(@limits, @road_end, @held[0].fix, @held[@held.size - 1].fix, @held.size)
+  }
+
+spec fn is_out_of_reach(limits: Limits, from: Fix, to: Fix) -> Bool {
+  elapsed = to.time - from.time
+  reach = limits.speed_kmh / 3.6 * elapsed.float_seconds() + from.accuracy + to.accuracy
+  geo.meters_between(from.point, to.point) > reach
+}
 
 // Time runs forward with no long pause, and the distance is within reach.
 spec fn is_possible(limits: Limits, from: Fix, to: Fix) -> Bool {
-  elapsed = to.time - from.time
-  reach = limits.speed_kmh / 3.6 * elapsed.float_seconds() + from.accuracy + to.accuracy
-  0s < elapsed <= limits.pause and not (geo.meters_between(from.point, to.point) > reach)
+  0s < to.time - from.time <= limits.pause and not is_out_of_reach(limits, from, to)
+}
+
+// Whether a run of `size` agreeing fixes, from `first` to `last`, is to be believed.
+spec fn is_road(limits: Limits, road_end: Numbered?, first: Fix, last: Fix, size: Int) -> Bool {
+  match road_end {
+    none => size >= 2
+    some(end) if is_out_of_reach(limits, end.fix, first) => size >= 3 and last.time - first.time >= 60s
+    some(_) => size >= 3
+  }
 }
 
 pub fn new(limits: Limits) -> Track { Track { limits } }
@@ -58,6 +75,15 @@ fn Limits.joins(self, from: Numbered, to: Numbered) -> Bool {
 pub fn Track.add(edit self, fix: Fix) -> List<Step> {
   claim every step in result {
     if step is :walk(from, to) { is_possible(@limits, from, to) }
+  }
+
+  // The road only starts with a run that's to be believed, and then from the run's first fix.
+  claim every step in result {
+    if step is :start(first) {
+      is_road(@limits, old @road_end, first, fix, result.size)
+        and @held.is_empty()
+        and identical(first, (old @held)[0].fix)
+    }
   }
 
   claim identical(@limits, old @limits)
