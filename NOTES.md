@@ -12,8 +12,12 @@
   of one spot. So a right angle can lose a little over one accuracy of length, and a turn back four.
 - **How much of a leg that enters or leaves a stand is the stand's?** Here at most one leg has both
   ends in a stand, and the survey is no longer than the track's other steps plus twice the stand's
-  worst accuracy. Several stands within about five accuracies of each other each meet that, but
+  worst accuracy. Several stands within about six accuracies of each other each meet that, but
   together they can add a little more than the sum of their limits.
+- **Is it a glitch if the receiver slides back, with no second jump?** Here it isn't. Its fixes agree
+  with the good ones after them, so once that run has lasted a minute, all of it is road.
+- **Does one wild or late fix stop a run that's waiting out its minute?** Here it does. The run so far
+  is skipped, and the next one needs a minute of its own if it begins with a jump.
 - **Is a road that's walked twice counted twice?** Here it is, since the totals are of the surveyed
   length.
 - **Should maps or reports be kept?** Here they aren't. Each connection is one inspection, and
@@ -32,6 +36,8 @@
    aren't skipped, and it leaves no gap.
 8. A straight walk keeps its whole length, and so does each step that's longer than its two fixes'
    accuracies together. A poor fix doesn't hide the walking that good ones show.
+9. A glitch that jumps off the road for less than a minute, to where nobody could have been, accuses
+   nobody.
 
 ## Other rules that a user would notice
 
@@ -42,8 +48,10 @@
   that's walked in small steps is reported about three legs after it ends.
 - A leg's accuracy is the worst of its fixes', plus the farthest that one of them lies to its side.
   Of 200 fixes or more, only the outermost in 32 directions count toward that distance.
-- A road begins with two fixes that can be joined. After a jump or a pause it resumes once three
-  agree, and fewer than that are skipped.
+- A road begins with two fixes that can be joined. After a pause or skipped fixes it resumes once
+  three agree, and if the first is a jump from the road's end, once they've also lasted 60 seconds.
+- A run that stops sooner, also at `break` or `end`, is skipped. Each fix is a `jump` if it's out of
+  reach of the road's end by its own time, and otherwise `isolated`.
 - The road is joined across one or two skipped fixes. More than that leave a gap.
 - A fix is out of order if its time is the previous fix's, or isn't after the road's end. A repeated
   time doesn't count toward a gap, and `break` lets time start again.

@@ -5,6 +5,9 @@ import ./geo { Point }
 // the road went, and a straight line could cut through land that the road goes around.
 const max_bridged = 2
 
+// Fixes that jump off the road are taken for a glitch until they've agreed for this long.
+const min_run_after_jump = 60s
+
 // `line` is where the client sent it, and `accuracy` is in meters.
 pub data Fix { line: Size, time: Moment, point: Point, accuracy: F64 }
 
@@ -49,7 +52,8 @@ spec fn is_possible(limits: Limits, from: Fix, to: Fix) -> Bool {
 spec fn is_road(limits: Limits, road_end: Numbered?, first: Fix, last: Fix, size: Int) -> Bool {
   match road_end {
     none => size >= 2
-    some(end) if is_out_of_reach(limits, end.fix, first) => size >= 3 and last.time - first.time >= 60s
+    some(end) if is_out_of_reach(limits, end.fix, first) =>
+      size >= 3 and last.time - first.time >= 60s
     some(_) => size >= 3
   }
 }
@@ -61,6 +65,10 @@ pub fn new(limits: Limits) -> Track { Track { limits } }
 fn Limits.is_jump(self, from: Fix, to: Fix) -> Bool {
   reach = @speed_kmh / 3.6 * (to.time - from.time).float_seconds()
   geo.meters_between(from.point, to.point) > reach + from.accuracy + to.accuracy
+}
+
+fn Limits.jumps_off(self, road_end: Numbered?, fix: Fix) -> Bool {
+  road_end is some(end) and @is_jump(end.fix, fix)
 }
 
 fn Limits.can_walk(self, from: Fix, to: Fix) -> Bool {
@@ -109,8 +117,9 @@ pub fn Track.add(edit self, fix: Fix) -> List<Step> {
   @hold(next)
 }
 
-// The road moves to the held fixes once they outnumber any glitch that could be bridged. If there's
-// no road to contradict them, two are enough.
+// The road moves to the held fixes once they outnumber any glitch that could be bridged, and, if
+// they begin with a jump, outlast a glitch too. If there's no road to contradict them, two are
+// enough.
 fn Track.hold(edit self, next: Numbered) -> List<Step> {
   if @held.last() is some(last) and not @limits.joins(last, next) {
     skips = @skip_held()
@@ -122,7 +131,11 @@ fn Track.hold(edit self, next: Numbered) -> List<Step> {
   needed = if @road_end is none { 2 } else { max_bridged + 1 }
   if @held.size < needed { return [] }
 
-  var steps: List<Step> = [:start(@held[0].fix)]
+  first = @held[0].fix
+  is_brief = next.fix.time - first.time < min_run_after_jump
+  if is_brief and @limits.jumps_off(@road_end, first) { return [] }
+
+  var steps: List<Step> = [:start(first)]
   for i in 1..@held.size { steps.push(:walk(@held[i - 1].fix, @held[i].fix)) }
   @held.clear()
   @road_end = next
@@ -132,7 +145,7 @@ fn Track.hold(edit self, next: Numbered) -> List<Step> {
 fn Track.skip_held(edit self) -> List<Step> {
   var skips = List<Step>()
   for held in @held {
-    is_jump = @road_end is some(end) and @limits.is_jump(end.fix, held.fix)
+    is_jump = @limits.jumps_off(@road_end, held.fix)
     skips.push(:skip(held.fix, if is_jump { :jump } else { :isolated }))
   }
 

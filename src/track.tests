@@ -31,9 +31,30 @@ test "a wild first or last fix is skipped" {
     == "isolated 1, start 2, 2-3, jump 4"
 }
 
-test "the road resumes where three fixes agree, and the jump isn't road" {
-  expect story([(0, 0, 5), (1, 1, 5), (2, 900, 5), (3, 901, 5), (4, 902, 5), (5, 903, 5)])
+test "the road resumes where three fixes agree for a minute, and the jump isn't road" {
+  expect story([(0, 0, 5), (1, 1, 5), (2, 900, 5), (3, 901, 5), (62, 902, 5), (63, 903, 5)])
     == "start 1, 1-2, start 3, 3-4, 4-5, 5-6"
+  expect story([(0, 0, 5), (1, 1, 5), (2, 900, 5), (3, 901, 5), (4, 902, 5), (61, 903, 5)])
+    == "start 1, 1-2, jump 3, jump 4, jump 5, jump 6"
+  expect story([(0, 0, 5), (1, 1, 5), (2, 900, 5), (99, 901, 5)]) == "start 1, 1-2, jump 3, jump 4"
+}
+
+test "a short run's fixes are jumps only while they're out of reach of the road" {
+  expect story([(0, 0, 5), (1, 1, 5), (2, 90, 5), (3, 90, 5), (4, 90, 5), (30, 90, 5)])
+    == "start 1, 1-2, jump 3, jump 4, jump 5, isolated 6"
+}
+
+test "a jump after a pause has to last a minute too" {
+  expect story([(0, 0, 5), (1, 1, 5), (400, 9000, 5), (401, 9000, 5), (402, 9000, 5)])
+    == "start 1, 1-2, jump 3, jump 4, jump 5"
+}
+
+test "a run goes on across an inaccurate fix, and starts again after a wild one" {
+  run = [(0, 0, 5), (1, 1, 5), (2, 900, 5), (30, 901, 5)]
+  expect story(run + [(31, 901, 200), (62, 902, 5)])
+    == "start 1, 1-2, inaccurate 5, start 3, 3-4, 4-6"
+  expect story(run + [(31, 5000, 5), (62, 902, 5)])
+    == "start 1, 1-2, jump 3, jump 4, jump 5, jump 6"
 }
 
 test "both accuracies count toward what's possible" {
