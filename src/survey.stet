@@ -63,7 +63,7 @@ fn Survey.follow(edit self, steps: [Step]) -> List<Event> {
       :start(fix) => @start_road(fix, edit events)
       :walk(_, to) => {
         edit current = @pen else panic("a road starts before it's walked")
-        for stroke in current.add(to) { @measure(stroke, edit events) }
+        @measure(current.add(to), edit events)
       }
     }
   }
@@ -82,18 +82,18 @@ fn Survey.start_road(edit self, fix: Fix, edit events: List<Event>) {
 }
 
 fn Survey.end_road(edit self, edit events: List<Event>) {
-  strokes: List<Stroke> = if edit @pen is some(current) { current.catch_up() } else { [] }
-  for stroke in strokes { @measure(stroke, edit events) }
+  if edit @pen is some(current) { @measure(current.catch_up(), edit events) }
   if @ledger.close() is some(stretch) { events.push(:stretch(stretch)) }
 }
 
-fn Survey.measure(edit self, stroke: Stroke, edit events: List<Event>) {
+fn Survey.measure(edit self, strokes: [Stroke], edit events: List<Event>) {
   claim @ledger.totals.surveyed - meters_in(events)
     == old (@ledger.totals.surveyed - meters_in(events))
 
-  Stroke { leg, accuracy } = stroke
-  for Piece { span, label } in @atlas.value.cut(leg, accuracy) {
-    closed = @ledger.add(label, leg.point_at(span.from), span.to - span.from)
-    if closed is some(stretch) { events.push(:stretch(stretch)) }
+  for Stroke { leg, accuracy } in strokes {
+    for Piece { span, label } in @atlas.value.cut(leg, accuracy) {
+      closed = @ledger.add(label, leg.point_at(span.from), span.to - span.from)
+      if closed is some(stretch) { events.push(:stretch(stretch)) }
+    }
   }
 }
