@@ -96,6 +96,25 @@ def check_long_replies():
     assert sum("land=buffer" in line for line in report) == 50_000
 
 
+def check_long_stand():
+    """Four days at one spot outside the permit, with no two fixes the same, and the ends 8 m apart."""
+    turns = [*range(350_000), math.pi]
+    track = "".join(fix(s, 4 * math.cos(a) - 500, 4 * math.sin(a), 5) for s, a in enumerate(turns))
+    survey = totals(inspect(SQUARE + track + "end\n"))[3]
+    assert survey == {"meters": 8, "fixes": 350_001, "skipped": 0, "gaps": 0}, survey
+
+
+def check_dense_glitch():
+    """A fix every millisecond, for all but the last of the minute that would make it road."""
+    road = fix(0, 10, 0, 5) + fix(59, 30, 0, 5)
+    glitch = "".join(
+        fix(60 + ms // 1000, -5000, 0, 5).replace("Z", f".{ms % 1000:03}Z") for ms in range(60_000)
+    )
+    report = inspect(SQUARE + road + glitch + "end\n")
+    assert report[:60_000] == [f"skip line={4 + k} reason=jump" for k in range(60_000)]
+    assert totals(report)[3] == {"meters": 20, "fixes": 60_002, "skipped": 60_000, "gaps": 0}
+
+
 def check_unfinished_track():
     report = inspect(SQUARE + fix(0, 10, 0, 5) + fix(10, 20, 0, 5))
     assert report == ["error: the input stopped before a whole `end` line"], report
@@ -120,6 +139,8 @@ try:
         check_largest,
         check_unread_replies,
         check_long_replies,
+        check_long_stand,
+        check_dense_glitch,
     ):
         began = time.monotonic()
         check()
