@@ -8,16 +8,17 @@
   is cut again where it passes the accuracy, and the margin is reported as uncertain.
 - **What makes a jump impossible?** Here it's more than 20 km/h, after allowing for both fixes'
   accuracies. A client can change that speed.
-- **Is a sharp turn in small steps a stand?** Here it is, since its fixes are within their accuracies
-  of one spot. So a right angle can lose a little over one accuracy of length, and a turn back four.
+- **Is a sharp turn in small steps a stand?** Here it is, since its fixes are within their
+  accuracies of one spot. So a right angle can lose a little over one accuracy of length, and a turn
+  back four.
 - **How much of a leg that enters or leaves a stand is the stand's?** Here at most one leg has both
   ends in a stand, and the survey is no longer than the track's other steps plus twice the stand's
   worst accuracy. Several stands within about six accuracies of each other each meet that, but
   together they can add a little more than the sum of their limits.
-- **Is it a glitch if the receiver slides back, with no second jump?** Here it isn't. Its fixes agree
-  with the good ones after them, so once that run has lasted a minute, all of it is road.
-- **Does one wild or late fix stop a run that's waiting out its minute?** Here it does. The run so far
-  is skipped, and the next one needs a minute of its own if it begins with a jump.
+- **Is it a glitch if the receiver slides back, with no second jump?** Here it isn't. Its fixes
+  agree with the good ones after them, so once that run has lasted a minute, all of it is road.
+- **Does one wild or late fix stop a run that's waiting out its minute?** Here it does. The run so
+  far is skipped, and the next one needs a minute of its own if it begins with a jump.
 - **Is a road that's walked twice counted twice?** Here it is, since the totals are of the surveyed
   length.
 - **Should maps or reports be kept?** Here they aren't. Each connection is one inspection, and
