@@ -64,6 +64,16 @@ pub fn Leg.point_at(self, millimeters: Int) -> Point {
   }
 }
 
+// Returns the leg moved so many meters to its left, in the same frame.
+pub fn Leg.shifted(self, meters: F64) -> Leg {
+  degrees = @direction.perpendicular().scale(meters).over(@scale)
+  Leg { ..self, from: @from.moved(degrees), to: @to.moved(degrees) }
+}
+
+fn Point.moved(self, degrees: Vec2<F64>) -> Point {
+  Point { latitude: @latitude + degrees.y, longitude: @longitude + degrees.x }
+}
+
 fn Leg.locate(self, point: Point) -> Vec2<F64> {
   offset = point.offset_from(@from, @scale)
   vec2(@direction.dot(offset), @direction.cross(offset))
@@ -128,6 +138,13 @@ pub fn Bounds.center(self) -> Point {
     latitude: (@southwest.latitude + @northeast.latitude) / 2.0,
     longitude: (@southwest.longitude + @northeast.longitude) / 2.0,
   }
+}
+
+// Returns true if the bounds meet the line that runs due east from `from` to the longitude `east`.
+pub fn Bounds.meets_parallel(self, from: Point, east: F64) -> Bool {
+  @southwest.latitude <= from.latitude <= @northeast.latitude
+    and from.longitude <= @northeast.longitude
+    and @southwest.longitude <= east
 }
 
 // Returns the center and the half size of a rectangle in the leg's frame that holds the bounds,

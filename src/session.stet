@@ -2,6 +2,7 @@
 import ./atlas { Kind, Zone }
 import ./command { Refusal, Setting, max_points }
 import ./geo { Point }
+import ./outline
 import ./report
 import ./shape
 import ./survey { Survey }
@@ -83,7 +84,7 @@ fn Session.add_zone(edit self, name: Str, kind: Kind, lines: [List<Point>]) {
   }
 
   // Corners in the wrong order would put land on the wrong side of the boundary.
-  if kind is not :stream(_) and drawn.self_crossing() is some(point) {
+  if kind is not :stream(_) and outline.crossing(drawn) is some(point) {
     fail Refusal { reason: "the outline crosses itself at {report.point_text(point)}" }
   }
 

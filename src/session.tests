@@ -99,6 +99,12 @@ test "an outline that crosses itself is refused" {
   expect answer("permit A -1,10 -1,12 1,12 1,10 / 0,11 0,13 0.5,11").starts_with("error line 1")
 }
 
+test "an outline that crosses itself at a corner is refused" {
+  corners = each("-1,10 -1,12 0,11 1,10 1,12", "-1,10 -1,12 0,11 1,10 1,12 0,11")
+  expect answer(each("permit", "protected") + " A {corners}\nend")
+    == "error line 1: the outline crosses itself at 0.0000000,11.0000000\n"
+}
+
 test "rings may touch, and a stream may cross itself" {
   expect answer("permit A -1,10 -1,12 1,12 1,10 / 0,11 0,12.000001 0.5,11") == ""
   expect answer("stream S 30 -1,10 1,12 -1,12 1,10") == ""

@@ -3,19 +3,18 @@ import ./bounds_tree { BoundsTree }
 import ./geo { Bounds, Leg, Point }
 import ./spans { Span }
 
-// A corner that was rounded to six decimal places can poke about this many meters through an edge
-// that it's meant to touch.
-const touching = 0.2
+// `line` is the index of the ring or the branch that it's part of.
+pub data Edge { start: Point, end: Point, line: Size }
 
-data Edge { start: Point, end: Point }
-
-pub type Shape { edges: List<Edge>, index: BoundsTree }
+pub type Shape { pub readonly edges: List<Edge>, pub readonly index: BoundsTree }
 
 // Joins the points of each line in order. There has to be at least one edge.
 pub fn of_lines(lines: [List<Point>]) -> Shape {
   var edges = List<Edge>()
-  for line in lines {
-    for i in 1..line.size { edges.push(Edge { start: line[i - 1], end: line[i] }) }
+  for line, points in lines {
+    for i in 1..points.size {
+      edges.push(Edge { start: points[i - 1], end: points[i], line })
+    }
   }
 
   index = bounds_tree.new(edges.map(edge => edge.start.bounds().union(edge.end.bounds())))
@@ -41,19 +40,4 @@ pub fn Shape.inside(self, leg: Leg) -> List<Span> {
   crossings = in_line.filter_map(i => leg.crossing(@edges[i].start, @edges[i].end))
   if crossings.size % 2 != 0 { panic("a line leaves a ring as often as it enters") }
   crossings.sorted_by(x => x).chunks(2).map(pair => geo.span_between(pair[0], pair[1]))
-}
-
-// Returns a point where one edge passes through another. Edges that only touch don't count.
-pub fn Shape.self_crossing(self) -> Point? {
-  for edge in @edges {
-    leg = geo.leg_between(edge.start, edge.end) else continue
-    for i in @index.find(bounds => leg.may_reach(bounds, 0.0)) {
-      other = @edges[i]
-      if min(leg.meters_aside(other.start), leg.meters_aside(other.end)) <= touching { continue }
-      at = leg.crossing(other.start, other.end) else continue
-      if touching < at < leg.meters - touching { return leg.point_at(geo.to_millimeters(at)) }
-    }
-  }
-
-  none
 }

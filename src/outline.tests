@@ -1,0 +1,69 @@
+// Each corner is its meters east and north of a spot in the south of Gabon, roughly.
+type Corners = List<(F64, F64)>
+
+fn outline_of(rings: [Corners]) -> Shape {
+  shape.of_rings(rings.map(ring => ring.map(((east, north)) => {
+    Point { latitude: -3.9 + north / 110_579.0, longitude: 11.0 + east / 111_063.0 }
+  })))
+}
+
+// Reads rings such as "0,0 9,0 9,9 / 5,1 8,1 8,4".
+fn read_rings(text: Str) -> List<Corners> {
+  text.split('/').map(ring => ring.words().map(word => {
+    (east, north) = word.cut(',')
+    (east.to_float() else panic("a number"), north?.to_float() else panic("a number"))
+  }))
+}
+
+// The same ring, from another corner and perhaps the other way around.
+fn restarted(ring: Corners, start: Int, is_reversed: Bool) -> Corners {
+  turned = List.filled_by(ring.size, i => ring[(start + i) % ring.size])
+  if is_reversed { turned.reversed() } else { turned }
+}
+
+// The same ring, with each edge in so many parts.
+fn divided(ring: Corners, parts: Int) -> Corners {
+  List.filled_by(ring.size * parts, i => {
+    (a, b) = (ring[i / parts], ring[(i / parts + 1) % ring.size])
+    share = F64(i % parts) / F64(parts)
+    (a.0 + (b.0 - a.0) * share, a.1 + (b.1 - a.1) * share)
+  })
+}
+
+// Tries each of several ways to write the same outline. In the last, its corners are centimeters
+// apart.
+fn verdict(text: Str) -> Text {
+  (start, is_reversed, parts) = each((0, false, 1), (1, true, 1), (2, false, 2), (3, true, 97))
+  rings = read_rings(text).map(ring => divided(restarted(ring, start, is_reversed), parts))
+  if crossing(outline_of(rings)) is none { "sound" } else { "crossing" }
+}
+
+test "a ring that crosses itself is found, however the edges meet" {
+  ring = each(
+    "0,0 8,0 0,8 8,8",                  // in their middles
+    "0,0 8,0 4,4 0,8 8,8",              // at a corner of one
+    "0,0 8,0 4,4 0,8 8,8 4,4",          // at a corner of both
+    "0,0 8,0 4,4 4,4 0,8 8,8",          // at a repeated corner
+    "0,0 8,0 4.1,4 0,8 8,8",            // just beside a corner
+    "0,0 8,0 4,3 4,5 0,8 8,8 4,5 4,3",  // along a shared edge
+    "0,0 90,1 90,0 0,1",                // at a shallow angle
+    "0,0 9,0 9,9 0,9 0,0 6,3 3,6",      // into a loop of its own land
+    "0,0 8,0 8,8 0,8 0,0 8,0 8,8 0,8",  // all the way around again
+  )
+  expect verdict(ring) == "crossing"
+}
+
+test "a ring may touch itself" {
+  ring = each(
+    "0,0 8,0 8,8 0,8 0,0",                      // It ends with its first corner.
+    "0,0 8,0 4,4 8,8 0,8 4,4",                  // Two lobes meet at a corner.
+    "0,0 8,0 8,8 4,0 0,8",                      // A corner rests on an edge.
+    "0,0 8,0 8,8 4,-0.15 0,8",                  // It was rounded, and pokes through.
+    "0,0 9,0 9,9 0,9 0,0 3,6 6,3",              // A hole opens at a corner.
+    "0,0 9,0 9,9 0,9 0,0 3,3 3,6 6,6 6,3 3,3",  // A slit leads to a hole.
+    "0,0 8,0 8,8 12,12 8,8 0,8",                // It has a spike.
+  )
+  expect verdict(ring) == "sound"
+}
+
+expect verdict("0,0 8,0 8,8 4,-0.4 0,8") == "crossing"
