@@ -61,9 +61,9 @@
 - Each patch is judged by its own outline, and each buffer by the distance to its own stream. So
   road on the seam between two patches is uncertain.
 - Where zones of one kind overlap, the first by name is reported. Zones may share a name.
-- An outline is refused if a ring crosses itself by more than 20 cm, even at a corner or along a
-  shared edge, or if edges of two rings cross. Land is in it if it's inside an odd number of its
-  rings.
+- An outline is refused if a ring crosses itself or another by more than 20 cm, even at a corner or
+  along a shared edge, or if two rings never part by more than that. Rings may touch and share
+  edges. Land is in the outline if it's inside an odd number of its rings.
 - Stretches are rounded by their distance from the survey's start, so each is within a meter of its
   true length. A very short one is still listed, with 0 or 1 meters.
 - A skip is reported when it's known, which may be before the stretch that it fell in.

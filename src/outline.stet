@@ -11,26 +11,33 @@ import ./spans { Span }
 // that it's meant to touch.
 const touching = 0.2
 
-// Land is probed this far to each side of an edge, and only where no edge is within `clearance`.
-// So a sliver that's narrower than `touching` is passed over.
+// Land is probed only where no edge is within this many meters, so a sliver that's narrower than
+// `touching` is passed over.
 const clearance = touching / 2.0
-const probe_offset = clearance + 0.01
-const contact_radius = 2.0 * probe_offset
+
+// An edge that's farther than this from a leg can't get in the way of its probes.
+const contact_radius = 1.1 * touching
+
+pub type Damage = crossing(Point) | repeated_ring(Point)
 
 // Its edges are those from `first` to `last` of the outline's, and `east` is its greatest
 // longitude.
 data Ring { number: Size, first: Size, last: Size, east: F64 }
 
-// Another edge comes close to a leg, at this point of the leg.
-data Contact { ring: Size, point: Point }
+// Where a ring's edges lie, when they're clear of another ring that they meet at `contact`.
+data Sides { contact: Point, is_inside: Bool = false, is_outside: Bool = false }
 
-// Returns a point where the outline crosses itself. Edges that only touch don't count.
-pub fn crossing(outline: Shape) -> Point? {
-  for ring in rings_of(outline) {
-    if ring_crossing(outline, ring) is some(point) { return point }
+// Fails with the first Damage that it finds. Edges that only touch are none.
+pub fn inspect(outline: Shape) {
+  rings = rings_of(outline)
+  var followers = Set<(Int, Int)>()  // Each is a ring, and another that it never leaves.
+  for ring in rings {
+    for other, sides in walk_around(outline, rings, ring) {
+      if sides.is_inside or sides.is_outside { continue }
+      if followers.has((other, ring.number)) { fail Damage.repeated_ring(sides.contact) }
+      followers.add((ring.number, other))
+    }
   }
-
-  none
 }
 
 fn rings_of(outline: Shape) -> List<Ring> {
@@ -52,33 +59,47 @@ fn Ring.are_neighbors(self, a: Int, b: Int) -> Bool {
   @first <= low and high <= @last and (high - low <= 1 or high - low == @last - @first)
 }
 
-fn ring_crossing(outline: Shape, ring: Ring) -> Point? {
-  // A ring that doesn't cross itself winds once around its land, and the same way around all of it.
-  var direction = 0
+// Fails if the ring crosses itself or another. Returns how it lies beside each ring that it meets.
+fn walk_around(outline: Shape, rings: [Ring], ring: Ring) -> Map<Int, Sides> {
+  var met = Map<Int, Sides>(), direction = 0
   for at in ring.first..=ring.last {
     leg = geo.leg_between(outline.edges[at].start, outline.edges[at].end) else continue
     nearby = outline.index.find(bounds => leg.may_reach(bounds, contact_radius))
-    var contacts = List<Contact>()
-    for other in nearby {
-      if ring.are_neighbors(at, other) { continue }
-      edge = outline.edges[other]
-      point = contact_point(leg, edge) else continue
-      if clean_crossing(leg, edge) is some(crossed) { return crossed }
-      contacts.push(Contact { ring: edge.line, point })
-    }
+    if nearby.all(other => ring.are_neighbors(at, other)) { continue }
 
-    contact = contacts.first_where(each => each.ring == ring.number) else continue
-    own_edges = nearby.map(i => outline.edges[i]).filter(edge => edge.line == ring.number)
-    for offset in [probe_offset, -probe_offset] {
-      for spot in clear_spots(leg.shifted(offset), own_edges, clearance) {
-        turns = winding(outline, ring, spot)
-        if direction == 0 { direction = turns.sign() }
-        if turns != 0 and turns != direction { return contact.point }
+    for number, group in nearby.group_by(other => outline.edges[other].line) {
+      strangers = group.filter(other => not ring.are_neighbors(at, other))
+      contact = first_contact(leg, strangers.map(other => outline.edges[other])) else continue
+      edges = group.map(other => outline.edges[other])
+      if number == ring.number {
+        // A sound ring winds once around its land, and the same way around all of it.
+        for spot in spots_beside(leg, edges, clearance) {
+          turns = winding(outline, ring, spot)
+          if direction == 0 { direction = turns.sign() }
+          if turns != 0 and turns != direction { fail Damage.crossing(contact) }
+        }
+      } else {
+        edit sides = met.get_or_insert(number, Sides { contact })
+        for spot in clear_spots(leg, edges, touching) {
+          is_outside = winding(outline, rings[number], spot) == 0
+          if is_outside { sides.is_outside = true } else { sides.is_inside = true }
+        }
+
+        if sides.is_inside and sides.is_outside { fail Damage.crossing(contact) }
       }
     }
   }
 
-  none
+  met
+}
+
+// Returns a point of the leg that one of the edges comes close to. Fails if one plainly crosses it.
+fn first_contact(leg: Leg, edges: [Edge]) -> Point? {
+  for edge in edges {
+    if clean_crossing(leg, edge) is some(point) { fail Damage.crossing(point) }
+  }
+
+  edges.filter_map(edge => contact_point(leg, edge)).first()
 }
 
 // Returns the point of the leg around which the edge comes close to it, if it does.
@@ -101,6 +122,11 @@ fn clear_spots(leg: Leg, edges: [Edge], margin: F64) -> List<Point> {
   whole = Span { from: 0, to: geo.to_millimeters(leg.meters) }
   blocked = edges.filter_map(edge => leg.span_near(edge.start, edge.end, margin))
   spans.without([whole], blocked).map(span => leg.point_at((span.from + span.to) / 2))
+}
+
+// Returns spots on both sides of the leg, that are just over `margin` meters from it.
+fn spots_beside(leg: Leg, edges: [Edge], margin: F64) -> List<Point> {
+  [1.1, -1.1].flat_map(side => clear_spots(leg.shifted(side * margin), edges, margin))
 }
 
 // Returns how many times the ring goes around the spot counterclockwise, from the edges due east.

@@ -35,7 +35,18 @@ fn divided(ring: Corners, parts: Int) -> Corners {
 fn verdict(text: Str) -> Text {
   (start, is_reversed, parts) = each((0, false, 1), (1, true, 1), (2, false, 2), (3, true, 97))
   rings = read_rings(text).map(ring => divided(restarted(ring, start, is_reversed), parts))
-  if crossing(outline_of(rings)) is none { "sound" } else { "crossing" }
+  verdict_on(rings)
+}
+
+fn verdict_on(rings: [Corners]) -> Text {
+  inspect(outline_of(rings)) catch damage {
+    return match damage {
+      :crossing(_) => "crossing"
+      :repeated_ring(_) => "repeated"
+    }
+  }
+
+  "sound"
 }
 
 test "a ring that crosses itself is found, however the edges meet" {
@@ -67,3 +78,41 @@ test "a ring may touch itself" {
 }
 
 expect verdict("0,0 8,0 8,8 4,-0.4 0,8") == "crossing"
+
+const square = "0,0 8,0 8,8 0,8"
+
+// Tries the square before the ring, and after it.
+fn verdict_with_square(ring: Str) -> Text {
+  verdict(each("{square} / {ring}", "{ring} / {square}"))
+}
+
+test "rings that overlap are found, however their edges meet" {
+  ring = each(
+    "4,4 12,4 12,12 4,12",  // in their middles
+    "4,0 12,0 12,8 4,8",    // along shared edges
+    "4,4 8,2 12,4 8,6",     // at corners of one
+    "4,4 8,0 12,4 8,8",     // at corners of both
+    "2,2 8.4,4 2,6",        // by a little more than rounding explains
+  )
+  expect verdict_with_square(ring) == "crossing"
+}
+
+test "a ring that's given twice is found, however it's written" {
+  ring = each(square, "8,8 8,0 0,0 0,8", "0,0 3,0 8,0 8,8 0,8 0,0", "0.1,0 8,-0.1 8.1,8.1 0,7.9")
+  expect verdict_with_square(ring) == "repeated"
+  expect verdict_with_square("20,0 28,0 28,8 / {ring}") == "repeated"
+}
+
+test "rings may touch each other, from inside or outside" {
+  ring = each(
+    "8,8 12,8 12,12",                 // a part at a corner
+    "8,0 16,0 16,8 8,8",              // a part along a whole edge
+    "7.9,2 16,2 16,6 8.1,6",          // a part along some of an edge, rounded
+    "0,0 6,3 3,6",                    // a hole at a corner
+    "4,0 8,4 4,8 0,4",                // a hole that touches every edge
+    "0,0 4,0 4,8 0,8",                // a hole along three edges
+    "2,0 6,0 4,0.1",                  // a sliver along an edge
+    "2,2 6,2 6,6 2,6 / 2,2 5,3 3,5",  // an island in a hole
+  )
+  expect verdict_with_square(ring) == "sound"
+}

@@ -2,6 +2,7 @@
 import ./geo { Point }
 import ./label { Place, Verdict }
 import ./ledger { Totals }
+import ./outline { Damage }
 import ./survey { Counts, Event }
 
 // Seven places are about a centimeter.
@@ -10,7 +11,14 @@ fn degrees(angle: F64) -> Text {
   if text == "-0.0000000" { "0.0000000" } else { text }
 }
 
-pub fn point_text(point: Point) -> Text { "{degrees(point.latitude)},{degrees(point.longitude)}" }
+fn point_text(point: Point) -> Text { "{degrees(point.latitude)},{degrees(point.longitude)}" }
+
+pub fn damage_text(damage: Damage) -> Text {
+  match damage {
+    :crossing(point) => "the outline crosses itself at {point_text(point)}"
+    :repeated_ring(point) => "the outline has the same ring twice, at {point_text(point)}"
+  }
+}
 
 fn place_text(place: Place) -> Text {
   if place.land == :outside { "outside" } else { "{place.land.name}:{place.name}" }

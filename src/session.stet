@@ -83,9 +83,8 @@ fn Session.add_zone(edit self, name: Str, kind: Kind, lines: [List<Point>]) {
     :stream(_) => shape.of_lines(lines)
   }
 
-  // Corners in the wrong order would put land on the wrong side of the boundary.
-  if kind is not :stream(_) and outline.crossing(drawn) is some(point) {
-    fail Refusal { reason: "the outline crosses itself at {report.point_text(point)}" }
+  if kind is not :stream(_) {
+    outline.inspect(drawn) catch damage { fail Refusal { reason: report.damage_text(damage) } }
   }
 
   @zones.push(Frozen.of(Zone { name, kind, shape: drawn }))

@@ -105,6 +105,12 @@ test "an outline that crosses itself at a corner is refused" {
     == "error line 1: the outline crosses itself at 0.0000000,11.0000000\n"
 }
 
+test "a ring that's given twice is refused" {
+  ring = "-1,10 -1,12 1,12 1,10"
+  expect answer("{each("permit", "protected")} A {ring} / {ring}\n{fix}end")
+    == "error line 1: the outline has the same ring twice, at -1.0000000,12.0000000\n"
+}
+
 test "rings may touch, and a stream may cross itself" {
   expect answer("permit A -1,10 -1,12 1,12 1,10 / 0,11 0,12.000001 0.5,11") == ""
   expect answer("stream S 30 -1,10 1,12 -1,12 1,10") == ""
