@@ -62,8 +62,8 @@
   road on the seam between two patches is uncertain.
 - Where zones of one kind overlap, the first by name is reported. Zones may share a name.
 - An outline is refused if a ring crosses itself or another by more than 20 cm, even at a corner or
-  along a shared edge, or if two rings never part by more than that. Rings may touch and share
-  edges. Land is in the outline if it's inside an odd number of its rings.
+  along a shared edge, if two rings never part by more than that, or if it has no land. Rings may
+  touch and share edges. Land is in the outline if it's inside an odd number of its rings.
 - Stretches are rounded by their distance from the survey's start, so each is within a meter of its
   true length. A very short one is still listed, with 0 or 1 meters.
 - A skip is reported when it's known, which may be before the stretch that it fell in.

@@ -18,7 +18,7 @@ const clearance = touching / 2.0
 // An edge that's farther than this from a leg can't get in the way of its probes.
 const contact_radius = 1.1 * touching
 
-pub type Damage = crossing(Point) | repeated_ring(Point)
+pub type Damage = crossing(Point) | repeated_ring(Point) | no_land
 
 // Its edges are those from `first` to `last` of the outline's, and `east` is its greatest
 // longitude.
@@ -38,6 +38,8 @@ pub fn inspect(outline: Shape) {
       followers.add((ring.number, other))
     }
   }
+
+  if not outline.edges.any(edge => has_land_beside(outline, edge)) { fail Damage.no_land }
 }
 
 fn rings_of(outline: Shape) -> List<Ring> {
@@ -91,6 +93,16 @@ fn walk_around(outline: Shape, rings: [Ring], ring: Ring) -> Map<Int, Sides> {
   }
 
   met
+}
+
+// Even a sliver counts here, since a patch may be very thin.
+fn has_land_beside(outline: Shape, edge: Edge) -> Bool {
+  leg = geo.leg_between(edge.start, edge.end) else return false
+  nearby = outline.index.find(bounds => leg.may_reach(bounds, contact_radius))
+  spots_beside(leg, nearby.map(other => outline.edges[other]), 0.001).any(spot => {
+    in_line = outline.index.find(bounds => bounds.meets_parallel(spot, F64.infinity()))
+    in_line.count(other => passing(outline.edges[other], spot) != 0) % 2 == 1
+  })
 }
 
 // Returns a point of the leg that one of the edges comes close to. Fails if one plainly crosses it.

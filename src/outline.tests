@@ -1,3 +1,6 @@
+import arrays
+import random
+
 // Each corner is its meters east and north of a spot in the south of Gabon, roughly.
 type Corners = List<(F64, F64)>
 
@@ -43,6 +46,7 @@ fn verdict_on(rings: [Corners]) -> Text {
     return match damage {
       :crossing(_) => "crossing"
       :repeated_ring(_) => "repeated"
+      :no_land => "no land"
     }
   }
 
@@ -115,4 +119,106 @@ test "rings may touch each other, from inside or outside" {
     "2,2 6,2 6,6 2,6 / 2,2 5,3 3,5",  // an island in a hole
   )
   expect verdict_with_square(ring) == "sound"
+}
+
+test "an outline has to have some land" {
+  rings = each(
+    "3,3 3,3 3,3",
+    "0,0 4,2 8,4",
+    "{square} 0,0 0,8 8,8 8,0",              // around, and back again
+    "{square} / 0,0 8,0 8,8 / 0,0 8,8 0,8",  // whole, and again in halves
+  )
+  expect verdict(rings) == "no land"
+}
+
+expect verdict(each("0,0 9,0 9,0.02 0,0.02", "0,0 4,2 8,4 / 20,0 28,0 28,8")) == "sound"
+
+// A plain model, for corners on a grid that's so coarse that most edges meet at corners or overlap.
+// Its numbers are whole, so it has no tolerances.
+data Node { x: Int, y: Int }
+
+// Positive if `spot` is to the left of the line from a to b.
+fn side(a: Node, b: Node, spot: Node) -> Int {
+  ((b.x - a.x) * (spot.y - a.y) - (b.y - a.y) * (spot.x - a.x)).sign()
+}
+
+fn edges_of(ring: [Node]) -> List<(Node, Node)> {
+  List.filled_by(ring.size, i => (ring[i], ring[(i + 1) % ring.size]))
+}
+
+fn turns_around(edges: [(Node, Node)], spot: Node) -> Int {
+  edges.count(((a, b)) => a.x < spot.x < b.x and side(a, b, spot) > 0)
+    - edges.count(((a, b)) => b.x < spot.x < a.x and side(a, b, spot) < 0)
+}
+
+// Judges the land at spots all over the grid, none of which is on a line between two corners.
+fn is_damaged(rings: [List<Node>]) -> Bool {
+  edges = rings.flat_map(ring => edges_of(ring))
+  has_crossing = edges.any(((a, b)) => edges.any(((c, d)) => {
+    side(a, b, c) * side(a, b, d) < 0 and side(c, d, a) * side(c, d, b) < 0
+  }))
+
+  if has_crossing { return true }
+
+  spots = List.filled_by(15 * 15, i => Node { x: i % 15 * 20 + 1, y: i / 15 * 20 + 8 })
+  turns = rings.map(ring => {
+    own = edges_of(ring)
+    spots.map(spot => turns_around(own, spot))
+  })
+
+  for i, own in turns {
+    if not own.all(n => 0 <= n <= 1) and not own.all(n => -1 <= n <= 0) { return true }
+    for other in turns[..i] {
+      seen = Set.of(List.filled_by(spots.size, k => (own[k] != 0, other[k] != 0)))
+
+      // Rings that share land have to be one inside the other, and not the same.
+      if seen.has((true, true)) and seen.has((true, false)) == seen.has((false, true)) {
+        return true
+      }
+    }
+  }
+
+  spots.all(spot => turns_around(edges, spot) % 2 == 0)
+}
+
+// True if two edges of the ring run together, or if it's just a point. Such a part has no land, so
+// it's harmless whether it's refused or not.
+fn has_spike(ring: [Node]) -> Bool {
+  edges = edges_of(ring).filter(((a, b)) => a != b)
+  for i, (a, b) in edges {
+    for (c, d) in edges[..i] {
+      [p, q, r, s] = arrays.map([a, b, c, d], node => node.x * 1000 + node.y)
+      overlaps = max(min(p, q), min(r, s)) < min(max(p, q), max(r, s))
+      if overlaps and side(a, b, c) == 0 and side(a, b, d) == 0 { return true }
+    }
+  }
+
+  edges.is_empty()
+}
+
+test "a drawn outline is refused just when a plain model finds it damaged" (seed: u32) {
+  var rng = random.new(seed)
+  for _ in 0..25 {
+    (count, most_corners, width) = ([(1, 8, 3), (2, 4, 3), (2, 4, 4), (3, 3, 3)])[rng.below(4)]
+    rings = List.filled_by(count, _ => List.filled_by(3 + rng.below(most_corners - 2), _ => {
+      Node { x: 100 * rng.below(width), y: 100 * rng.below(width) }
+    }))
+
+    found = verdict_on(rings.map(ring => ring.map(node => (F64(node.x), F64(node.y)))))
+    if is_damaged(rings) {
+      expect found != "sound"
+    } else if not rings.any(ring => has_spike(ring)) {
+      expect found == "sound"
+    }
+  }
+}
+
+type Extreme = Int where 0 <= it < 6
+
+test "an outline anywhere on Earth is judged without a panic" (corners: List<(Extreme, Extreme)>) {
+  shares = [-1.0, -0.999_999_99, 0.0, 1e-300, 1e-9, 1.0]
+  ring = corners.map(((a, b)) => Point { latitude: 90.0 * shares[a], longitude: 180.0 * shares[b] })
+  if ring.size >= 3 {
+    inspect(shape.of_rings([ring, ring[1..]])) catch _ {}
+  }
 }

@@ -17,6 +17,7 @@ pub fn damage_text(damage: Damage) -> Text {
   match damage {
     :crossing(point) => "the outline crosses itself at {point_text(point)}"
     :repeated_ring(point) => "the outline has the same ring twice, at {point_text(point)}"
+    :no_land => "the outline has no land in it"
   }
 }
 

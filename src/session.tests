@@ -111,6 +111,11 @@ test "a ring that's given twice is refused" {
     == "error line 1: the outline has the same ring twice, at -1.0000000,12.0000000\n"
 }
 
+test "an outline with no land in it is refused" {
+  expect answer("permit A -1,10 -1,12 1,12 -1,10 1,12 -1,12\n{fix}end")
+    == "error line 1: the outline has no land in it\n"
+}
+
 test "rings may touch, and a stream may cross itself" {
   expect answer("permit A -1,10 -1,12 1,12 1,10 / 0,11 0,12.000001 0.5,11") == ""
   expect answer("stream S 30 -1,10 1,12 -1,12 1,10") == ""
