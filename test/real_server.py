@@ -80,6 +80,26 @@ def check_largest():
     assert inspect(too_long) == ["error: a line is longer than 16777216 bytes"]
 
 
+def check_touching_rings():
+    """Outlines of nearly the most points, in which every edge has to be told from a crossing."""
+
+    def permit(rings):
+        text = " / ".join(" ".join(point(*corner) for corner in ring) for ring in rings)
+        return inspect(f"permit A {text}\n" + fix(0, 5, 15, 1) + fix(60, 105, 15, 1) + "end\n")
+
+    square = ((0, 0), (10, 0), (10, 10), (0, 10))
+    origins = ((10 * column, 10 * row) for column in range(353) for row in range(353))
+    tiles = [[(x + east, y + north) for east, north in square] for x, y in origins]
+    assert totals(permit(tiles))[1] == {"allowed": 100, "uncertain": 0, "violation": 0}
+
+    seam = [(k, 0.7 * k) for k in range(249_000)]
+    parts = [seam + [(0, 200_000)], seam + [(250_000, 0)]]
+    assert totals(permit(parts))[1] == {"allowed": 100, "uncertain": 0, "violation": 0}
+    assert permit([parts[0], parts[0]]) == [
+        "error line 1: the outline has the same ring twice, at 0.0000001,11.0000002"  # by its first corner
+    ]
+
+
 def check_unread_replies():
     """The report is far more than the sockets hold, and the client isn't reading it yet."""
     track = "".join(fix(10 * s, 20 if s % 2 else -20, 0, 5) for s in range(200_001))
@@ -137,6 +157,7 @@ try:
         check_unfinished_track,
         check_clients_at_once,
         check_largest,
+        check_touching_rings,
         check_unread_replies,
         check_long_replies,
         check_long_stand,
