@@ -5,10 +5,30 @@ pub data Span { from: Int, to: Int }
 
 pub fn Span.has(self, spot: Int) -> Bool { @from <= spot < @to }
 
-// Returns the same spots, as spans that are in order and don't touch.
+pub spec fn covers(spans: [Span], spot: Int) -> Bool {
+  any span in spans { span.from <= spot < span.to }
+}
+
+// They're in order, and none is empty or touches another.
+pub spec fn are_apart(spans: [Span]) -> Bool {
+  every i, span in spans {
+    span.from < span.to and every j in 0..i { spans[j].to < span.from }
+  }
+}
+
 pub fn merged(spans: [Span]) -> List<Span> {
+  claim every spot: Int { covers(result, spot) == covers(spans, spot) }
+  claim are_apart(result)
+
+  sorted = spans.sorted_by(each => each.from)
   var joined = List<Span>()
-  for span in spans.sorted_by(each => each.from) {
+  for at, span in sorted {
+    invariant are_apart(joined)
+    invariant every spot: Int { covers(joined, spot) == covers(sorted[..at], spot) }
+    invariant if joined.size > 0 {
+      at > 0 and joined[joined.size - 1].from <= sorted[at - 1].from
+    }
+
     if span.from >= span.to { continue }
     if edit joined.last() is some(last) and span.from <= last.to {
       last.to = max(last.to, span.to)
@@ -20,13 +40,30 @@ pub fn merged(spans: [Span]) -> List<Span> {
   joined
 }
 
-// Returns the spots of `kept` that aren't in `removed`.
 pub fn without(kept: [Span], removed: [Span]) -> List<Span> {
+  claim every spot: Int {
+    covers(result, spot) == (covers(kept, spot) and not covers(removed, spot))
+  }
+
   holes = merged(removed)
+  wholes = merged(kept)
   var left = List<Span>(), next = 0
-  for span in merged(kept) {
+  for at, span in wholes {
+    invariant 0 <= next <= holes.size
+    invariant if next > 0 { at > 0 and holes[next - 1].to <= wholes[at - 1].to }
+    invariant every spot: Int {
+      covers(left, spot) == (covers(wholes[..at], spot) and not covers(holes, spot))
+    }
+
     var from = span.from
     while next < holes.size and holes[next].from < span.to {
+      invariant 0 <= next <= holes.size and span.from <= from <= span.to
+      invariant if next > 0 { holes[next - 1].to <= from }
+      invariant every spot: Int {
+        covers(left, spot)
+          == ((covers(wholes[..at], spot) or span.from <= spot < from) and not covers(holes, spot))
+      }
+
       hole = holes[next]
       if from < hole.from { left.push(Span { from, to: hole.from }) }
       from = max(from, hole.to)
