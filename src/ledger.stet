@@ -19,12 +19,15 @@ pub data Totals {
   breaches: ByLand = ByLand {},  // the violations, by the land that they're certainly in
 }
 
-data Opening { label: Label, entry: Point }
+// A number in the report's totals, apart from the surveyed length.
+pub type Column = land(Land) | allowed | uncertain | violation | breach(Land)
+
+pub data Opening { label: Label, entry: Point }
 
 pub type Ledger {
   pub readonly millimeters: Size = 0,
   pub readonly totals: Totals = Totals {},  // of the stretches that have been closed
-  open: Opening? = none,
+  pub readonly open: Opening? = none,
 }
   claim adds_up(@totals)
   claim 0 <= @totals.surveyed <= nearest_meter(@millimeters)
@@ -44,6 +47,58 @@ pub spec fn adds_up(totals: Totals) -> Bool {
 
 pub spec fn meters_of(stretch: Stretch?) -> Int {
   if stretch is some(closed) { closed.meters } else { 0 }
+}
+
+spec fn part_of(lands: ByLand, land: Land) -> Int {
+  match land {
+    :permit => lands.permit
+    :outside => lands.outside
+    :buffer => lands.buffer
+    :protected => lands.protected
+  }
+}
+
+pub spec fn total_in(totals: Totals, column: Column) -> Int {
+  match column {
+    :land(land) => part_of(totals.land, land)
+    :allowed => totals.allowed
+    :uncertain => totals.uncertain
+    :violation => totals.violation
+    :breach(land) => part_of(totals.breaches, land)
+  }
+}
+
+pub spec fn belongs_in(label: Label, column: Column) -> Bool {
+  match column {
+    :land(land) => label.place.land == land
+    :allowed => label.verdict is :allowed
+    :uncertain => label.verdict is :uncertain
+    :violation => label.verdict is :violation(_)
+    :breach(land) => label.verdict is :violation(place) and place.land == land
+  }
+}
+
+// Each total grew by the stretch's meters if it's one of the stretch's own, and otherwise not at
+// all.
+spec fn is_counted(stretch: Stretch?, before: Totals, after: Totals) -> Bool {
+  every column: Column {
+    added = if stretch is some(closed) and belongs_in(closed.label, column) {
+      closed.meters
+    } else {
+      0
+    }
+
+    total_in(after, column) == total_in(before, column) + added
+  }
+}
+
+// The stretch has the label and the entry that it was opened with, and all the road since.
+spec fn closes(stretch: Stretch, before: Ledger) -> Bool {
+  before.open is some(open)
+    and stretch.label == open.label
+    and identical(stretch.entry, open.entry)
+    and stretch.start == before.totals.surveyed
+    and stretch.start + stretch.meters == nearest_meter(before.millimeters)
 }
 
 pub fn new() -> Ledger { Ledger {} }
@@ -74,6 +129,19 @@ fn Totals.add(edit self, label: Label, meters: Int) {
 pub fn Ledger.add(edit self, label: Label, entry: Point, millimeters: Size) -> Stretch? {
   claim @millimeters == old @millimeters + millimeters
   claim @totals.surveyed == old @totals.surveyed + meters_of(result)
+  claim is_counted(result, old @totals, @totals)
+
+  // The piece goes to a stretch with its own label, which begins here unless one was open.
+  claim @open is some(open) and open.label == label
+  claim if old @open is some(open) and open.label == label {
+    result is none and identical(@open, old @open)
+  } else {
+    @totals.surveyed == nearest_meter(old @millimeters)
+      and @open is some(opened)
+      and identical(opened.entry, entry)
+  }
+
+  claim if result is some(stretch) { closes(stretch, old self) }
 
   continues = @open is some(open) and open.label == label
   closed = if continues { none } else { @close() }
@@ -88,6 +156,9 @@ pub fn Ledger.close(edit self) -> Stretch? {
   claim @totals.surveyed == old @totals.surveyed + meters_of(result)
   claim @totals.surveyed == nearest_meter(@millimeters)
   claim meters_of(result) >= 0
+  claim is_counted(result, old @totals, @totals)
+  claim @open is none
+  claim if result is some(stretch) { closes(stretch, old self) } else { old @open is none }
 
   Opening { label, entry } = try @open.take()
   start = @totals.surveyed

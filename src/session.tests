@@ -50,6 +50,12 @@ test "nothing lies between two permits that share a boundary" {
     == ["meters=557 land=permit:B verdict=allowed", "meters=556 land=permit:A verdict=allowed"]
 }
 
+test "grazing a patch far from the permit is written with its own land and breach" {
+  expect crossing(
+    "permit A 1,11 1,12 2,12\nprotected P -0.00001,10 -0.00001,12 0.00001,12 0.00001,10"
+  ) == ["meters=1113 land=protected:P verdict=violation breach=outside"]
+}
+
 test "an empty track has totals of 0" {
   expect answer(permit + "end").lines().last() == "total survey meters=0 fixes=0 skipped=0 gaps=0"
 }

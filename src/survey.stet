@@ -3,7 +3,7 @@
 import ./atlas { Atlas }
 import ./geo { Point }
 import ./label { Piece }
-import ./ledger { Ledger, Stretch }
+import ./ledger { Column, Ledger, Stretch }
 import ./pen { Pen, Stroke }
 import ./track { Fix, Limits, SkipReason, Step, Track }
 
@@ -26,15 +26,35 @@ spec fn meters_in(events: [Event]) -> Int {
   events.sum(event => if event is :stretch(stretch) { stretch.meters } else { 0 })
 }
 
+spec fn meters_under(events: [Event], column: Column) -> Int {
+  events.sum(event => {
+    if event is :stretch(stretch) and ledger.belongs_in(stretch.label, column) {
+      stretch.meters
+    } else {
+      0
+    }
+  })
+}
+
+// What a total has beyond the stretches among these events that belong in it.
+spec fn unreported(book: Ledger, events: [Event], column: Column) -> Int {
+  ledger.total_in(book.totals, column) - meters_under(events, column)
+}
+
 pub fn new(take map: Atlas, limits: Limits) -> Survey {
   claim result.ledger.totals.surveyed == 0
+  claim every column: Column { ledger.total_in(result.ledger.totals, column) == 0 }
 
   Survey { atlas: Frozen.of(map), track: track.new(limits) }
 }
 
 pub fn Survey.add(edit self, fix: Fix) -> List<Event> {
-  // The surveyed length grows by just the stretches that are reported.
+  // The surveyed length grows by just the stretches that are reported, and each total by just those
+  // of its own land, verdict or breach.
   claim @ledger.totals.surveyed == old @ledger.totals.surveyed + meters_in(result)
+  claim every column: Column {
+    unreported(@ledger, result, column) == ledger.total_in(old @ledger.totals, column)
+  }
 
   @counts.fixes += 1
   @follow(@track.add(fix))
@@ -43,6 +63,10 @@ pub fn Survey.add(edit self, fix: Fix) -> List<Event> {
 // Ends the road that's being walked, and reports all that's left of it.
 pub fn Survey.finish(edit self) -> List<Event> {
   claim @ledger.totals.surveyed == old @ledger.totals.surveyed + meters_in(result)
+  claim every column: Column {
+    unreported(@ledger, result, column) == ledger.total_in(old @ledger.totals, column)
+  }
+
   claim @ledger.totals.surveyed == ledger.nearest_meter(@ledger.millimeters)
 
   var events = @follow(@track.finish())
@@ -52,6 +76,9 @@ pub fn Survey.finish(edit self) -> List<Event> {
 
 fn Survey.follow(edit self, steps: [Step]) -> List<Event> {
   claim @ledger.totals.surveyed == old @ledger.totals.surveyed + meters_in(result)
+  claim every column: Column {
+    unreported(@ledger, result, column) == ledger.total_in(old @ledger.totals, column)
+  }
 
   var events = List<Event>()
   for step in steps {
@@ -89,6 +116,9 @@ fn Survey.end_road(edit self, edit events: List<Event>) {
 fn Survey.measure(edit self, strokes: [Stroke], edit events: List<Event>) {
   claim @ledger.totals.surveyed - meters_in(events)
     == old (@ledger.totals.surveyed - meters_in(events))
+  claim every column: Column {
+    unreported(@ledger, events, column) == unreported(old @ledger, old events, column)
+  }
 
   for Stroke { leg, accuracy } in strokes {
     for Piece { span, label } in @atlas.value.cut(leg, accuracy) {
