@@ -1,7 +1,7 @@
 // The permits, protected patches and streams of one inspection, and what they say about a leg.
 import ./bounds_tree { BoundsTree }
 import ./geo { Leg }
-import ./label { Fact, Mark, Piece }
+import ./label { Fact, Label, Mark, Piece }
 import ./shape { Shape }
 import ./spans { Span }
 
@@ -28,15 +28,106 @@ pub fn new(take zones: List<Frozen<Zone>>) -> Atlas {
   Atlas { zones, index, widest_buffer }
 }
 
+// Whether a zone has this fact at a spot of the leg. It takes the geometry of `inside` and `near`
+// as given.
+spec fn has_fact(zone: Zone, fact: Fact, leg: Leg, doubt: F64, spot: Int) -> Bool {
+  is_inside = spans.covers(zone.shape.inside(leg), spot)
+  is_on_edge = spans.covers(zone.shape.near(leg, tolerance), spot)
+  is_near_edge = spans.covers(zone.shape.near(leg, doubt), spot)
+  match fact {
+    :in_permit => zone.kind is :permit and (is_inside or is_on_edge)
+    :near_permit => zone.kind is :permit and (is_inside or is_near_edge)
+    :in_protected => zone.kind is :protected and (is_inside or is_on_edge)
+    :deep_in_protected => zone.kind is :protected and is_inside and not is_near_edge
+    :in_buffer => zone.kind is :stream(width) and spans.covers(zone.shape.near(leg, width), spot)
+    :deep_in_buffer => zone.kind is :stream(width)
+      and not (width <= doubt)
+      and spans.covers(zone.shape.near(leg, width - doubt), spot)
+  }
+}
+
+spec fn any_has(
+  zones: [Frozen<Zone>],
+  nearby: [Int],
+  fact: Fact,
+  leg: Leg,
+  doubt: F64,
+  spot: Int,
+) -> Bool {
+  any i in nearby {
+    0 <= i < zones.size and has_fact(zones[i].value, fact, leg, doubt, spot)
+  }
+}
+
+// Off permit land, a spot is a violation just when it's beyond a boundary by more than `doubt`. In
+// a patch, it's protected land whatever else is there.
+spec fn is_fair(
+  given: Label,
+  zones: [Frozen<Zone>],
+  nearby: [Int],
+  leg: Leg,
+  doubt: F64,
+  spot: Int,
+) -> Bool {
+  is_beyond = any_has(zones, nearby, :deep_in_protected, leg, doubt, spot)
+    or any_has(zones, nearby, :deep_in_buffer, leg, doubt, spot)
+    or not any_has(zones, nearby, :near_permit, leg, doubt, spot)
+  is_protected = any_has(zones, nearby, :in_protected, leg, doubt, spot)
+  is_permitted = any_has(zones, nearby, :in_permit, leg, doubt, spot)
+    and not is_protected
+    and not any_has(zones, nearby, :in_buffer, leg, doubt, spot)
+  (given.verdict is :allowed) == is_permitted
+    and (given.verdict is :violation(_)) == (is_beyond and not is_permitted)
+    and (given.place.land == :protected) == is_protected
+}
+
 // Cuts a leg whose position may be off by `accuracy` meters.
 pub fn Atlas.cut(self, leg: Leg, accuracy: F64) -> List<Piece> {
+  claim result.sum(piece => piece.span.to - piece.span.from) == geo.to_millimeters(leg.meters)
+  claim every piece in result {
+    every spot in piece.span.from..piece.span.to {
+      is_fair(piece.label, @zones, @zones_near(leg, accuracy + 0.001), leg, accuracy + 0.001, spot)
+    }
+  }
+
   doubt = accuracy + tolerance
-  nearby = @index.find(bounds => leg.may_reach(bounds, max(doubt, @widest_buffer)))
-  marks = nearby.flat_map(i => @zones[i].value.marks(leg, doubt))
-  label.cut(geo.to_millimeters(leg.meters), marks)
+  label.cut(geo.to_millimeters(leg.meters), @marks(@zones_near(leg, doubt), leg, doubt))
+}
+
+// Returns the indexes of the zones that may have something to say about the leg.
+fn Atlas.zones_near(self, leg: Leg, doubt: F64) -> List<Int> {
+  @index.find(bounds => leg.may_reach(bounds, max(doubt, @widest_buffer)))
+}
+
+fn Atlas.marks(self, nearby: [Int], leg: Leg, doubt: F64) -> List<Mark> {
+  claim every fact: Fact {
+    every spot: Int {
+      label.holds(result, spot, fact) == any_has(@zones, nearby, fact, leg, doubt, spot)
+    }
+  }
+
+  var marks = List<Mark>()
+  for at, i in nearby {
+    invariant every fact: Fact {
+      every spot: Int {
+        label.holds(marks, spot, fact) == any_has(@zones, nearby[..at], fact, leg, doubt, spot)
+      }
+    }
+
+    marks += @zones[i].value.marks(leg, doubt)
+  }
+
+  marks
 }
 
 fn Zone.marks(self, leg: Leg, doubt: F64) -> List<Mark> {
+  claim every mark in result { mark.name == @name }
+  claim every fact: Fact {
+    every spot: Int {
+      label.holds(result, spot, fact) == has_fact(self, fact, leg, doubt, spot)
+    }
+  }
+
   match @kind {
     :permit => {
       inside = @shape.inside(leg)
@@ -57,5 +148,8 @@ fn Zone.marks(self, leg: Leg, doubt: F64) -> List<Mark> {
 }
 
 fn Zone.mark(self, fact: Fact, parts: [Span]) -> List<Mark> {
+  claim every mark in result { mark.name == @name and mark.fact == fact }
+  claim every spot: Int { label.holds(result, spot, fact) == spans.covers(parts, spot) }
+
   spans.merged(parts).map(span => Mark { span, fact, name: @name })
 }

@@ -27,7 +27,7 @@ pub data Mark { span: Span, fact: Fact, name: Text }
 pub data Piece { span: Span, label: Label }
 
 // Whether some zone has this fact at the spot, and whether the named one does.
-spec fn holds(marks: [Mark], spot: Int, fact: Fact) -> Bool {
+pub spec fn holds(marks: [Mark], spot: Int, fact: Fact) -> Bool {
   any mark in marks { mark.fact == fact and mark.span.from <= spot < mark.span.to }
 }
 

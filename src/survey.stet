@@ -114,6 +114,9 @@ fn Survey.end_road(edit self, edit events: List<Event>) {
 }
 
 fn Survey.measure(edit self, strokes: [Stroke], edit events: List<Event>) {
+  // All of each stroke is entered in the books, and nothing else.
+  claim @ledger.millimeters
+    == old @ledger.millimeters + strokes.sum(stroke => geo.to_millimeters(stroke.leg.meters))
   claim @ledger.totals.surveyed - meters_in(events)
     == old (@ledger.totals.surveyed - meters_in(events))
   claim every column: Column {
