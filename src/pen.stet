@@ -12,6 +12,11 @@ data Ended { stand: Stand, detour: F64 }
 
 // `undrawn` are the stands just before the current one.
 pub type Pen { current: Stand, undrawn: List<Ended> = [] }
+  // Each stand begins at the fix where the one before it ended.
+  claim every i in 1..@undrawn.size {
+    identical(@undrawn[i - 1].stand.last, @undrawn[i].stand.first)
+  }
+  claim if @undrawn.last() is some(before) { identical(before.stand.last, @current.first) }
 
 pub fn new(start: Fix) -> Pen { Pen { current: stand.new(start) } }
 
@@ -19,6 +24,8 @@ pub fn Pen.position(self) -> Point { @current.last.point }
 
 // Returns the strokes that this fix settles.
 pub fn Pen.add(edit self, fix: Fix) -> List<Stroke> {
+  claim identical(@current.last, fix)
+
   last = @current.last
 
   // No stand has both ends of so long a step, so it's drawn just as it is.
@@ -48,6 +55,8 @@ pub fn Pen.add(edit self, fix: Fix) -> List<Stroke> {
 
 // Draws the road as far as the latest fix.
 pub fn Pen.catch_up(edit self) -> List<Stroke> {
+  claim @undrawn.is_empty() and identical(@current.first, old @current.last)
+
   @end_stand()
   @draw(leaving: 0)
 }
@@ -84,9 +93,18 @@ fn Pen.draw(edit self, leaving: Size) -> List<Stroke> {
 // The stroke's accuracy is the worst of its fixes', plus the farthest that one of them strays from
 // it, so it's never surer of where the road is than they were.
 fn stroke_across(row: [Ended]) -> Stroke? {
+  claim if result is some(stroke) {
+    every ended in row {
+      every fix in ended.stand.fixes { not (stroke.accuracy < fix.accuracy) }
+    }
+  }
+
   leg = try geo.leg_between(row[0].stand.first.point, row[row.size - 1].stand.last.point)
   var worst = 0.0, stray = 0.0
-  for ended in row {
+  for at, ended in row {
+    invariant worst >= 0.0 and not (stray < 0.0)
+    invariant every earlier in row[..at] { earlier.stand.worst_accuracy <= worst }
+
     worst = max(worst, ended.stand.worst_accuracy)
     stray = max(stray, ended.stand.stray_from(leg))
   }

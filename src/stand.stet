@@ -32,11 +32,25 @@ pub type Stand {
   pub readonly worst_accuracy: F64,
   discs: List<Disc>,  // measured from the first fix
   has_forgotten: Bool = false,
+  pub readonly fixes: ProofOnly<List<Fix>>,  // all of them, even those that it has forgotten
 }
+  claim @fixes.size > 0
+    and identical(@first, @fixes[0])
+    and identical(@last, @fixes[@fixes.size - 1])
+  claim every fix in @fixes { fix.accuracy <= @worst_accuracy }
+  claim any fix in @fixes { fix.accuracy == @worst_accuracy }
 
 pub fn new(first: Fix) -> Stand {
+  claim identical(result.fixes, [first])
+
   disc = Disc { point: first.point, center: vec2(0.0, 0.0), radius: first.accuracy }
-  Stand { first, last: first, worst_accuracy: first.accuracy, discs: [disc] }
+  Stand {
+    first,
+    last: first,
+    worst_accuracy: first.accuracy,
+    discs: [disc],
+    fixes: proof_only([first]),
+  }
 }
 
 pub fn Stand.admits(self, fix: Fix) -> Bool {
@@ -45,6 +59,9 @@ pub fn Stand.admits(self, fix: Fix) -> Bool {
 }
 
 pub fn Stand.add(edit self, fix: Fix) {
+  claim identical(@fixes, old @fixes + [fix])
+
+  @fixes = proof_only(@fixes + [fix])
   @last = fix
   @worst_accuracy = max(@worst_accuracy, fix.accuracy)
   @discs.push(disc_of(fix.point, fix.accuracy, @first.point))
@@ -69,6 +86,8 @@ fn Stand.forget_inner_fixes(edit self) {
 
 // Returns the farthest that a fix lies to the side of the leg.
 pub fn Stand.stray_from(self, leg: Leg) -> F64 {
+  claim not (result < 0.0)
+
   @discs.map(disc => leg.meters_aside(disc.point)).max() else panic("a stand has a fix")
 }
 

@@ -9,7 +9,7 @@ const max_bridged = 2
 const min_run_after_jump = 60s
 
 // `line` is where the client sent it, and `accuracy` is in meters.
-pub data Fix { line: Size, time: Moment, point: Point, accuracy: F64 }
+pub data Fix { line: Size, time: Moment, point: Point, accuracy: F64 } where accuracy > 0.0
 
 pub data Limits { speed_kmh: F64 = 20.0, pause: Duration = 5m, accuracy: F64 = 100.0 }
 
