@@ -75,6 +75,16 @@ pub fn Survey.finish(edit self) -> List<Event> {
 }
 
 fn Survey.follow(edit self, steps: [Step]) -> List<Event> {
+  // No fix is skipped without a word.
+  claim every step in steps {
+    if step is :skip(fix, reason) {
+      any event in result {
+        event is :skip(line, why) and line == fix.line and why == reason
+      }
+    }
+  }
+
+  claim @counts.skipped == old @counts.skipped + steps.count(step => step is :skip(_, _))
   claim @ledger.totals.surveyed == old @ledger.totals.surveyed + meters_in(result)
   claim every column: Column {
     unreported(@ledger, result, column) == ledger.total_in(old @ledger.totals, column)

@@ -58,6 +58,35 @@ spec fn is_road(limits: Limits, road_end: Numbered?, first: Fix, last: Fix, size
   }
 }
 
+// The fix isn't skipped for its own accuracy or time.
+spec fn is_usable(track: Track, fix: Fix) -> Bool {
+  not (fix.accuracy > track.limits.accuracy)
+    and track.previous_time != fix.time
+    and if track.road_end is some(end) { end.fix.time < fix.time }
+}
+
+// The track's next fix can be walked to from an earlier one, with at most two between them.
+spec fn follows(track: Track, earlier: Numbered?, fix: Fix) -> Bool {
+  earlier is some(from)
+    and track.count - from.number <= 2
+    and is_possible(track.limits, from.fix, fix)
+}
+
+spec fn is_off_road(track: Track, fix: Fix) -> Bool {
+  track.road_end is some(end) and is_out_of_reach(track.limits, end.fix, fix)
+}
+
+spec fn fix_of(step: Step) -> Fix {
+  match step {
+    :skip(fix, _) | :start(fix) | :walk(_, fix) => fix
+  }
+}
+
+// The held fixes come in order, and then the new one.
+spec fn in_turn(held: [Numbered], fix: Fix, turn: Int) -> Fix {
+  if 0 <= turn < held.size { held[turn].fix } else { fix }
+}
+
 pub fn new(limits: Limits) -> Track { Track { limits } }
 
 // Returns true if nobody could get from one fix to the other in time, even if each is off by its
@@ -98,6 +127,50 @@ pub fn Track.add(edit self, fix: Fix) -> List<Step> {
 
   // Each step settles one fix, so none goes missing.
   claim result.size + @held.size == (old @held).size + 1
+  claim if is_usable(old self, fix) {
+    every i, step in result { identical(fix_of(step), in_turn(old @held, fix, i)) }
+      and every i, held in @held {
+        identical(held.fix, in_turn(old @held, fix, result.size + i))
+      }
+  } else {
+    result is [:skip(skipped, _)] and identical(skipped, fix) and identical(@held, old @held)
+  }
+
+  // Each walk begins where the road had got to, and only a walk moves the road's end.
+  claim every i, step in result {
+    if step is :walk(from, _) {
+      if i > 0 and result[i - 1] is not :skip(_, _) {
+        identical(from, fix_of(result[i - 1]))
+      } else {
+        old @road_end is some(end) and identical(from, end.fix)
+      }
+    }
+  }
+
+  claim if result.last() is some(:walk(_, to)) {
+    @road_end is some(end) and identical(end.fix, to) and end.number == @count
+  } else {
+    identical(@road_end, old @road_end) and every step in result { step is :skip(_, _) }
+  }
+
+  // A fix that can be joined to the road is, even if it's the last of a glitch. So is one that
+  // makes a run long enough.
+  claim if is_usable(old self, fix) and follows(old self, old @road_end, fix) {
+    result.last() is some(:walk(_, _))
+  }
+
+  claim if is_usable(old self, fix)
+      and follows(old self, (old @held).last(), fix)
+      and is_road(@limits, old @road_end, (old @held)[0].fix, fix, (old @held).size + 1) {
+    result.last() is some(:walk(_, _))
+  }
+
+  // While the fixes have been out of reach of the road for less than a minute, none is road.
+  claim if is_off_road(old self, fix) and every held in old @held {
+    is_off_road(old self, held.fix) and fix.time - held.fix.time < 60s
+  } {
+    every step in result { step is :skip(_, _) }
+  }
 
   if @previous_time == fix.time { return [:skip(fix, :out_of_order)] }
   @previous_time = fix.time
@@ -136,13 +209,26 @@ fn Track.hold(edit self, next: Numbered) -> List<Step> {
   if is_brief and @limits.jumps_off(@road_end, first) { return [] }
 
   var steps: List<Step> = [:start(first)]
-  for i in 1..@held.size { steps.push(:walk(@held[i - 1].fix, @held[i].fix)) }
+  for i in 1..@held.size {
+    invariant steps.size == i and steps[0] is :start(start) and identical(start, first)
+    invariant every k in 1..i {
+      steps[k] is :walk(from, to)
+        and identical(from, @held[k - 1].fix)
+        and identical(to, @held[k].fix)
+    }
+
+    steps.push(:walk(@held[i - 1].fix, @held[i].fix))
+  }
+
   @held.clear()
   @road_end = next
   steps
 }
 
 fn Track.skip_held(edit self) -> List<Step> {
+  claim result.size == (old @held).size
+  claim every i, step in result { step is :skip(fix, _) and identical(fix, (old @held)[i].fix) }
+
   var skips = List<Step>()
   for held in @held {
     is_jump = @limits.jumps_off(@road_end, held.fix)
@@ -157,6 +243,7 @@ fn Track.skip_held(edit self) -> List<Step> {
 pub fn Track.finish(edit self) -> List<Step> {
   claim every step in result { step is :skip(_, _) }
   claim result.size == (old @held).size and @held.is_empty()
+  claim every i, step in result { identical(fix_of(step), (old @held)[i].fix) }
 
   skips = @skip_held()
   @previous_time = none
