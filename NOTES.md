@@ -15,6 +15,9 @@
   ends in a stand, and the survey is no longer than the track's other steps plus twice the stand's
   worst accuracy. Several stands within about six accuracies of each other each meet that, but
   together they can add a little more than the sum of their limits.
+- **Is it a glitch if its second or third fix is within reach of the road's end?** Here it isn't,
+  since the road is joined across one or two skipped fixes. So a near glitch can accuse, where
+  refusing that join would lose real road after a wild fix or two.
 - **Is it a glitch if the receiver slides back, with no second jump?** Here it isn't. Its fixes
   agree with the good ones after them, so once that run has lasted a minute, all of it is road.
 - **Does one wild or late fix stop a run that's waiting out its minute?** Here it does. The run so
@@ -37,8 +40,9 @@
    aren't skipped, and it leaves no gap.
 8. A straight walk keeps its whole length, and so does each step that's longer than its two fixes'
    accuracies together. A poor fix doesn't hide the walking that good ones show.
-9. A glitch that jumps off the road for less than a minute, to where nobody could have been, accuses
-   nobody.
+9. A glitch of less than a minute accuses nobody, if it begins and ends with a jump, and each of its
+   fixes is where nobody could have been by its own time, going from the road's end. If its fixes
+   agree with each other, only the first three have to be out of that reach.
 
 ## Other rules that a user would notice
 

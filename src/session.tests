@@ -248,3 +248,26 @@ test "a glitch that's cut short by `end` or `break` is skipped" {
       "total survey meters=110 fixes=160 skipped=60 gaps=0",
     ]
 }
+
+// A walk north, 11 m inside the permit's east line, with a fix every 10 seconds. Fixes 10 to 12 are
+// at another longitude.
+fn near_glitch(wild: Str) -> List<Text> {
+  List.filled_by(
+    30,
+    i => fix_at(10 * i, "0.{i.zero_pad(4)},{if 10 <= i <= 12 { wild } else { "11.0099" }}"),
+  )
+}
+
+test "a glitch is road if its third fix is within reach of the road's end" {
+  // That fix is 148 m away, and 30 seconds reach 177 m with both accuracies.
+  lines = report_on(near_glitch("11.0112"))
+  expect lines.filter(line => line.starts_with("skip")) == jumps(12, 13) + jumps(15, 16)
+  expect lines.has("total breach outside=264 buffer=0 protected=0")
+}
+
+test "the same glitch accuses nobody once it's just out of that reach" {
+  // Here it's 181 m away.
+  lines = report_on(near_glitch("11.0115"))
+  expect lines[..3] == jumps(12, 14)
+  expect lines.has("total verdict allowed=276 uncertain=0 violation=0")
+}
