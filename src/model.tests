@@ -1,0 +1,110 @@
+// A plain model of the land, which judges one spot at a time by its distance from every edge. It's
+// written from the spec, and shares no geometry with the code: its distances are straight lines
+// between points on the ellipsoid, in three dimensions.
+import vectors { Vec3, vec3 }
+import ./atlas { Atlas, Kind, Zone }
+import ./geo { Point }
+import ./label { Label, Place }
+import ./shape
+
+const semi_major_axis = 6_378_137.0
+const semi_minor_axis = 6_356_752.314_245
+
+fn in_space(point: Point) -> Vec3<F64> {
+  (north, east) = (point.latitude.to_radians(), point.longitude.to_radians())
+  (a, b) = (semi_major_axis * north.cos(), semi_minor_axis * north.sin())
+  (from_axis, height) = (semi_major_axis * a / a.hypot(b), semi_minor_axis * b / a.hypot(b))
+  vec3(from_axis * east.cos(), from_axis * east.sin(), height)
+}
+
+// It's within a millimeter of the distance over the ground, up to 10 km.
+pub fn distance(a: Point, b: Point) -> F64 { (in_space(a) - in_space(b)).length() }
+
+// Returns the point that's about so many meters east and north, or exactly so near the equator.
+pub fn moved(point: Point, east: F64, north: F64) -> Point {
+  Point {
+    latitude: point.latitude + north / 110_574.276,
+    longitude: point.longitude + east / 111_319.491 / point.latitude.to_radians().cos(),
+  }
+}
+
+pub fn toward(a: Point, b: Point, share: F64) -> Point {
+  Point {
+    latitude: a.latitude + (b.latitude - a.latitude) * share,
+    longitude: a.longitude + (b.longitude - a.longitude) * share,
+  }
+}
+
+// An edge is straight in degrees, and so bends in space. Each round moves along it to where its
+// tangent comes closest to the spot.
+pub fn distance_to_edge(spot: Point, a: Point, b: Point) -> F64 {
+  if a == b { return distance(spot, a) }
+  var share = 0.5
+  for _ in 0..3 {
+    tangent = in_space(toward(a, b, share + 0.005)) - in_space(toward(a, b, share - 0.005))
+    ahead = tangent.dot(in_space(spot) - in_space(toward(a, b, share)))
+    share = (share + 0.01 * ahead / tangent.length_squared()).clamp(0.0, 1.0)
+  }
+
+  distance(spot, toward(a, b, share))
+}
+
+// A stream's lines are open, and the others' lines are rings.
+pub data Drawing { name: Text, kind: Kind, lines: List<List<Point>> }
+
+fn Drawing.edges(self) -> List<(Point, Point)> {
+  @lines.flat_map(line => {
+    count = if @kind is :stream(_) { line.size - 1 } else { line.size }
+    List.filled_by(count, i => (line[i], line[(i + 1) % line.size]))
+  })
+}
+
+// Returns how far inside the zone the spot is, which is negative if it's outside.
+pub fn Drawing.depth(self, spot: Point) -> F64 {
+  var nearest = F64.infinity(), is_inside = false
+  for (a, b) in @edges() {
+    nearest = min(nearest, distance_to_edge(spot, a, b))
+    if (a.latitude > spot.latitude) == (b.latitude > spot.latitude) { continue }
+    level = toward(a, b, (spot.latitude - a.latitude) / (b.latitude - a.latitude))
+    if spot.longitude < level.longitude { is_inside = not is_inside }
+  }
+
+  if @kind is :stream(width) { width - nearest } else if is_inside { nearest } else { -nearest }
+}
+
+pub fn Drawing.place(self) -> Place {
+  match @kind {
+    :permit => Place { land: :permit, name: @name }
+    :protected => Place { land: :protected, name: @name }
+    :stream(_) => Place { land: :buffer, name: @name }
+  }
+}
+
+// A spot within a millimeter of an outline is inside it.
+fn Drawing.holds(self, spot: Point) -> Bool {
+  @depth(spot) >= if @kind is :stream(_) { 0.0 } else { -0.001 }
+}
+
+// The drawings are in order of precedence.
+pub fn label_at(drawings: [Drawing], spot: Point, accuracy: F64) -> Label {
+  outside = Place { land: :outside, name: "" }
+  place = drawings.first_where(d => d.holds(spot)).map(d => d.place()) else outside
+  if place.land == :permit { return Label { place, verdict: :allowed } }
+  for drawing in drawings {
+    if drawing.kind is not :permit and drawing.depth(spot) > accuracy + 0.001 {
+      return Label { place, verdict: :violation(drawing.place()) }
+    }
+  }
+
+  is_far = drawings.all(d => d.kind is not :permit or d.depth(spot) < -accuracy - 0.001)
+  Label { place, verdict: if is_far { :violation(outside) } else { :uncertain } }
+}
+
+// Loads the same map into the real code.
+pub fn atlas_of(drawings: [Drawing]) -> Atlas {
+  atlas.new(drawings.map(drawing => {
+    Drawing { name, kind, lines } = drawing
+    drawn = if kind is :stream(_) { shape.of_lines(lines) } else { shape.of_rings(lines) }
+    Frozen.of(Zone { name, kind, shape: drawn })
+  }))
+}
