@@ -20,11 +20,14 @@ fn in_space(point: Point) -> Vec3<F64> {
 // It's within a millimeter of the distance over the ground, up to 10 km.
 pub fn distance(a: Point, b: Point) -> F64 { (in_space(a) - in_space(b)).length() }
 
-// Returns the point that's about so many meters east and north, or exactly so near the equator.
+// Returns the point that's so many meters east and north, by the length of a degree at this one.
 pub fn moved(point: Point, east: F64, north: F64) -> Point {
+  Point { latitude, longitude } = point
   Point {
-    latitude: point.latitude + north / 110_574.276,
-    longitude: point.longitude + east / 111_319.491 / point.latitude.to_radians().cos(),
+    latitude: latitude
+      + north * 0.001 / distance(point, Point { latitude: latitude + 0.001, longitude }),
+    longitude: longitude
+      + east * 0.001 / distance(point, Point { latitude, longitude: longitude + 0.001 }),
   }
 }
 
