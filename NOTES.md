@@ -10,7 +10,8 @@
   accuracies. A client can change that speed.
 - **Is a sharp turn in small steps a stand?** Here it is, since its fixes are within their
   accuracies of one spot. So a right angle can lose a little over one accuracy of length, and a turn
-  back four.
+  back four, or eight if the accuracies vary. That can hide a violation, as README.md warns. Drawing
+  the road to the farthest fix would show more of them, but would break rule 7.
 - **How much of a leg that enters or leaves a stand is the stand's?** Here at most one leg has both
   ends in a stand, and the survey is no longer than the track's other steps plus twice the stand's
   worst accuracy. Several stands within about six accuracies of each other each meet that, but
@@ -31,7 +32,9 @@
 
 1. Nobody is accused on a doubtful position: a stretch is a violation only where it lies beyond the
    boundary by more than its stated accuracy.
-2. Measured road that is beyond a zone's boundary by more than that is always called a violation.
+2. Measured road that is beyond a zone's boundary by more than that is always called a violation. The
+   measured road comes within twice the worst accuracy of every fix that it uses, or four times if
+   the accuracies vary, give or take 1%.
 3. Protected land is never reported as permitted, whatever permit covers it.
 4. The labeled lengths add up exactly to the surveyed length, in whole meters.
 5. An impossible jump is never counted as road, and no fix is skipped without a word.

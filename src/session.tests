@@ -271,3 +271,22 @@ test "the same glitch accuses nobody once it's just out of that reach" {
   expect lines[..3] == jumps(12, 14)
   expect lines.has("total verdict allowed=276 uncertain=0 violation=0")
 }
+
+// A walk east from 111 m inside the permit's line, for so many steps of 1.1 m, and back.
+fn out_and_back(steps: Int) -> List<Text> {
+  List.filled_by(2 * steps + 1, i => fix_at(i, "0,{longitude(900 + min(i, 2 * steps - i))}", 20))
+}
+
+test "a turn back that's 50 m past the line may go unreported at an accuracy of 20 m" {
+  expect report_on(out_and_back(145)).has("total breach outside=0 buffer=0 protected=0")
+}
+
+test "one that's 61 m past it is a violation" {
+  expect report_on(out_and_back(155)).any(line => line.ends_with("violation breach=outside"))
+}
+
+test "a `break` at the turn has all of it counted" {
+  fixes = out_and_back(145)
+  lines = report_on(fixes[..146] + ["break\n"] + fixes[146..])
+  expect lines.has("total breach outside=59 buffer=0 protected=0")
+}

@@ -5,6 +5,7 @@ import random
 import ./geo { Point }
 import ./ledger { Stretch }
 import ./model { Drawing }
+import ./pen
 import ./survey
 import ./track { Fix, Limits }
 
@@ -207,4 +208,85 @@ test "in long steps, each stretch has the model's label for that part of the tra
   }
 
   expect (F64(stretches.sum(stretch => stretch.meters)) - walked).abs() <= 0.51
+}
+
+// How far the drawn road may be from a fix, which is twice the worst accuracy if all are the same.
+// Otherwise a corner may move on a step, to a better fix. The 1% is for a stand that forgets.
+fn shortfall(receiver: Receiver, fixes: [Fix]) -> F64 {
+  worst_of(fixes) * (if receiver == :steady { 2.0 } else { 4.0 }) * 1.01
+}
+
+test "the drawn road is unbroken, and comes close to every fix" (seed: u32) {
+  var rng = random.new(seed)
+  receiver = each(Receiver.all)
+  fixes = wander(edit rng, each(Gait.all), receiver)
+  var nib = pen.new(fixes[0])
+  strokes = fixes[1..].flat_map(fix => nib.add(fix)) + nib.catch_up()
+
+  var corners: List<Point> = [camp]
+  for stroke in strokes {
+    expect model.distance(stroke.leg.point_at(0), corners[corners.size - 1]) < 0.001
+    corners.push(stroke.leg.point_at(geo.to_millimeters(stroke.leg.meters)))
+    expect stroke.accuracy <= worst_of(fixes) + shortfall(receiver, fixes)
+  }
+
+  expect model.distance(corners[corners.size - 1], fixes[fixes.size - 1].point) < 0.001
+  limit = shortfall(receiver, fixes)
+  for fix in fixes {
+    expect corners.any(corner => model.distance(corner, fix.point) <= limit)
+  }
+}
+
+// The road may fall short of the fix, and then be in doubt by as much again, besides its accuracy.
+test "a fix that's beyond by five accuracies, or nine if they vary, makes a violation" (seed: u32) {
+  var rng = random.new(seed)
+  receiver = each(Receiver.all)
+  fixes = wander(edit rng, each(Gait.all), receiver)
+  farthest = fixes.map(fix => north_of_camp(fix)).max() else panic("it has a fix")
+  north = farthest - worst_of(fixes) - 2.0 * shortfall(receiver, fixes)
+  expect accuses(forbidden_from(north, Boundary.all[rng.below(3)]), fixes)
+}
+
+type Accuracy = Int where 1 <= it <= 100
+type Percent = Int where 2 <= it <= 250
+type Steps = Int where 1 <= it <= 150
+
+test "straight out and back, a turn that's beyond by three accuracies makes a violation" (
+  accuracy: Accuracy,
+  stride_percent: Percent,
+  steps: Steps,
+  boundary: Boundary,
+) {
+  stride = F64(accuracy * stride_percent) / 100.0
+
+  // A walk that's shorter than this is one stand.
+  if stride * F64(steps) <= 2.01 * F64(accuracy) { return }
+  fixes = List.filled_by(2 * steps + 1, i => {
+    fix_at(i, model.moved(camp, 0.0, -stride * F64((i - steps).abs())), F64(accuracy))
+  })
+
+  expect accuses(forbidden_from(-3.01 * F64(accuracy), boundary), fixes)
+}
+
+// Each fix is its meters east and north of the camp, and its accuracy.
+fn track_of(fixes: [(F64, F64, F64)]) -> List<Fix> {
+  List.filled_by(fixes.size, i => fix_at(i, model.moved(camp, fixes[i].0, fixes[i].1), fixes[i].2))
+}
+
+test "those limits can't be any lower" {
+  (fixes, limit) = each(
+    (track_of([(0.0, -19.9, 10.0), (0.0, 0.0, 10.0), (1.0, -19.9, 10.0)]), 50.0),
+    (
+      track_of([
+        (0.0, -39.8, 10.0),
+        (0.0, -19.9, 10.0),
+        (0.0, 0.0, 9.99),
+        (0.0, -19.9, 10.0),
+        (1.0, -39.8, 9.99),
+      ]),
+      90.0,
+    ),
+  )
+  expect not accuses(forbidden_from(1.0 - limit, :permit), fixes)
+  expect accuses(forbidden_from(-limit, :permit), fixes)
 }
