@@ -67,6 +67,31 @@ test "a map that's late or has no permit gets no totals" {
     == "error line 2: a permit must come before the track\n"
 }
 
+const example: Str = embed "../examples/inspection.txt"
+
+test "the example ends as README.md shows" {
+  expect answer(example).lines().last_items(7) == [
+    "stretch start=909 meters=274 entry=-0.5080000,11.5180000 land=permit:UFA-12 verdict=allowed",
+    "stretch start=1183 meters=13 entry=-0.5093333,11.5200000 land=outside verdict=uncertain",
+    "stretch start=1196 meters=222 entry=-0.5093693,11.5201078 land=outside verdict=violation"
+      + " breach=outside",
+    "total land permit=831 outside=235 buffer=62 protected=290",
+    "total verdict allowed=831 uncertain=43 violation=544",
+    "total breach outside=222 buffer=52 protected=270",
+    "total survey meters=1418 fixes=6 skipped=1 gaps=0",
+  ]
+}
+
+test "a damaged line gets the last word, wherever it comes and however the lines are batched" {
+  var lines = example.lines().map(line => copy line.bytes)
+  at = each(0..lines.size)
+  lines.insert(at, copy each("fix 2027-01-07T08:00:00Z 0,11", "protected P 0,11 0,12").bytes)
+  var inspection = new()
+  replies = lines.chunks(each(1, 5, 99)).map(batch => inspection.answer(batch)).join("").lines()
+  expect replies[replies.size - 1].starts_with("error line {at + 1}: ")
+  expect not replies.any(line => line.starts_with("total"))
+}
+
 test "each limit can be raised" {
   (limit, second_fix) = each(
     ("speed 70", "08:01:00Z 0,11.01 5"),

@@ -139,6 +139,13 @@ def check_unfinished_track():
     report = inspect(SQUARE + fix(0, 10, 0, 5) + fix(10, 20, 0, 5))
     assert report == ["error: the input stopped before a whole `end` line"], report
 
+    # Wherever it's cut off, even just before the last newline.
+    whole = SQUARE + "stream S 9 -1,11 1,11\n" + fix(0, 10, 0, 5) + fix(10, 20, 0, 5) + "end\n"
+    for size in range(1, len(whole)):
+        report = inspect(whole[:size])
+        assert report == ["error: the input stopped before a whole `end` line"], (size, report)
+    assert totals(inspect(whole))[3]["meters"] == 10
+
 
 def check_clients_at_once():
     def walk(meters):
