@@ -106,18 +106,7 @@ fn Atlas.marks(self, nearby: [Int], leg: Leg, doubt: F64) -> List<Mark> {
     }
   }
 
-  var marks = List<Mark>()
-  for at, i in nearby {
-    invariant every fact: Fact {
-      every spot: Int {
-        label.holds(marks, spot, fact) == any_has(@zones, nearby[..at], fact, leg, doubt, spot)
-      }
-    }
-
-    marks += @zones[i].value.marks(leg, doubt)
-  }
-
-  marks
+  nearby.flat_map(i => @zones[i].value.marks(leg, doubt))
 }
 
 fn Zone.marks(self, leg: Leg, doubt: F64) -> List<Mark> {

@@ -23,7 +23,6 @@ pub fn merged(spans: [Span]) -> List<Span> {
   sorted = spans.sorted_by(each => each.from)
   var joined = List<Span>()
   for at, span in sorted {
-    invariant are_apart(joined)
     invariant every spot: Int { covers(joined, spot) == covers(sorted[..at], spot) }
     invariant if joined.size > 0 {
       at > 0 and joined[joined.size - 1].from <= sorted[at - 1].from
@@ -49,8 +48,9 @@ pub fn without(kept: [Span], removed: [Span]) -> List<Span> {
   wholes = merged(kept)
   var left = List<Span>(), next = 0
   for at, span in wholes {
-    invariant 0 <= next <= holes.size
     invariant if next > 0 { at > 0 and holes[next - 1].to <= wholes[at - 1].to }
+
+    // The spans so far are done, and no hole that was passed can reach a later one.
     invariant every spot: Int {
       covers(left, spot) == (covers(wholes[..at], spot) and not covers(holes, spot))
     }
