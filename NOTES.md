@@ -23,6 +23,8 @@
   agree with the good ones after them, so once that run has lasted a minute, all of it is road.
 - **Does one wild or late fix stop a run that's waiting out its minute?** Here it does. The run so
   far is skipped, and the next one needs a minute of its own if it begins with a jump.
+- **Is a hole that shares edges with its permit damaged?** Here it isn't, unless it's the whole ring
+  again. So a ring that's repeated with one corner moved inward leaves only a sliver of permit.
 - **Is a road that's walked twice counted twice?** Here it is, since the totals are of the surveyed
   length.
 - **Should maps or reports be kept?** Here they aren't. Each connection is one inspection, and
@@ -32,9 +34,9 @@
 
 1. Nobody is accused on a doubtful position: a stretch is a violation only where it lies beyond the
    boundary by more than its stated accuracy.
-2. Measured road that is beyond a zone's boundary by more than that is always called a violation. The
-   measured road comes within twice the worst accuracy of every fix that it uses, or four times if
-   the accuracies vary, give or take 1%.
+2. Measured road that is beyond a zone's boundary by more than that is always called a violation.
+   The measured road comes within twice the worst accuracy of every fix that it uses, or four times
+   if the accuracies vary, give or take 1%.
 3. Protected land is never reported as permitted, whatever permit covers it.
 4. The labeled lengths add up exactly to the surveyed length, in whole meters.
 5. An impossible jump is never counted as road, and no fix is skipped without a word.
@@ -55,7 +57,8 @@
   legs become one where their corner would make a stand too long, but three never do. So a stretch
   that's walked in small steps is reported about three legs after it ends.
 - A leg's accuracy is the worst of its fixes', plus the farthest that one of them lies to its side.
-  Of 200 fixes or more, only the outermost in 32 directions count toward that distance.
+  Of 200 fixes or more, only the outermost in 32 directions count toward that distance, which can
+  make it up to a fifth of an accuracy too short.
 - A road begins with two fixes that can be joined. After a pause or skipped fixes it resumes once
   three agree, and if the first is a jump from the road's end, once they've also lasted 60 seconds.
 - A run that stops sooner, also at `break` or `end`, is skipped. Each fix is a `jump` if it's out of

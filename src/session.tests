@@ -310,7 +310,7 @@ test "one that's 61 m past it is a violation" {
   expect report_on(out_and_back(155)).any(line => line.ends_with("violation breach=outside"))
 }
 
-test "a `break` at the turn has all of it counted" {
+test "a `break` at the turn has the road drawn right up to it" {
   fixes = out_and_back(145)
   lines = report_on(fixes[..146] + ["break\n"] + fixes[146..])
   expect lines.has("total breach outside=59 buffer=0 protected=0")
