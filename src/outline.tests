@@ -1,4 +1,3 @@
-import arrays
 import random
 
 // Each corner is its meters east and north of a spot in the south of Gabon, roughly.
@@ -137,6 +136,9 @@ expect verdict(each("0,0 9,0 9,0.02 0,0.02", "0,0 4,2 8,4 / 20,0 28,0 28,8")) ==
 // Its numbers are whole, so it has no tolerances.
 data Node { x: Int, y: Int }
 
+// Along any line, this only rises or only falls.
+fn Node.rank(self) -> Int { @x * 1000 + @y }
+
 // Positive if `spot` is to the left of the line from a to b.
 fn side(a: Node, b: Node, spot: Node) -> Int {
   ((b.x - a.x) * (spot.y - a.y) - (b.y - a.y) * (spot.x - a.x)).sign()
@@ -187,7 +189,7 @@ fn has_spike(ring: [Node]) -> Bool {
   edges = edges_of(ring).filter(((a, b)) => a != b)
   for i, (a, b) in edges {
     for (c, d) in edges[..i] {
-      [p, q, r, s] = arrays.map([a, b, c, d], node => node.x * 1000 + node.y)
+      (p, q, r, s) = (a.rank(), b.rank(), c.rank(), d.rank())
       overlaps = max(min(p, q), min(r, s)) < min(max(p, q), max(r, s))
       if overlaps and side(a, b, c) == 0 and side(a, b, d) == 0 { return true }
     }
