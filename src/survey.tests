@@ -330,6 +330,11 @@ test "a glitch that's out of reach throughout is skipped, however it moves" (
   expect lines.all(line => line.starts_with("skip") or line == "gap")
 }
 
+test "a glitch that jumps again, to within reach, is road from there" {
+  expect stand_with_glitch(10, [900, 900, 900, 200, 211, 222], after: 0)
+    == skips(3, 3) + ["gap", "violation 22"]
+}
+
 test "a pause puts a far glitch within reach" {
   // Ten minutes reach 3343 m.
   (north, outcome) =
