@@ -290,3 +290,16 @@ test "those limits can't be any lower" {
   expect not accuses(forbidden_from(1.0 - limit, :permit), fixes)
   expect accuses(forbidden_from(-limit, :permit), fixes)
 }
+
+test "a slow walk around a buffer isn't accused for the leg that cuts its bend" {
+  // The walk is 99 m long, and bends 4 m away from the spring. It's never 50 m into the buffer.
+  fixes = track_of(List.filled_by(601, i => {
+    east = F64(i - 300) * 0.164
+    (east, 0.098 * east + 4.0 - F64((i - 300).abs()) / 75.0, 50.0)
+  }))
+
+  spring = model.moved(camp, 0.0, -30.0)
+  buffer = Drawing { name: "S", kind: :stream(83.0), lines: [[spring, spring]] }
+  expect fixes.all(fix => buffer.depth(fix.point) < 50.0)
+  expect not accuses([buffer, wide_permit()], fixes)
+}
