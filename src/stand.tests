@@ -1,3 +1,5 @@
+import random
+
 // Meters east and north of where the equator meets 11° E.
 fn fix_at(east: F64, north: F64, accuracy: F64) -> Fix {
   point = Point { latitude: north / 110_574.276, longitude: 11.0 + east / 111_319.491 }
@@ -33,4 +35,25 @@ test "an old poor fix neither hides the good ones nor stops speaking for the roa
 
   leg = geo.leg_between(lunch.first.point, fix_at(9.0, 0.0, 5.0).point) else panic("they differ")
   expect lunch.worst_accuracy == 90.0 and lunch.stray_from(leg).round() == 60.0
+}
+
+// The fixes drift by `drift` meters in all, along an arc, and scatter by up to `scatter` meters.
+test "however many fixes a stand has, it knows the farthest to the side of any leg" (seed: u32) {
+  var rng = random.new(seed)
+  (drift, scatter) = each((0.0, 5.0), (10.0, 0.0), (10.0, 0.01), (2000.0, 1.0))
+  (count, heading, bend) = (2 + rng.below(1500), tau * rng.float(), tau * rng.float().powi(4))
+  var fixes = List<Fix>(), here = vec2(0.0, 0.0)
+  for i in 0..count {
+    angle = heading + bend * F64(i) / F64(count)
+    here = here + vec2(angle.cos(), angle.sin()).scale(drift / F64(count))
+    fixes.push(fix_at(here.x + scatter * rng.float(), here.y + scatter * rng.float(), 1500.0))
+  }
+
+  var whole = new(fixes[0])
+  for fix in fixes[1..] { whole.add(fix) }
+  for end in [whole.last, fixes[rng.below(count)], fix_at(rng.float(), rng.float(), 5.0)] {
+    leg = geo.leg_between(whole.first.point, end.point) else continue
+    farthest = fixes.map(fix => leg.meters_aside(fix.point)).max() else panic("it has a fix")
+    expect farthest <= whole.stray_from(leg) <= farthest + 0.002
+  }
 }

@@ -112,8 +112,7 @@ test "nobody is accused while each fix is within its accuracy of a straight boun
 // A leg that cuts a bend can be deeper in a round buffer than any of its fixes.
 test "nobody is accused for a leg that cuts a bend, around a buffer" (seed: u32) {
   var rng = random.new(seed)
-  gait = each(Gait.all)
-  fixes = wander(edit rng, gait, each(Receiver.all))
+  fixes = wander(edit rng, each(Gait.all), each(Receiver.all))
   for _ in 0..5 {
     reach = 4.0 * fixes[0].accuracy
     beside = fixes[rng.below(fixes.size)].point
@@ -124,15 +123,10 @@ test "nobody is accused for a leg that cuts a bend, around a buffer" (seed: u32)
       model.distance_to_edge(spring, step[0].point, step[1].point) + worst_of(step)
     })
 
-    width = (widths.min() else panic("it has a step")) - forgotten(gait, fixes)
+    width = widths.min() else panic("it has a step")
     buffer = Drawing { name: "S", kind: :stream(width), lines: [[spring, spring]] }
     expect width <= 0.0 or not accuses([buffer, wide_permit()], fixes)
   }
-}
-
-// A stand of 200 fixes keeps only its outermost, and may forget one that strays this much farther.
-fn forgotten(gait: Gait, fixes: [Fix]) -> F64 {
-  if gait == :crawl { worst_of(fixes) / 5.0 } else { 0.0 }
 }
 
 // The camp is by a permit's inner corner, a patch's sharp one and a bend in a stream.
