@@ -57,8 +57,6 @@
   legs become one where their corner would make a stand too long, but three never do. So a stretch
   that's walked in small steps is reported about three legs after it ends.
 - A leg's accuracy is the worst of its fixes', plus the farthest that one of them lies to its side.
-  Of 200 fixes or more, only the outermost in 32 directions count toward that distance, which can
-  make it up to a fifth of an accuracy too short.
 - A road begins with two fixes that can be joined. After a pause or skipped fixes it resumes once
   three agree, and if the first is a jump from the road's end, once they've also lasted 60 seconds.
 - A run that stops sooner, also at `break` or `end`, is skipped. Each fix is a `jump` if it's out of

@@ -5,6 +5,7 @@
 import math { tau }
 import vectors { Vec2, vec2 }
 import ./geo { Leg, Point }
+import ./rim { Rim }
 import ./track { Fix }
 
 // Lengths that differ by less than a millimeter are the same, so that rounding can't decide a tie.
@@ -32,6 +33,7 @@ pub type Stand {
   pub readonly worst_accuracy: F64,
   discs: List<Disc>,  // measured from the first fix
   has_forgotten: Bool = false,
+  forgotten: Rim = rim.new(),                // around all the fixes that are no longer in `discs`
   pub readonly fixes: ProofOnly<List<Fix>>,  // all of them, even those that it has forgotten
 }
   claim @fixes.size > 0
@@ -80,6 +82,7 @@ fn Stand.forget_inner_fixes(edit self) {
     }
   }
 
+  @forgotten.extend(@discs.map(disc => disc.point))
   @discs = outermost.map(index => @discs[index])
   @has_forgotten = true
 }
@@ -88,7 +91,8 @@ fn Stand.forget_inner_fixes(edit self) {
 pub fn Stand.stray_from(self, leg: Leg) -> F64 {
   claim not (result < 0.0)
 
-  @discs.map(disc => leg.meters_aside(disc.point)).max() else panic("a stand has a fix")
+  kept = @discs.map(disc => leg.meters_aside(disc.point)).max() else panic("a stand has a fix")
+  max(kept, @forgotten.stray_from(leg))
 }
 
 // Two stands meet at a fix, which may be in the middle of a third that overlaps them both. Returns
