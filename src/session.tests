@@ -180,6 +180,15 @@ test "ten hours of standing still count only from the first fix to the last" {
   expect report_on(day[..35_994]).last() == "total survey meters=7 fixes=35994 skipped=0 gaps=0"
 }
 
+test "a lunch break isn't road, even if the receiver keeps losing the sky" {
+  // The last three fixes of every half minute are too poor to use.
+  hour = List.filled_by(3600, i => {
+    fix_at(i, ["0,11.01997", "0,11.02003"][i / 15 % 2], if i % 30 < 27 { 5 } else { 150 })
+  })
+
+  expect report_on(hour).last() == "total survey meters=7 fixes=3600 skipped=360 gaps=119"
+}
+
 test "a straight walk in small steps is cut at the boundary, and keeps its length" {
   lines = report_on(walk(1000))
   expect lines[..3] == [
