@@ -87,7 +87,13 @@ test "a fix that's passed over still speaks for the road" {
 }
 
 // A made-up track, with a fix every 100 s so that no step is a jump.
-type Outing { here: Vec2<F64> = vec2(0.0, 0.0), fixes: List<Fix> = [] }
+type Outing {
+  here: Vec2<F64> = vec2(0.0, 0.0),
+  fixes: List<Fix> = [],
+  seconds: Int = 0,
+  skipped: Size = 0,
+  gaps: Size = 0,
+}
 
 fn toward(degrees: Int, meters: F64) -> Vec2<F64> {
   angle = F64(degrees).to_radians()
@@ -102,16 +108,44 @@ fn Outing.step(edit self, stride: Vec2<F64>, accuracy: Int) {
     longitude: from.longitude + stride.x / 111_319.491 / from.latitude.to_radians().cos(),
   }
 
-  time = Moment.from_seconds(100 * @fixes.size)
+  @record(100, point, accuracy)
+}
+
+fn Outing.record(edit self, interval: Int, point: Point, accuracy: Int) {
+  @seconds += interval
+  time = Moment.from_seconds(@seconds)
   @fixes.push(Fix { line: @fixes.size + 1, time, point, accuracy: F64(accuracy) })
 }
 
-// Returns the meters of road, having checked that it's in one piece and uses every fix.
+// Each of these leaves a gap.
+type Dropout = pause | poor_fixes | glitch
+
+fn Outing.drop_out(edit self, dropout: Dropout) {
+  @gaps += 1
+  if dropout == :pause {
+    @seconds += 600
+    return
+  }
+
+  point = @fixes.last()?.point else panic("the road has begun")
+  for _ in 0..3 {
+    if dropout == :glitch { @record(1, spot(0, 900_000), 5) } else { @record(1, point, 150) }
+  }
+
+  // The next step is taken from the last fix.
+  @record(1, point, 150)
+  @skipped += 4
+}
+
+// Returns the meters of road, having checked that only the dropouts made skips and gaps.
 fn Outing.measure(self) -> F64 {
   var walk = new_survey()
   for fix in @fixes { _ = walk.add(fix) }
   _ = walk.finish()
-  if @fixes.size > 1 { expect walk.counts == Counts { fixes: @fixes.size } }
+  if @fixes.size > 1 {
+    expect walk.counts == Counts { fixes: @fixes.size, skipped: @skipped, gaps: @gaps }
+  }
+
   F64(walk.ledger.millimeters) / 1000.0
 }
 
@@ -178,6 +212,64 @@ test "a stand adds at most twice its worst accuracy, wherever it is in the road"
   }
 
   expect outing.measure() <= allowed + rounding
+}
+
+test "gaps don't make a stand longer, however many there are" (
+  before: Walk,
+  first: Wander,
+  runs: List<(Dropout, Wander, Wander, Wander)>,
+  repeats: Steps,
+  after: Walk,
+  is_even: Bool,
+) {
+  (has_before, has_after) = (each(false, true), each(false, true))
+  var outing = Outing {}, walked = 0.0, worst = first.accuracy
+  outing.step(vec2(0.0, 0.0), first.accuracy)
+  if has_before {
+    outing.walk(before, first.accuracy)
+    walked += before.meters()
+  }
+
+  center = outing.here - first.error()
+  outing.stand([first], 1)
+  for _ in 0..repeats {
+    for (dropout, a, b, c) in runs.first_items(10) {
+      outing.drop_out(dropout)
+      for drawn in [a, b, c] {
+        fix = if is_even { Wander { ..drawn, share: 100, accuracy: first.accuracy } } else { drawn }
+        outing.step(center + fix.error() - outing.here, fix.accuracy)
+        worst = max(worst, fix.accuracy)
+      }
+    }
+  }
+
+  if has_after {
+    outing.walk(after, first.accuracy)
+    walked += after.meters()
+  }
+
+  // The walk in is drawn before a gap, and the walk out after one, so each may cross the stand too.
+  crossings = 1 + [has_before, has_after].count(has => has)
+  expect outing.measure() <= walked + F64(2 * worst * crossings) + rounding
+}
+
+test "a straight walk loses only its gaps" (
+  heading: Degrees,
+  accuracy: Accuracy,
+  runs: List<(Stride, Steps, Dropout, Percent)>,
+) {
+  var outing = Outing {}, walked = 0.0
+  outing.step(vec2(0.0, 0.0), accuracy)
+  outing.step(vec2(0.0, 0.0), accuracy)
+  for (stride, steps, dropout, centimeters_lost) in runs.first_items(10) {
+    outing.drop_out(dropout)
+    outing.step(toward(heading, F64(centimeters_lost) / 100.0), accuracy)
+    run = Walk { heading, stride, steps: 2 + steps / 8 }
+    outing.walk(run, accuracy)
+    walked += run.meters()
+  }
+
+  expect (outing.measure() - walked).abs() <= rounding
 }
 
 test "a straight walk keeps its whole length, whatever its steps and accuracies" (
