@@ -16,6 +16,9 @@
   ends in a stand, and the survey is no longer than the track's other steps plus twice the stand's
   worst accuracy. Several stands within about six accuracies of each other each meet that, but
   together they can add a little more than the sum of their limits.
+- **Is a stand with gaps in it one stand?** Here it is, until a `break`. But the road before a gap is
+  reported at once, so the walk in, the stand and the walk out may each cross it. Holding all three
+  to twice the accuracy would mean delaying the report, or measuring across short gaps.
 - **Is it a glitch if its second or third fix is within reach of the road's end?** Here it isn't,
   since the road is joined across one or two skipped fixes. So a near glitch can accuse, where
   refusing that join would lose real road after a wild fix or two.
@@ -42,7 +45,8 @@
 5. An impossible jump is never counted as road, and no fix is skipped without a word.
 6. A map or a track that arrived damaged or incomplete never gets totals.
 7. However long a stand lasts, the road within it is at most twice its worst accuracy. Its fixes
-   aren't skipped, and it leaves no gap.
+   aren't skipped, and it leaves no gap. If poor fixes, glitches or pauses make gaps in it, the walk
+   in and the walk out may each add that much again, but the number of gaps adds nothing.
 8. A straight walk keeps its whole length, and so does each step that's longer than its two fixes'
    accuracies together. A poor fix doesn't hide the walking that good ones show.
 9. A glitch of less than a minute accuses nobody, if it begins and ends with a jump, and each of its
@@ -62,6 +66,8 @@
 - A run that stops sooner, also at `break` or `end`, is skipped. Each fix is a `jump` if it's out of
   reach of the road's end by its own time, and otherwise `isolated`.
 - The road is joined across one or two skipped fixes. More than that leave a gap.
+- A run of fixes after a gap that never leaves the stand before it has no length, unless the stand's
+  road is then no longer than a straight walk from the stand's first fix. Its gaps are reported.
 - A fix is out of order if its time is the previous fix's, or isn't after the road's end. A repeated
   time doesn't count toward a gap, and `break` lets time start again.
 - Road within a millimeter of an outline is inside it, and a violation has to pass the accuracy by a

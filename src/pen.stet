@@ -10,8 +10,11 @@ pub data Stroke { leg: Leg, accuracy: F64 }
 // A stand that has ended, and the doubtful detour of the corner where it began.
 data Ended { stand: Stand, detour: F64 }
 
+// The stand before a gap, for as long as the later fixes stay in it, and the road drawn in it.
+data Halt { stand: Stand, meters: F64 }
+
 // `undrawn` are the stands just before the current one.
-pub type Pen { current: Stand, undrawn: List<Ended> = [] }
+pub type Pen { current: Stand, undrawn: List<Ended> = [], halt: Halt? = none }
   // Each stand begins at the fix where the one before it ended.
   claim every i in 1..@undrawn.size {
     identical(@undrawn[i - 1].stand.last, @undrawn[i].stand.first)
@@ -26,6 +29,7 @@ pub fn Pen.position(self) -> Point { @current.last.point }
 pub fn Pen.add(edit self, fix: Fix) -> List<Stroke> {
   claim identical(@current.last, fix)
 
+  @watch_halt(fix)
   last = @current.last
 
   // No stand has both ends of so long a step, so it's drawn just as it is.
@@ -53,8 +57,41 @@ pub fn Pen.add(edit self, fix: Fix) -> List<Stroke> {
   @draw(leaving: 2)
 }
 
+// Draws what's left of the road, before a gap or at its end.
+//
+// A run of fixes that never left the stand before its gap may be just more wander. It's drawn only
+// if the stand's road is then no longer than a straight walk from the stand's first fix.
+pub fn Pen.lift(edit self) -> List<Stroke> {
+  end = @position()
+  meters = geo.meters_between(@current.first.point, end)
+  if edit @halt is some(halt) {
+    straight = geo.meters_between(halt.stand.first.point, end)
+    if halt.meters + meters > straight + stand.tolerance {
+      _ = @catch_up()
+      return []
+    }
+
+    halt.meters += meters
+  } else {
+    @halt = Halt { stand: @current, meters }
+  }
+
+  @catch_up()
+}
+
+// Puts the lifted pen down after a gap.
+pub fn Pen.resume(edit self, fix: Fix) {
+  @watch_halt(fix)
+  self = Pen { current: stand.new(fix), halt: @halt.take() }
+}
+
+fn Pen.watch_halt(edit self, fix: Fix) {
+  edit halt = @halt else return
+  if halt.stand.admits(fix) { halt.stand.add(fix) } else { @halt = none }
+}
+
 // Draws the road as far as the latest fix.
-pub fn Pen.catch_up(edit self) -> List<Stroke> {
+fn Pen.catch_up(edit self) -> List<Stroke> {
   claim @undrawn.is_empty() and identical(@current.first, old @current.last)
 
   @end_stand()

@@ -189,6 +189,11 @@ test "a lunch break isn't road, even if the receiver keeps losing the sky" {
   expect report_on(hour).last() == "total survey meters=7 fixes=3600 skipped=360 gaps=119"
 }
 
+test "a short road that's walked again after a `break` counts again" {
+  lines = report_on(walk(6) + ["break\n"] + walk(6))
+  expect lines.last() == "total survey meters=13 fixes=14 skipped=0 gaps=1"
+}
+
 test "a straight walk in small steps is cut at the boundary, and keeps its length" {
   lines = report_on(walk(1000))
   expect lines[..3] == [

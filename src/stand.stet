@@ -9,7 +9,7 @@ import ./rim { Rim }
 import ./track { Fix }
 
 // Lengths that differ by less than a millimeter are the same, so that rounding can't decide a tie.
-const tolerance = 0.001
+pub const tolerance = 0.001
 
 // With this many fixes, a stand forgets all but the outermost in each of `directions`. It then
 // admits a little more, and never less.

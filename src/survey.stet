@@ -18,6 +18,7 @@ pub type Survey {
   atlas: Frozen<Atlas>,
   track: Track,
   pen: Pen? = none,
+  stopped_at: Point? = none,  // where the next gap begins
   pub readonly ledger: Ledger = ledger.new(),
   pub readonly counts: Counts = Counts {},
 }
@@ -71,6 +72,7 @@ pub fn Survey.finish(edit self) -> List<Event> {
 
   var events = @follow(@track.finish())
   @end_road(edit events)
+  @pen = none
   events
 }
 
@@ -109,17 +111,24 @@ fn Survey.follow(edit self, steps: [Step]) -> List<Event> {
 }
 
 fn Survey.start_road(edit self, fix: Fix, edit events: List<Event>) {
+  claim @ledger.totals.surveyed - meters_in(events)
+    == old (@ledger.totals.surveyed - meters_in(events))
+
   @end_road(edit events)
-  if @pen is some(before) {
+  if @stopped_at is some(from) {
     @counts.gaps += 1
-    events.push(:gap(before.position(), fix.point))
+    events.push(:gap(from, fix.point))
   }
 
-  @pen = pen.new(fix)
+  if edit @pen is some(current) { current.resume(fix) } else { @pen = pen.new(fix) }
 }
 
 fn Survey.end_road(edit self, edit events: List<Event>) {
-  if edit @pen is some(current) { @measure(current.catch_up(), edit events) }
+  if edit @pen is some(current) {
+    @stopped_at = current.position()
+    @measure(current.lift(), edit events)
+  }
+
   if @ledger.close() is some(stretch) { events.push(:stretch(stretch)) }
 }
 

@@ -215,7 +215,7 @@ test "the drawn road is unbroken, and comes close to every fix" (seed: u32) {
   receiver = each(Receiver.all)
   fixes = wander(edit rng, each(Gait.all), receiver)
   var nib = pen.new(fixes[0])
-  strokes = fixes[1..].flat_map(fix => nib.add(fix)) + nib.catch_up()
+  strokes = fixes[1..].flat_map(fix => nib.add(fix)) + nib.lift()
 
   var corners: List<Point> = [camp]
   for stroke in strokes {
