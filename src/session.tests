@@ -205,6 +205,12 @@ test "a straight walk in small steps is cut at the boundary, and keeps its lengt
   expect lines.last() == "total survey meters=1113 fixes=1001 skipped=0 gaps=0"
 }
 
+test "a long walk in even steps keeps its whole length" {
+  // A tenth of a degree is 11,131.9 m, and each step is 2226.39 mm.
+  fixes = List.filled_by(5001, i => fix_at(i, "0,{longitude(2 * i)}", 1))
+  expect report_on(fixes).last() == "total survey meters=11132 fixes=5001 skipped=0 gaps=0"
+}
+
 test "steps to and fro that are longer than both accuracies are road" {
   lines = report_on(List.filled_by(4, i => fix_at(60 * i, ["0,11.02", "0,11.0201"][i % 2])))
   expect lines[0]
