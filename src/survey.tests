@@ -297,6 +297,25 @@ test "steps that are longer than both accuracies keep their whole length" (
   expect (outing.measure() - walked).abs() <= 0.001 * F64(steps.size)
 }
 
+type Micrometers = Int where 1 <= it <= 3_000_000
+
+test "the survey is right to a millimeter, however many legs and roads it has" (
+  stride: Micrometers,
+  roads: List<Repeats>,
+) {
+  var walk = new_survey(), steps = 0
+  for size in roads {
+    for i in 0..=size {
+      point = Point { latitude: 0.0, longitude: F64(stride * (steps + i)) / 111_319.490_793e6 }
+      _ = walk.add(Fix { line: 1, time: Moment.from_seconds(i), point, accuracy: 1e-7 })
+    }
+
+    _ = walk.finish()
+    steps += size
+    expect (walk.ledger.millimeters * 1000 - stride * steps).abs() <= 500
+  }
+}
+
 test "a poor fix doesn't hide a walk there and back" (heading: Degrees, poor: Percent) {
   var outing = Outing {}
   for i in 0..=100 {
