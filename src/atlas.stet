@@ -81,9 +81,10 @@ spec fn is_fair(
     and (given.place.land == :protected) == is_protected
 }
 
-// Cuts a leg whose position may be off by `accuracy` meters.
-pub fn Atlas.cut(self, leg: Leg, accuracy: F64) -> List<Piece> {
-  claim result.sum(piece => piece.span.to - piece.span.from) == geo.to_millimeters(leg.meters)
+// Cuts a leg whose position may be off by `accuracy` meters. `length` is its millimeters, which may
+// be rounded either way.
+pub fn Atlas.cut(self, leg: Leg, length: Size, accuracy: F64) -> List<Piece> {
+  claim result.sum(piece => piece.span.to - piece.span.from) == length
   claim every piece in result {
     every spot in piece.span.from..piece.span.to {
       is_fair(piece.label, @zones, @zones_near(leg, accuracy + 0.001), leg, accuracy + 0.001, spot)
@@ -91,7 +92,7 @@ pub fn Atlas.cut(self, leg: Leg, accuracy: F64) -> List<Piece> {
   }
 
   doubt = accuracy + tolerance
-  label.cut(geo.to_millimeters(leg.meters), @marks(@zones_near(leg, doubt), leg, doubt))
+  label.cut(length, @marks(@zones_near(leg, doubt), leg, doubt))
 }
 
 // Returns the indexes of the zones that may have something to say about the leg.

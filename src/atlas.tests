@@ -43,7 +43,7 @@ test "every piece has the label that the model gives along it" {
   leg = geo.leg_between(from, to) else return
 
   var covered = 0
-  for piece in atlas_of(drawings).cut(leg, accuracy) {
+  for piece in atlas_of(drawings).cut(leg, geo.to_millimeters(leg.meters), accuracy) {
     expect piece.span.from == covered
     covered = piece.span.to
 
@@ -101,7 +101,7 @@ test "anywhere in Gabon, a leg of up to 200 km has the model's labels and length
   meters = List.filled_by(100, k => model.distance(stops[k], stops[k + 1])).sum()
   expect leg.meters.is_near(meters, if meters <= 3000.0 { 0.001 } else { meters / 10_000.0 })
 
-  for piece in atlas_of(drawings).cut(leg, accuracy) {
+  for piece in atlas_of(drawings).cut(leg, geo.to_millimeters(leg.meters), accuracy) {
     (first, last) = (piece.span.from, piece.span.to - 1)
     entry = model.toward(from, to, F64(first) / 1000.0 / leg.meters)
     expect model.distance(leg.point_at(first), entry) < 0.001
@@ -128,8 +128,9 @@ test "a zone counts even if the leg never enters its bounds" {
   leg = geo.leg_between(from, to) else panic("a leg")
   line: List<Point> = [near_origin(0.0, 0.0), near_origin(0.0, 50.0), near_origin(50.0, 50.0)]
   stream = atlas_of([Drawing { name: "S", kind: :stream(30.0), lines: [line] }])
-  expect stream.cut(leg, 1.0).map(piece => piece.label.verdict)
+  expect stream.cut(leg, geo.to_millimeters(leg.meters), 1.0).map(piece => piece.label.verdict)
     == [:violation(Place { land: :buffer, name: "S" })]
   permit = atlas_of([Drawing { name: "A", kind: :permit, lines: [line] }])
-  expect permit.cut(leg, 10.0).map(piece => piece.label.verdict) == [:uncertain]
+  expect permit.cut(leg, geo.to_millimeters(leg.meters), 10.0).map(piece => piece.label.verdict)
+    == [:uncertain]
 }

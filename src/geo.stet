@@ -52,6 +52,10 @@ pub fn to_millimeters(meters: F64) -> Int {
   (meters * 1000.0).round().to_int() else panic("a distance on Earth fits in an Int")
 }
 
+pub fn to_nanometers(meters: F64) -> Size {
+  (meters * 1e9).round().to_int(0, 1 << 56) else panic("no leg is as long as 72,000 km")
+}
+
 pub fn span_between(from: F64, to: F64) -> Span {
   Span { from: to_millimeters(from), to: to_millimeters(to) }
 }

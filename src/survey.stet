@@ -14,11 +14,17 @@ pub type Event =
 
 pub data Counts { fixes: Size = 0, skipped: Size = 0, gaps: Size = 0 }
 
+const nanometers_per_millimeter = 1_000_000
+
+// What's left over when nanometers are rounded to the nearest millimeter.
+type Leftover = Int where -500_000 <= it < 500_000
+
 pub type Survey {
   atlas: Frozen<Atlas>,
   track: Track,
   pen: Pen? = none,
   stopped_at: Point? = none,  // where the next gap begins
+  leftover: Leftover = 0,     // of the road so far, which goes to the next leg
   pub readonly ledger: Ledger = ledger.new(),
   pub readonly counts: Counts = Counts {},
 }
@@ -133,9 +139,10 @@ fn Survey.end_road(edit self, edit events: List<Event>) {
 }
 
 fn Survey.measure(edit self, strokes: [Stroke], edit events: List<Event>) {
-  // All of each stroke is entered in the books, and nothing else.
-  claim @ledger.millimeters
-    == old @ledger.millimeters + strokes.sum(stroke => geo.to_millimeters(stroke.leg.meters))
+  // All of each stroke is entered in the books, and nothing else, so roundings don't add up.
+  claim @ledger.millimeters * nanometers_per_millimeter + @leftover
+    == old (@ledger.millimeters * nanometers_per_millimeter + @leftover)
+      + strokes.sum(stroke => geo.to_nanometers(stroke.leg.meters))
   claim @ledger.totals.surveyed - meters_in(events)
     == old (@ledger.totals.surveyed - meters_in(events))
   claim every column: Column {
@@ -143,7 +150,10 @@ fn Survey.measure(edit self, strokes: [Stroke], edit events: List<Event>) {
   }
 
   for Stroke { leg, accuracy } in strokes {
-    for Piece { span, label } in @atlas.value.cut(leg, accuracy) {
+    nanometers = @leftover + geo.to_nanometers(leg.meters)
+    length = (nanometers + nanometers_per_millimeter / 2) / nanometers_per_millimeter
+    @leftover = nanometers - length * nanometers_per_millimeter
+    for Piece { span, label } in @atlas.value.cut(leg, length, accuracy) {
       closed = @ledger.add(label, leg.point_at(span.from), span.to - span.from)
       if closed is some(stretch) { events.push(:stretch(stretch)) }
     }
