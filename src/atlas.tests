@@ -134,3 +134,17 @@ test "a zone counts even if the leg never enters its bounds" {
   expect permit.cut(leg, geo.to_millimeters(leg.meters), 10.0).map(piece => piece.label.verdict)
     == [:uncertain]
 }
+
+test "a wide buffer elsewhere doesn't make a leg look at every patch around it" {
+  patches = List.filled_by(400, i => {
+    (east, north) = (F64(i % 20 * 200), F64(i / 20 * 200))
+    corners =
+      [(0.0, 0.0), (30.0, 0.0), (0.0, 30.0)].map(((x, y)) => near_origin(east + x, north + y))
+    Drawing { name: "P{i}", kind: :protected, lines: [corners] }
+  })
+
+  course: List<Point> = [near_origin(90_000.0, 0.0), near_origin(90_000.0, 100.0)]
+  map = atlas_of(patches + [Drawing { name: "S", kind: :stream(5000.0), lines: [course] }])
+  leg = geo.leg_between(near_origin(5.0, 5.0), near_origin(15.0, 5.0)) else panic("a leg")
+  expect map.zones_near(leg, 5.0).size == 1
+}
