@@ -148,3 +148,30 @@ test "a wide buffer elsewhere doesn't make a leg look at every patch around it" 
   leg = geo.leg_between(near_origin(5.0, 5.0), near_origin(15.0, 5.0)) else panic("a leg")
   expect map.zones_near(leg, 5.0).size == 1
 }
+
+test "a leg looks at each zone that reaches it, and at none that falls far short" (seed: u32) {
+  var rng = random.new(seed)
+  (from, to) = (near_origin(0.0, 0.0), near_origin(rng.float() + 0.1, rng.float()))
+  leg = geo.leg_between(from, to) else panic("a leg")
+  doubt = 1.0 + 20.0 * rng.float()
+
+  // Each zone is tiny. Distances and widths are of every size up to 10 km.
+  drawings = List.filled_by(1 + rng.below(60), i => {
+    away = 10_000.0.pow(rng.float())
+    spot = near_origin(away * (rng.float() - 0.5), away * (rng.float() - 0.5))
+    kind: Kind = if i % 3 == 0 { :protected } else { :stream(10_000.0.pow(rng.float())) }
+    Drawing {
+      name: "zone{i}",
+      kind,
+      lines: [[spot, model.moved(spot, 0.1, 0.0), model.moved(spot, 0.0, 0.1)]],
+    }
+  })
+
+  found = atlas_of(drawings).zones_near(leg, doubt)
+  for i, drawing in drawings {
+    reach = max(doubt, if drawing.kind is :stream(width) { width } else { 0.0 })
+    meters = model.distance_to_edge(drawing.lines[0][0], from, to)
+    if meters <= reach { expect found.count(each => each == i) == 1 }
+    if meters > 3.0 * reach + 1.0 { expect not found.has(i) }
+  }
+}
