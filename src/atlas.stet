@@ -14,18 +14,23 @@ pub type Kind = permit | protected | stream(width: F64)
 
 pub data Zone { name: Text, kind: Kind, shape: Shape }
 
-pub type Atlas { zones: List<Frozen<Zone>>, index: BoundsTree, widest_buffer: F64 }
+// Zones whose buffers are within a factor of two in width, or under a meter. A leg searches each
+// layer only as far as its own widest buffer. `members` are the zones' indexes in the atlas.
+data Layer { members: List<Int>, index: BoundsTree, widest_buffer: F64 }
+
+pub type Atlas { zones: List<Frozen<Zone>>, layers: List<Layer> }
 
 pub fn new(take zones: List<Frozen<Zone>>) -> Atlas {
-  require zones.size > 0
+  widths = zones.map(zone => if zone.kind is :stream(width) { width } else { 0.0 })
+  groups =
+    List.filled_by(zones.size, i => i).group_by(i => widths[i].log2().ceil().to_int_clamped(0, 64))
+  layers = groups.map((_, members) => Layer {
+    members,
+    index: bounds_tree.new(members.map(i => zones[i].shape.bounds())),
+    widest_buffer: members.map(i => widths[i]).max() else panic("a group has a member"),
+  })
 
-  var widest_buffer = 0.0
-  for zone in zones {
-    if zone.kind is :stream(width) { widest_buffer = max(widest_buffer, width) }
-  }
-
-  index = bounds_tree.new(zones.map(zone => zone.shape.bounds()))
-  Atlas { zones, index, widest_buffer }
+  Atlas { zones, layers }
 }
 
 // Whether a zone has this fact at a spot of the leg. It takes the geometry of `inside` and `near`
@@ -97,7 +102,10 @@ pub fn Atlas.cut(self, leg: Leg, length: Size, accuracy: F64) -> List<Piece> {
 
 // Returns the indexes of the zones that may have something to say about the leg.
 fn Atlas.zones_near(self, leg: Leg, doubt: F64) -> List<Int> {
-  @index.find(bounds => leg.may_reach(bounds, max(doubt, @widest_buffer)))
+  @layers.flat_map(layer => {
+    reach = max(doubt, layer.widest_buffer)
+    layer.index.find(bounds => leg.may_reach(bounds, reach)).map(found => layer.members[found])
+  })
 }
 
 fn Atlas.marks(self, nearby: [Int], leg: Leg, doubt: F64) -> List<Mark> {
