@@ -103,6 +103,10 @@ def check_touching_rings():
 def check_unread_replies():
     """The report is far more than the sockets hold, and the client isn't reading it yet."""
     track = "".join(fix(10 * s, 20 if s % 2 else -20, 0, 5) for s in range(200_001))
+
+    # With nine decimals, each leg is 13 micrometers short of 40 m.
+    assert totals(inspect(SQUARE + track + "end\n"))[3]["meters"] == 7_999_997
+    track = track.replace(",11.000179663", ",11.000179663056824").replace(",10.999820337", ",10.999820336943176")
     land, verdict, _, survey = totals(inspect(SQUARE + track + "end\n"))
     assert (land["permit"], verdict["violation"]) == (4_000_000, 3_000_000), (land, verdict)
 
