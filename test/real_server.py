@@ -139,6 +139,20 @@ def check_dense_glitch():
     assert totals(report)[3] == {"meters": 20, "fixes": 60_002, "skipped": 60_000, "gaps": 0}
 
 
+def check_lines_after_many_zones():
+    """Each of these comments is too long to share a batch, as if it had arrived by itself."""
+    comments = ("#" * 5000 + "\n") * 4000
+    zones = SQUARE + "".join(f"stream S 1 {point(k, 0)} {point(k, 1)}\n" for k in range(49_999))
+
+    def seconds(text):
+        began = time.monotonic()
+        totals(inspect(text + "end\n"))
+        return time.monotonic() - began
+
+    early, late = seconds(comments + zones), seconds(zones + comments)
+    assert late < 3 * early + 1, (early, late)
+
+
 def check_unfinished_track():
     report = inspect(SQUARE + fix(0, 10, 0, 5) + fix(10, 20, 0, 5))
     assert report == ["error: the input stopped before a whole `end` line"], report
@@ -173,6 +187,7 @@ try:
         check_long_replies,
         check_long_stand,
         check_dense_glitch,
+        check_lines_after_many_zones,
     ):
         began = time.monotonic()
         check()
