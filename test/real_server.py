@@ -139,18 +139,28 @@ def check_dense_glitch():
     assert totals(report)[3] == {"meters": 20, "fixes": 60_002, "skipped": 60_000, "gaps": 0}
 
 
-def check_lines_after_many_zones():
-    """Each of these comments is too long to share a batch, as if it had arrived by itself."""
+def check_late_lines():
+    """A line costs no more for all that came before it, whatever that was."""
+    # Each of these is too long to share a batch, as if it had arrived by itself.
     comments = ("#" * 5000 + "\n") * 4000
     zones = SQUARE + "".join(f"stream S 1 {point(k, 0)} {point(k, 1)}\n" for k in range(49_999))
+    stand = "".join(fix(s, 4 * math.cos(s), 4 * math.sin(s), 5) for s in range(50_000))
+    histories = {
+        "many points": SQUARE + "stream S 1 " + " ".join(point(k, 0) for k in range(200_000)) + "\n",
+        "a long stand": SQUARE + stand,
+        "a long walk": SQUARE + "".join(fix(s, s, 0, 5) for s in range(50_000)),
+        "a track on many zones": zones + fix(0, 0, 0, 5),
+        "many zones": zones,
+    }
 
     def seconds(text):
         began = time.monotonic()
         totals(inspect(text + "end\n"))
         return time.monotonic() - began
 
-    early, late = seconds(comments + zones), seconds(zones + comments)
-    assert late < 3 * early + 1, (early, late)
+    for name, history in histories.items():
+        early, late = seconds(comments + history), seconds(history + comments)
+        assert late < 3 * early + 2, (name, early, late)
 
 
 def check_unfinished_track():
@@ -187,7 +197,7 @@ try:
         check_long_replies,
         check_long_stand,
         check_dense_glitch,
-        check_lines_after_many_zones,
+        check_late_lines,
     ):
         began = time.monotonic()
         check()
