@@ -10,12 +10,27 @@ import ./track { Fix, Limits }
 
 const max_zones = 50_000
 const batch_reply_size = 1 << 20
+const bundle_size = 256
+
+// The zones so far. All but the latest few are in bundles, so a copy has few parts to count.
+type Zones { bundles: List<Frozen<List<Frozen<Zone>>>> = [], latest: List<Frozen<Zone>> = [] }
+
+fn Zones.count(self) -> Int { @bundles.size * bundle_size + @latest.size }
+
+fn Zones.push(edit self, take zone: Zone) {
+  @latest.push(Frozen.of(zone))
+  if @latest.size == bundle_size { @bundles.push(Frozen.of(replace(edit @latest, []))) }
+}
+
+fn Zones.list(self) -> List<Frozen<Zone>> {
+  @bundles.flat_map(bundle => copy bundle.value) + @latest
+}
 
 // A session is copied for each batch of lines, so what's large in it is Frozen.
 pub type Session {
   pub readonly lines_read: Size = 0,
   pub readonly is_over: Bool = false,
-  zones: List<Frozen<Zone>> = [],  // These move into the survey when the track begins.
+  zones: Zones = Zones {},  // These move into the survey when the track begins.
   points: Size = 0,
   limits: Limits = Limits {},
   survey: Survey? = none,
@@ -71,7 +86,7 @@ fn Session.add_zone(edit self, name: Str, kind: Kind, lines: [List<Point>]) {
     fail Refusal { reason: "the map must come before the track" }
   }
 
-  if @zones.size >= max_zones {
+  if @zones.count() >= max_zones {
     fail Refusal { reason: "a map may have at most {max_zones} zones" }
   }
 
@@ -87,7 +102,7 @@ fn Session.add_zone(edit self, name: Str, kind: Kind, lines: [List<Point>]) {
     outline.inspect(drawn) catch damage { fail Refusal { reason: report.damage_text(damage) } }
   }
 
-  @zones.push(Frozen.of(Zone { name, kind, shape: drawn }))
+  @zones.push(Zone { name, kind, shape: drawn })
 }
 
 fn Session.set_limit(edit self, setting: Setting, value: F64) {
@@ -104,11 +119,12 @@ fn Session.with_survey(edit self, work: fn(edit Survey) -> Text) -> Text {
   if edit @survey is some(current) { return work(edit current) }
 
   // With no permit, every meter would be a violation.
-  if not @zones.any(zone => zone.kind is :permit) {
+  zones = replace(edit @zones, Zones {}).list()
+  if not zones.any(zone => zone.kind is :permit) {
     fail Refusal { reason: "a permit must come before the track" }
   }
 
-  var begun = survey.new(atlas.new(replace(edit @zones, [])), @limits)
+  var begun = survey.new(atlas.new(zones), @limits)
   replies = work(edit begun)
   @survey = begun
   replies

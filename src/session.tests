@@ -56,6 +56,12 @@ test "grazing a patch far from the permit is written with its own land and breac
   ) == ["meters=1113 land=protected:P verdict=violation breach=outside"]
 }
 
+test "every zone counts, however many there are" {
+  count = each(254, 255, 256, 257, 600)
+  streams = List.filled_by(count, i => "stream S{i} 0.1 -1,{longitude(i + 1)} 1,{longitude(i + 1)}")
+  expect crossing(permit + streams.join("\n")).count(line => line.contains("land=buffer")) == count
+}
+
 test "an empty track has totals of 0" {
   expect answer(permit + "end").lines().last() == "total survey meters=0 fixes=0 skipped=0 gaps=0"
 }
