@@ -50,6 +50,19 @@ test "nothing lies between two permits that share a boundary" {
     == ["meters=557 land=permit:B verdict=allowed", "meters=556 land=permit:A verdict=allowed"]
 }
 
+test "the seam between two parts of one patch isn't a boundary" {
+  (south, north) = ("-1,10 -1,12 0.00002,12 0.00002,10", "0.00002,10 0.00002,12 1,12 1,10")
+  expect crossing(permit + "protected P {south} / {north}")
+    == ["meters=1113 land=protected:P verdict=violation breach=protected:P"]
+}
+
+test "an edge that a hole shares with its permit isn't permit land" {
+  // What's left of the permit is over 100 km to the east.
+  south = each("0", "0.00002")
+  expect crossing("permit A {south},10 {south},13 1,13 1,10 / {south},10 {south},12 1,12 1,10")
+    == ["meters=1113 land=outside verdict=violation breach=outside"]
+}
+
 test "grazing a patch far from the permit is written with its own land and breach" {
   expect crossing(
     "permit A 1,11 1,12 2,12\nprotected P -0.00001,10 -0.00001,12 0.00001,12 0.00001,10"
