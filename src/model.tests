@@ -1,7 +1,8 @@
-// A plain model of the land, which judges one spot at a time by its distance from every edge. It's
-// written from the spec, and shares no geometry with the code: its distances are straight lines
-// between points on the ellipsoid, in three dimensions.
-import vectors { Vec3, vec3 }
+// A plain model of the land, which judges one spot at a time by its distance from each boundary.
+// It's written from the spec, and shares no geometry with the code: its distances are straight
+// lines between points on the ellipsoid, in three dimensions.
+import math { pi }
+import vectors { Vec3, vec2, vec3 }
 import ./atlas { Atlas, Kind, Zone }
 import ./geo { Point }
 import ./label { Label, Place }
@@ -62,17 +63,59 @@ fn Drawing.edges(self) -> List<(Point, Point)> {
   })
 }
 
-// Returns how far inside the zone the spot is, which is negative if it's outside.
-pub fn Drawing.depth(self, spot: Point) -> F64 {
-  var nearest = F64.infinity(), is_inside = false
-  for (a, b) in @edges() {
-    nearest = min(nearest, distance_to_edge(spot, a, b))
-    if (a.latitude > spot.latitude) == (b.latitude > spot.latitude) { continue }
-    level = toward(a, b, (spot.latitude - a.latitude) / (b.latitude - a.latitude))
-    if spot.longitude < level.longitude { is_inside = not is_inside }
+fn encloses(edges: [(Point, Point)], spot: Point) -> Bool {
+  edges.count(((a, b)) => {
+    (a.latitude > spot.latitude) != (b.latitude > spot.latitude)
+      and spot.longitude
+        < toward(a, b, (spot.latitude - a.latitude) / (b.latitude - a.latitude)).longitude
+  }) % 2 == 1
+}
+
+// Returns the parts of the edges that have the zone's land on one side, and not on the other.
+fn boundary_of(edges: [(Point, Point)]) -> List<(Point, Point)> {
+  var parts = List<(Point, Point)>()
+  for (a, b) in edges {
+    along = vec2(b.longitude - a.longitude, b.latitude - a.latitude)
+    aside = (along.normalize() else continue).perpendicular()
+
+    // The land beside an edge may change at any corner that's on it.
+    var shares: List<F64> = [0.0, 1.0]
+    for (corner, _) in edges {
+      offset = vec2(corner.longitude - a.longitude, corner.latitude - a.latitude)
+      share = offset.dot(along) / along.dot(along)
+      if offset.dot(aside).abs() < 1e-12 and 0.0 < share < 1.0 { shares.push_unique(share) }
+    }
+
+    shares.sort_by(share => share)
+    for i in 1..shares.size {
+      // On a grid, another edge may cross at the middle, but hardly here.
+      Point { latitude, longitude } = toward(a, b, shares[i - 1] + (shares[i] - shares[i - 1]) / pi)
+      sides = [1e-12, -1e-12].map(step => encloses(edges, Point {
+        latitude: latitude + step * aside.y,
+        longitude: longitude + step * aside.x,
+      }))
+
+      if sides[0] != sides[1] {
+        parts.push((toward(a, b, shares[i - 1]), toward(a, b, shares[i])))
+      }
+    }
   }
 
-  if @kind is :stream(width) { width - nearest } else if is_inside { nearest } else { -nearest }
+  parts
+}
+
+fn distance_to_nearest(spot: Point, edges: [(Point, Point)]) -> F64 {
+  edges.map(((a, b)) => distance_to_edge(spot, a, b)).min() else F64.infinity()
+}
+
+// Returns how far inside the zone the spot is, which is negative if it's outside.
+pub fn Drawing.depth(self, spot: Point) -> F64 {
+  if @kind is :stream(width) { return width - distance_to_nearest(spot, @edges()) }
+
+  // A hair's breadth settles which side a spot is on, if it's on two edges at once.
+  beside = Point { latitude: spot.latitude + 1e-12, longitude: spot.longitude + pi * 1e-12 }
+  nearest = distance_to_nearest(spot, boundary_of(@edges()))
+  if encloses(@edges(), beside) { nearest } else { -nearest }
 }
 
 pub fn Drawing.place(self) -> Place {

@@ -1,3 +1,5 @@
+import random
+
 fn answer(text: Str) -> Text {
   var inspection = new()
   inspection.answer(text.lines().map(line => copy line.bytes))
@@ -353,4 +355,40 @@ test "a `break` at the turn has the road drawn right up to it" {
   fixes = out_and_back(145)
   lines = report_on(fixes[..146] + ["break\n"] + fixes[146..])
   expect lines.has("total breach outside=59 buffer=0 protected=0")
+}
+
+// A corner of a slanted grid, whose cells are about 20 m across.
+fn node(column: Int, row: Int) -> Text {
+  "0.{(20 * row + 3 * column).zero_pad(5)},{longitude(20 * column + 7 * row)}"
+}
+
+// The ring around the cells from `from` up to `to`, in each of the rows from `low` up to `high`.
+fn block(from: Int, to: Int, low: Int, high: Int) -> Text {
+  [node(from, low), node(to, low), node(to, high), node(from, high)].join(" ")
+}
+
+test "a report depends on where the land is, and not on how it's divided into rings" {
+  var rng = random.new(each(0..100))
+  kind = each("permit", "protected")
+
+  // Each row of the grid has land from its west end, for so many of its five cells.
+  widths = List.filled_by(4, _ => 1 + rng.below(4))
+  rows = List.filled_by(4, row => row)
+  one_ring = [node(0, 4), node(0, 0)]
+    + rows.flat_map(row => [node(widths[row], row), node(widths[row], row + 1)])
+  divided = each(
+    rows.flat_map(row => List.filled_by(widths[row], i => block(i, i + 1, row, row + 1))),
+    rows.map(row => block(0, widths[row], row, row + 1)),
+    [block(0, 5, 0, 4)] + rows.map(row => block(widths[row], 5, row, row + 1)),
+  )
+
+  // The track goes through corners and along edges, and also strays from them.
+  track = List.filled_by(12, i => {
+    anywhere = "0.{rng.below(100).zero_pad(5)},{longitude(rng.below(130))}"
+    fix_at(100 * i, if rng.below(3) == 0 { anywhere } else { node(rng.below(6), rng.below(5)) })
+  })
+
+  around = if kind == "permit" { "" } else { permit }
+  expect answer("{around}{kind} Z {divided.join(" / ")}\n{track.join("")}end")
+    == answer("{around}{kind} Z {one_ring.join(" ")}\n{track.join("")}end")
 }
