@@ -72,8 +72,9 @@
   time doesn't count toward a gap, and `break` lets time start again.
 - Road within a millimeter of an outline is inside it, and a violation has to pass the accuracy by a
   millimeter.
-- Each patch is judged by its own outline, and each buffer by the distance to its own stream. So
-  road on the seam between two patches is uncertain.
+- Each patch is judged by its own outline, and each buffer by the distance to its own stream.
+- Where two edges of one outline run together, to within a millimeter, neither is a boundary. That
+  covers a seam between its parts, an edge that a hole shares, a slit and a spike.
 - Where zones of one kind overlap, the first by name is reported. Zones may share a name.
 - An outline is refused if a ring crosses itself or another by more than 20 cm, even at a corner or
   along a shared edge, if two rings never part by more than that, or if it has no land. Rings may

@@ -83,6 +83,9 @@ fn Leg.locate(self, point: Point) -> Vec2<F64> {
   vec2(@direction.dot(offset), @direction.cross(offset))
 }
 
+// Returns how far along the leg's line the point is, which is negative if it's behind the start.
+pub fn Leg.meters_along(self, point: Point) -> F64 { @locate(point).x }
+
 // Returns how far the point is from the leg's line, on either side.
 pub fn Leg.meters_aside(self, point: Point) -> F64 { @locate(point).y.abs() }
 

@@ -146,11 +146,16 @@ pub fn label_at(drawings: [Drawing], spot: Point, accuracy: F64) -> Label {
   Label { place, verdict: if is_far { :violation(outside) } else { :uncertain } }
 }
 
-// Loads the same map into the real code.
+// Loads the same map into the real code, with damaged outlines too, if they have any land.
 pub fn atlas_of(drawings: [Drawing]) -> Atlas {
-  atlas.new(drawings.map(drawing => {
+  atlas.new(drawings.filter_map(drawing => {
     Drawing { name, kind, lines } = drawing
-    drawn = if kind is :stream(_) { shape.of_lines(lines) } else { shape.of_rings(lines) }
+    drawn = if kind is :stream(_) {
+      shape.of_lines(lines)
+    } else {
+      try shape.of_rings(lines).without_seams()
+    }
+
     Frozen.of(Zone { name, kind, shape: drawn })
   }))
 }

@@ -27,8 +27,15 @@ data Ring { number: Size, first: Size, last: Size, east: F64 }
 // Where a ring's edges lie, when they're clear of another ring that they meet at `contact`.
 data Sides { contact: Point, is_inside: Bool = false, is_outside: Bool = false }
 
+// Returns the boundary of the land in the rings, or fails with their Damage.
+pub fn boundary_of(rings: [List<Point>]) -> Shape {
+  drawn = shape.of_rings(rings)
+  inspect(drawn)
+  drawn.without_seams() else fail Damage.no_land
+}
+
 // Fails with the first Damage that it finds. Edges that only touch are none.
-pub fn inspect(outline: Shape) {
+fn inspect(outline: Shape) {
   rings = rings_of(outline)
   var followers = Set<(Int, Int)>()  // Each is a ring, and another that it never leaves.
   for ring in rings {

@@ -94,12 +94,10 @@ fn Session.add_zone(edit self, name: Str, kind: Kind, lines: [List<Point>]) {
   if @points > max_points { fail command.too_many_points() }
 
   drawn = match kind {
-    :permit | :protected => shape.of_rings(lines)
+    :permit | :protected => outline.boundary_of(lines) catch damage {
+      fail Refusal { reason: report.damage_text(damage) }
+    }
     :stream(_) => shape.of_lines(lines)
-  }
-
-  if kind is not :stream(_) {
-    outline.inspect(drawn) catch damage { fail Refusal { reason: report.damage_text(damage) } }
   }
 
   @zones.push(Zone { name, kind, shape: drawn })

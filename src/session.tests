@@ -58,6 +58,11 @@ test "the seam between two parts of one patch isn't a boundary" {
     == ["meters=1113 land=protected:P verdict=violation breach=protected:P"]
 }
 
+test "a seam on the equator is one, even if a part has it at -0" {
+  expect crossing(permit + "protected P -1,10 -1,12 -0,12 -0,10 / 0,10 0,11 0,12 1,12 1,10")
+    == ["meters=1113 land=protected:P verdict=violation breach=protected:P"]
+}
+
 test "an edge that a hole shares with its permit isn't permit land" {
   // What's left of the permit is over 100 km to the east.
   south = each("0", "0.00002")
