@@ -28,6 +28,18 @@
   far is skipped, and the next one needs a minute of its own if it begins with a jump.
 - **Is a hole that shares edges with its permit damaged?** Here it isn't, unless it's the whole ring
   again. So a ring that's repeated with one corner moved inward leaves only a sliver of permit.
+- **Is the seam between two patches a boundary?** Here it is, even if they share a name, so road
+  along it is uncertain however deep it is in protected land. Judging by all the patches together
+  would make it a violation, which might have no one patch to name.
+- **Is a sliver between two rings of one outline real?** Here it is, if it's over a millimeter wide,
+  as when a rounded corner just misses the other ring's edge. Road near it is then uncertain.
+  Closing slivers of up to 20 cm would also remove patches that are that thin.
+- **What if a receiver's clock leaps ahead and then comes back?** Here three such fixes resume the
+  road, as after any pause, and all the good fixes after them are skipped as out of order until a
+  `break`. Letting three agreeing fixes take time back would also count a track that's sent twice.
+- **Is speed checked over more than one step?** Here it isn't. Each step is allowed both its
+  accuracies, so at 5 m and a fix each second, a receiver may slide away at 55 km/h and still be
+  road. Checking against earlier fixes too would skip more of those.
 - **Is a road that's walked twice counted twice?** Here it is, since the totals are of the surveyed
   length.
 - **Should maps or reports be kept?** Here they aren't. Each connection is one inspection, and
