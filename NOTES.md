@@ -16,9 +16,9 @@
   ends in a stand, and the survey is no longer than the track's other steps plus twice the stand's
   worst accuracy. Several stands within about six accuracies of each other each meet that, but
   together they can add a little more than the sum of their limits.
-- **Is a stand with gaps in it one stand?** Here it is, until a `break`. But the road before a gap is
-  reported at once, so the walk in, the stand and the walk out may each cross it. Holding all three
-  to twice the accuracy would mean delaying the report, or measuring across short gaps.
+- **Is a stand with gaps in it one stand?** Here it is, until a `break`. But the road before a gap
+  is reported at once, so the walk in, the stand and the walk out may each cross it. Holding all
+  three to twice the accuracy would mean delaying the report, or measuring across short gaps.
 - **Is it a glitch if its second or third fix is within reach of the road's end?** Here it isn't,
   since the road is joined across one or two skipped fixes. So a near glitch can accuse, where
   refusing that join would lose real road after a wild fix or two.
