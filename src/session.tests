@@ -1,8 +1,9 @@
 import random
 
+// It doesn't use `lines`, which would drop a byte order mark.
 fn answer(text: Str) -> Text {
   var inspection = new()
-  inspection.answer(text.lines().map(line => copy line.bytes))
+  inspection.answer(text.split('\n').map(line => copy line.bytes))
 }
 
 const permit = "permit A -0.01,11 -0.01,11.01 0.01,11.01 0.01,11\n"
@@ -396,4 +397,11 @@ test "a report depends on where the land is, and not on how it's divided into ri
   around = if kind == "permit" { "" } else { permit }
   expect answer("{around}{kind} Z {divided.join(" / ")}\n{track.join("")}end")
     == answer("{around}{kind} Z {one_ring.join(" ")}\n{track.join("")}end")
+}
+
+const byte_order_mark = "\u{feff}"
+
+test "files that were saved with a byte order mark are read" {
+  track = "{fix}fix 2027-01-07T08:05:00Z 0,11.01 5\nend"
+  expect answer(byte_order_mark + permit + byte_order_mark + track) == answer(permit + track)
 }
