@@ -405,3 +405,15 @@ test "files that were saved with a byte order mark are read" {
   track = "{fix}fix 2027-01-07T08:05:00Z 0,11.01 5\nend"
   expect answer(byte_order_mark + permit + byte_order_mark + track) == answer(permit + track)
 }
+
+test "one mark at the start of any line changes no reply, even to a blank or a damaged line" {
+  plain = "limit speed 30\n" + example.replace("\nend", "\n{each("", "break", "fix 0,11")}\nend")
+  var lines: List<Text> = plain.lines().map(line => copy line)
+  lines[each(0..lines.size)].insert(0, byte_order_mark)
+  expect answer(lines.join("\n")) == answer(plain)
+}
+
+test "a second mark is refused, and so is one later in the line" {
+  expect answer(permit + each(byte_order_mark, " ") + byte_order_mark + "end")
+    == "error line 2: unknown command\n"
+}
