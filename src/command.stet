@@ -8,6 +8,7 @@ pub const max_points = 500_000
 
 const max_name_size = 100
 const max_width = 10_000.0
+const byte_order_mark = "\u{feff}"
 
 // What `limit` can set. The ceilings keep a leg short enough to be treated as flat.
 pub table Setting | unit: Str | ceiling: F64 {
@@ -32,7 +33,10 @@ pub fn too_many_points() -> Refusal {
 }
 
 pub fn parse(line: [u8]) -> Command {
-  text = line.utf8() else fail Refusal { reason: "a line must be UTF-8" }
+  sent = line.utf8() else fail Refusal { reason: "a line must be UTF-8" }
+
+  // Files are sent one after another, so any line may be a file's first.
+  text = sent.trim_prefix(byte_order_mark)
   if text.is_blank() or text.trim_start().starts_with("#") { return :blank }
 
   if text.words().count() > 2 * max_points { fail too_many_points() }
