@@ -417,3 +417,32 @@ test "a second mark is refused, and so is one later in the line" {
   expect answer(permit + each(byte_order_mark, " ") + byte_order_mark + "end")
     == "error line 2: unknown command\n"
 }
+
+// The walk, with fixes 100 to 102 dated an hour ahead.
+fn wrong_clock(last: Int) -> List<Text> {
+  var fixes = walk(last)
+  for i in 100..=102 { fixes[i] = fix_at(3600 + i, "0,{longitude(500 + i)}") }
+  fixes
+}
+
+fn time_goes_back(line: Int) -> Text {
+  "error line {line}: time goes back; mend the times, or send `break` before this line"
+}
+
+test "a minute of backdated fixes stops the inspection, and the lines so far stand" {
+  expect report_on(wrong_clock(each(163, 1000)))
+    == [before_glitch, "gap from=0.0000000,11.0059900 to=0.0000000,11.0060000"]
+      + List.filled_by(61, i => "skip line={105 + i} reason=out_of_order")
+      + [time_goes_back(105)]
+}
+
+test "59 seconds of them are only skipped" {
+  expect report_on(wrong_clock(162)).last() == "total survey meters=112 fixes=163 skipped=60 gaps=1"
+}
+
+test "a `break` where time goes back has all the road measured" {
+  fixes = wrong_clock(1000)
+  lines = report_on(fixes[..103] + ["break\n"] + fixes[103..])
+  expect lines.has("total verdict allowed=554 uncertain=5 violation=552")
+  expect lines.last() == "total survey meters=1111 fixes=1001 skipped=0 gaps=2"
+}
