@@ -446,3 +446,51 @@ test "a `break` where time goes back has all the road measured" {
   expect lines.has("total verdict allowed=554 uncertain=5 violation=552")
   expect lines.last() == "total survey meters=1111 fixes=1001 skipped=0 gaps=2"
 }
+
+type Minutes = Int where 1 <= it <= 3000
+type Interval = Int where 1 <= it <= 30
+
+// That covers a track that's sent twice, and two days' tracks in the wrong order.
+test "a track whose time goes back, and runs on for a minute, never gets totals" (
+  minutes_back: Minutes,
+  interval: Interval,
+  is_noisy: Bool,
+) {
+  var fixes = walk(60)
+  for step in 0..=60.ceil_div(interval) {
+    seconds = 60 - 60 * minutes_back + min(step * interval, 60)
+    fixes.push(fix_at(seconds, "0,{longitude(500 + step)}"))
+    if is_noisy { fixes += [fix_at(seconds, "0,11"), fix_at(999, "0,11", 150)] }
+  }
+
+  lines = report_on(fixes + ["break\n"] + walk(9))
+  expect lines.last() == time_goes_back(63)
+  expect not lines.any(line => line.starts_with("total"))
+}
+
+test "a row is three or more backdated fixes, each later than the one before" {
+  // The road ends at 501 seconds, and these follow from line 4. A `?` marks an inaccurate fix.
+  (times, first_line) = each(
+    ("0 30 60", 4),
+    ("441 470 501", 4),        // The road's own time is backdated too.
+    ("0 400", 0),              // Two are too few,
+    ("0 400 400", 0),          // and a repeated time doesn't count,
+    ("0 30 60?", 0),           // nor an inaccurate fix,
+    ("0 30 60? 60", 0),        // nor one that repeats its time.
+    ("0 0 30 900? 9? 60", 4),  // None of those interrupts a row.
+    ("0 30 20 60", 0),         // A fix that's earlier begins a new row,
+    ("0 30 20 60 80", 6),
+    ("0 30 9? 30 60 90", 7),  // and so does one that's no later.
+    ("0 30 502 60", 0),       // A fix that joins the road ends a row,
+    ("0 30 9000 60", 0),      // and so does one that's held,
+    ("0 30 502 60 90 120", 7),
+    ("0 30 break 60 90 120", 0),  // and a `break`.
+  )
+  sent = "500 501 {times}".words().map(word => {
+    seconds = word.trim_suffix("?").to_int() else return "{word}\n"
+    fix_at(seconds, "0,11.005", if word.ends_with("?") { 150 } else { 5 })
+  })
+
+  ending = if first_line == 0 { "total survey" } else { time_goes_back(first_line) }
+  expect report_on(sent).last() is some(line) and line.starts_with(ending)
+}
