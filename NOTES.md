@@ -34,9 +34,6 @@
 - **Is a sliver between two rings of one outline real?** Here it is, if it's over a millimeter wide,
   as when a rounded corner just misses the other ring's edge. Road near it is then uncertain.
   Closing slivers of up to 20 cm would also remove patches that are that thin.
-- **What if a receiver's clock leaps ahead and then comes back?** Here three such fixes resume the
-  road, as after any pause, and all the good fixes after them are skipped as out of order until a
-  `break`. Letting three agreeing fixes take time back would also count a track that's sent twice.
 - **Is speed checked over more than one step?** Here it isn't. Each step is allowed both its
   accuracies, so at 5 m and a fix each second, a receiver may slide away at 55 km/h and still be
   road. Checking against earlier fixes too would skip more of those.
@@ -64,6 +61,8 @@
 9. A glitch of less than a minute accuses nobody, if it begins and ends with a jump, and each of its
    fixes is where nobody could have been by its own time, going from the road's end. If its fixes
    agree with each other, only the first three have to be out of that reach.
+10. A track whose time goes back, and runs on from there for a minute in a row of three or more
+    backdated fixes, never gets totals.
 
 ## Other rules that a user would notice
 
@@ -82,6 +81,8 @@
   road is then no longer than a straight walk from the stand's first fix. Its gaps are reported.
 - A fix is out of order if its time is the previous fix's, or isn't after the road's end. A repeated
   time doesn't count toward a gap, and `break` lets time start again.
+- When time goes back, each fix of the row gets its `skip` line before the error, the last one too.
+  Road and held fixes that weren't reported yet never are.
 - Road within a millimeter of an outline is inside it, and a violation has to pass the accuracy by a
   millimeter.
 - Each patch is judged by its own outline, and each buffer by the distance to its own stream.

@@ -46,13 +46,16 @@ pub fn Session.answer(edit self, lines: [List<u8>]) -> Text {
   for line in lines {
     if @is_over or replies.size >= batch_reply_size { break }
     @lines_read += 1
-    replies += @run(line) catch Refusal { reason } {
-      @is_over = true
-      "error line {@lines_read}: {reason}\n"
-    }
+    replies += @run(line) catch Refusal { reason } { @stop(@lines_read, reason) }
   }
 
   replies
+}
+
+// Ends the session with no totals, and returns its last reply.
+fn Session.stop(edit self, line: Size, reason: Str) -> Text {
+  @is_over = true
+  "error line {line}: {reason}\n"
 }
 
 fn Session.run(edit self, line: [u8]) -> Text {
@@ -68,7 +71,9 @@ fn Session.run(edit self, line: [u8]) -> Text {
     }
     :fix(time, point, accuracy) => {
       fix = Fix { line: @lines_read, time, point, accuracy }
-      @with_survey(current => report.event_lines(current.add(fix)))
+      replies = @with_survey(current => report.event_lines(current.add(fix)))
+      first = @survey?.track.went_back_at() else return replies
+      replies + @stop(first, "time goes back; mend the times, or send `break` before this line")
     }
     :break_road => @with_survey(current => report.event_lines(current.finish()))
     :end => {

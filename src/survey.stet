@@ -21,7 +21,7 @@ type Leftover = Int where -500_000 <= it < 500_000
 
 pub type Survey {
   atlas: Frozen<Atlas>,
-  track: Track,
+  pub readonly track: Track,
   pen: Pen? = none,
   stopped_at: Point? = none,  // where the next gap begins
   leftover: Leftover = 0,     // of the road so far, which goes to the next leg
