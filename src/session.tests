@@ -9,16 +9,17 @@ fn answer(text: Str) -> Text {
 const permit = "permit A -0.01,11 -0.01,11.01 0.01,11.01 0.01,11\n"
 const fix = "fix 2027-01-07T08:00:00Z 0,11 5\n"
 
-// Walks 1113 m east along the equator, across the permit, and returns each stretch's length and
-// label.
+// Walks 1113 m east along the equator, across the permit.
 fn crossing(map: Str) -> List<Text> {
-  answer("{map}\n{fix}fix 2027-01-07T08:05:00Z 0,11.01 5\nend")
-    .lines()
-    .filter(line => line.starts_with("stretch"))
-    .map(line => {
-      words = line.words().list()
-      "{words[2]} {words[4..].join(" ")}"
-    })
+  stretches_in(answer("{map}\n{fix}fix 2027-01-07T08:05:00Z 0,11.01 5\nend"))
+}
+
+// Returns each stretch's length and label.
+fn stretches_in(replies: Str) -> List<Text> {
+  replies.lines().filter(line => line.starts_with("stretch")).map(line => {
+    words = line.words().list()
+    "{words[2]} {words[4..].join(" ")}"
+  })
 }
 
 test "protected land comes before a permit, in whichever order they're loaded" {
@@ -493,4 +494,40 @@ test "a row is three or more backdated fixes, each later than the one before" {
 
   ending = if first_line == 0 { "total survey" } else { time_goes_back(first_line) }
   expect report_on(sent).last() is some(line) and line.starts_with(ending)
+}
+
+// Patches S and N, which reach toward the equator as far as these latitudes.
+fn two_patches(south: Str, north: Str) -> Text {
+  "protected S -0.005,11.001 -0.005,11.009 {south},11.009 {south},11.001\n"
+    + "protected N {north},11.001 {north},11.009 0.005,11.009 0.005,11.001\n"
+}
+
+fn one_leg(zones: Str, from: Str, to: Str) -> List<Text> {
+  stretches_in(answer("{permit}{zones}{fix_at(0, from)}{fix_at(250, to)}end"))
+}
+
+test "road between two patches is a violation, whether they adjoin or overlap" {
+  patches = each(two_patches("0", "0"), two_patches("0.00002", "-0.00002"))
+  expect one_leg(patches, "0,11.002", "0,11.008")
+    == ["meters=668 land=protected:N verdict=violation breach=protected:N"]
+}
+
+test "nothing is uncertain where road crosses from one patch to the next" {
+  expect one_leg(two_patches("0", "0"), "-0.002,11.005", "0.002,11.005") == [
+    "meters=221 land=protected:S verdict=violation breach=protected:S",
+    "meters=221 land=protected:N verdict=violation breach=protected:N",
+  ]
+}
+
+test "road between two patches is uncertain near where they end" {
+  expect one_leg(two_patches("0", "0"), "0,11.008", "0,11.0095") == [
+    "meters=106 land=protected:N verdict=violation breach=protected:N",
+    "meters=5 land=protected:N verdict=uncertain",
+    "meters=56 land=permit:A verdict=allowed",
+  ]
+}
+
+test "a strip between two patches is unprotected land" {
+  expect one_leg(two_patches("0", "0.00001"), "-0.00002,11.002", "-0.00002,11.008")
+    == ["meters=668 land=protected:S verdict=uncertain"]
 }
