@@ -37,7 +37,21 @@ fn Grid.random_drawings(self, edit rng: random.Rng) -> List<Drawing> {
 test "every piece has the label that the model gives along it" {
   var rng = random.new(each(0..150))
   grid = Grid { center: on_equator, step: each(1, 40) }
-  drawings = grid.random_drawings(edit rng)
+  compare_with_model(grid, grid.random_drawings(edit rng), edit rng)
+}
+
+test "so does every piece among many patches, which overlap and adjoin" {
+  var rng = random.new(each(0..150))
+  grid = Grid { center: on_equator, step: each(1, 40) }
+  patches = List.filled_by(3 + rng.below(7), i => {
+    ring = List.filled_by(3 + rng.below(2), _ => grid.random_spot(edit rng))
+    Drawing { name: "P{i}", kind: :protected, lines: [ring] }
+  })
+
+  compare_with_model(grid, patches, edit rng)
+}
+
+fn compare_with_model(grid: Grid, drawings: [Drawing], edit rng: random.Rng) {
   (from, to) = (grid.random_spot(edit rng), grid.random_spot(edit rng))
   accuracy = F64(1 + rng.below(4)) * 5.0
   leg = geo.leg_between(from, to) else return
@@ -74,6 +88,9 @@ fn frame_error(meters_to_boundary: F64, leg_meters: F64) -> F64 {
 
 // Returns true if the spot is so close to a change of label that the frame's error could decide it.
 fn is_close_call(drawings: [Drawing], spot: Point, accuracy: F64, leg_meters: F64) -> Bool {
+  to_border = model.distance_to_border(drawings, spot)
+  if (to_border - accuracy).abs() <= frame_error(accuracy, leg_meters) { return true }
+
   drawings.any(drawing => {
     (width, depth) =
       (if drawing.kind is :stream(meters) { meters } else { 0.0 }, drawing.depth(spot))

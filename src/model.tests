@@ -71,29 +71,42 @@ fn encloses(edges: [(Point, Point)], spot: Point) -> Bool {
   }) % 2 == 1
 }
 
-// Returns the parts of the edges that have the zone's land on one side, and not on the other.
-fn boundary_of(edges: [(Point, Point)]) -> List<(Point, Point)> {
+// Returns the parts of the edges that have some outline's land on one side, and none on the other.
+fn boundary_of(outlines: [List<(Point, Point)>]) -> List<(Point, Point)> {
+  edges = outlines.flat_map(outline => copy outline)
   var parts = List<(Point, Point)>()
   for (a, b) in edges {
     along = vec2(b.longitude - a.longitude, b.latitude - a.latitude)
     aside = (along.normalize() else continue).perpendicular()
 
-    // The land beside an edge may change at any corner that's on it.
+    // The land beside an edge may change at any corner that's on it, and wherever it's crossed.
     var shares: List<F64> = [0.0, 1.0]
-    for (corner, _) in edges {
+    for (corner, next) in edges {
       offset = vec2(corner.longitude - a.longitude, corner.latitude - a.latitude)
-      share = offset.dot(along) / along.dot(along)
-      if offset.dot(aside).abs() < 1e-12 and 0.0 < share < 1.0 { shares.push_unique(share) }
+      onward = vec2(next.longitude - a.longitude, next.latitude - a.latitude)
+      (near, far) = (offset.dot(aside), onward.dot(aside))
+      meeting = if near.abs() < 1e-12 {
+        offset
+      } else if near * far < 0.0 {
+        offset + (onward - offset).scale(near / (near - far))
+      } else {
+        continue
+      }
+
+      share = meeting.dot(along) / along.dot(along)
+      if 0.0 < share < 1.0 and not shares.any(other => other.is_near(share, 1e-9)) {
+        shares.push(share)
+      }
     }
 
     shares.sort_by(share => share)
     for i in 1..shares.size {
       // On a grid, another edge may cross at the middle, but hardly here.
       Point { latitude, longitude } = toward(a, b, shares[i - 1] + (shares[i] - shares[i - 1]) / pi)
-      sides = [1e-12, -1e-12].map(step => encloses(edges, Point {
-        latitude: latitude + step * aside.y,
-        longitude: longitude + step * aside.x,
-      }))
+      sides = [1e-12, -1e-12].map(step => {
+        spot = Point { latitude: latitude + step * aside.y, longitude: longitude + step * aside.x }
+        outlines.any(outline => encloses(outline, spot))
+      })
 
       if sides[0] != sides[1] {
         parts.push((toward(a, b, shares[i - 1]), toward(a, b, shares[i])))
@@ -114,8 +127,14 @@ pub fn Drawing.depth(self, spot: Point) -> F64 {
 
   // A hair's breadth settles which side a spot is on, if it's on two edges at once.
   beside = Point { latitude: spot.latitude + 1e-12, longitude: spot.longitude + pi * 1e-12 }
-  nearest = distance_to_nearest(spot, boundary_of(@edges()))
+  nearest = distance_to_nearest(spot, boundary_of([@edges()]))
   if encloses(@edges(), beside) { nearest } else { -nearest }
+}
+
+// Returns how far the spot is from where the land of all the patches together ends.
+pub fn distance_to_border(drawings: [Drawing], spot: Point) -> F64 {
+  patches = drawings.filter(d => d.kind is :protected)
+  distance_to_nearest(spot, boundary_of(patches.map(patch => patch.edges())))
 }
 
 pub fn Drawing.place(self) -> Place {
@@ -136,11 +155,14 @@ pub fn label_at(drawings: [Drawing], spot: Point, accuracy: F64) -> Label {
   outside = Place { land: :outside, name: "" }
   place = drawings.first_where(d => d.holds(spot)).map(d => d.place()) else outside
   if place.land == :permit { return Label { place, verdict: :allowed } }
-  for drawing in drawings {
-    if drawing.kind is not :permit and drawing.depth(spot) > accuracy + 0.001 {
-      return Label { place, verdict: :violation(drawing.place()) }
-    }
+  var breach = drawings
+    .first_where(d => d.kind is not :permit and d.depth(spot) > accuracy + 0.001)
+    .map(d => d.place())
+  if place.land == :protected and breach?.land != :protected {
+    if distance_to_border(drawings, spot) > accuracy + 0.001 { breach = place }
   }
+
+  if breach is some(zone) { return Label { place, verdict: :violation(zone) } }
 
   is_far = drawings.all(d => d.kind is not :permit or d.depth(spot) < -accuracy - 0.001)
   Label { place, verdict: if is_far { :violation(outside) } else { :uncertain } }
