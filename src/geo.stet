@@ -60,11 +60,14 @@ pub fn span_between(from: F64, to: F64) -> Span {
   Span { from: to_millimeters(from), to: to_millimeters(to) }
 }
 
-pub fn Leg.point_at(self, millimeters: Int) -> Point {
-  share = F64(millimeters) / 1000.0 / @meters
+pub fn Leg.point_at(self, millimeters: Int) -> Point { @point_after(F64(millimeters) / 1000.0) }
+
+pub fn Leg.point_after(self, meters: F64) -> Point { @from.toward(@to, meters / @meters) }
+
+fn Point.toward(self, other: Point, share: F64) -> Point {
   Point {
-    latitude: @from.latitude + (@to.latitude - @from.latitude) * share,
-    longitude: @from.longitude + (@to.longitude - @from.longitude) * share,
+    latitude: @latitude + (other.latitude - @latitude) * share,
+    longitude: @longitude + (other.longitude - @longitude) * share,
   }
 }
 
@@ -100,9 +103,15 @@ pub fn Leg.crossing(self, start: Point, end: Point) -> F64? {
   axis_crossing(@locate(start), @locate(end))
 }
 
-// Returns the part of the leg's line that is within `radius` meters of an edge. That area is
-// convex, and is bounded by a circle around each end and by the edge moved to either side.
+// Returns the part of the leg's line that is within `radius` meters of an edge.
 pub fn Leg.span_near(self, start: Point, end: Point, radius: F64) -> Span? {
+  (from, to) = try @meters_near(start, end, radius)
+  span_between(from, to)
+}
+
+// The same, unrounded. The area around the edge is convex, and is bounded by a circle around each
+// end and by the edge moved to either side.
+pub fn Leg.meters_near(self, start: Point, end: Point, radius: F64) -> (F64, F64)? {
   (a, b) = (@locate(start), @locate(end))
   var low = F64.infinity(), high = -F64.infinity()
   for center in [a, b] {
@@ -119,7 +128,22 @@ pub fn Leg.span_near(self, start: Point, end: Point, radius: F64) -> Span? {
     high = max(high, x)
   }
 
-  if low < high { span_between(low, high) } else { none }
+  if low < high { (low, high) } else { none }
+}
+
+// Returns the ends of the part of an edge that's in the rectangle `margin` meters around the leg.
+pub fn Leg.clip(self, start: Point, end: Point, margin: F64) -> (Point, Point)? {
+  (a, b) = (@locate(start), @locate(end))
+  var first = 0.0, last = 1.0
+
+  // These are how far the two ends are from the leg, in each of four directions.
+  for (from, to) in [(-a.x, -b.x), (a.x - @meters, b.x - @meters), (-a.y, -b.y), (a.y, b.y)] {
+    if from > margin and to > margin { return none }
+    if from > margin { first = max(first, (from - margin) / (from - to)) }
+    if to > margin { last = min(last, (from - margin) / (from - to)) }
+  }
+
+  if first <= last { (start.toward(end, first), start.toward(end, last)) } else { none }
 }
 
 // The points between two latitudes and two longitudes.

@@ -33,3 +33,12 @@ test "an edge crosses a leg's line, even behind the leg" {
 }
 
 expect leg_between(at(1.0, 11.0), at(1.0, 11.0)) is none
+
+test "an edge is clipped to the rectangle around a leg" {
+  leg = eastward()
+  (from, to) = leg.clip(near_origin(75, -30), near_origin(135, 30), 10.0) else panic("it's inside")
+  expect meters_between(from, near_origin(95, -10)) < 0.001
+  expect meters_between(to, near_origin(110, 5)) < 0.001
+  expect leg.clip(near_origin(0, 11), near_origin(100, 11), 10.0) is none
+  expect leg.clip(near_origin(-30, 0), near_origin(0, 30), 10.0) is none
+}

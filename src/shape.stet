@@ -76,6 +76,11 @@ fn order_of(point: Point) -> (F64, F64) { (point.latitude, point.longitude) }
 
 pub fn Shape.bounds(self) -> Bounds { @index.bounds() }
 
+// Returns the edges that may be within `radius` meters of the leg.
+pub fn Shape.edges_near(self, leg: Leg, radius: F64) -> List<Edge> {
+  @index.find(bounds => leg.may_reach(bounds, radius)).map(i => @edges[i])
+}
+
 // Returns the parts of the leg that are within `radius` meters of an edge. Like those of `inside`,
 // they may run past the leg's ends, where they mean nothing.
 pub fn Shape.near(self, leg: Leg, radius: F64) -> List<Span> {
