@@ -28,12 +28,6 @@
   far is skipped, and the next one needs a minute of its own if it begins with a jump.
 - **Is a hole that shares edges with its permit damaged?** Here it isn't, unless it's the whole ring
   again. So a ring that's repeated with one corner moved inward leaves only a sliver of permit.
-- **Is the seam between two patches a boundary?** Here it is, even if they share a name, so road
-  along it is uncertain however deep it is in protected land. Judging by all the patches together
-  would make it a violation, which might have no one patch to name.
-- **Is a sliver between two rings of one outline real?** Here it is, if it's over a millimeter wide,
-  as when a rounded corner just misses the other ring's edge. Road near it is then uncertain.
-  Closing slivers of up to 20 cm would also remove patches that are that thin.
 - **Is speed checked over more than one step?** Here it isn't. Each step is allowed both its
   accuracies, so at 5 m and a fix each second, a receiver may slide away at 55 km/h and still be
   road. Checking against earlier fixes too would skip more of those.
@@ -63,6 +57,9 @@
    agree with each other, only the first three have to be out of that reach.
 10. A track whose time goes back, and runs on from there for a minute in a row of three or more
     backdated fixes, never gets totals.
+11. The same protected land gives the same verdicts, however it's divided into patches.
+12. Nobody is accused of a breach of protected land where unprotected land, over a millimeter wide,
+    is within their accuracy.
 
 ## Other rules that a user would notice
 
@@ -85,7 +82,8 @@
   Road and held fixes that weren't reported yet never are.
 - Road within a millimeter of an outline is inside it, and a violation has to pass the accuracy by a
   millimeter.
-- Each patch is judged by its own outline, and each buffer by the distance to its own stream.
+- Unprotected land is over a millimeter wide where a disk of that size fits in it. A corner whose
+  two straight sides part that far counts right to its tip, however sharp it is.
 - Where two edges of one outline run together, to within a millimeter, neither is a boundary. That
   covers a seam between its parts, an edge that a hole shares, a slit and a spike.
 - Where zones of one kind overlap, the first by name is reported. Zones may share a name.

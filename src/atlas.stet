@@ -1,7 +1,8 @@
 // The permits, protected patches and streams of one inspection, and what they say about a leg.
 import ./bounds_tree { BoundsTree }
 import ./geo { Leg }
-import ./label { Fact, Label, Mark, Piece }
+import ./label { Fact, Label, Mark, Piece, Place }
+import ./reserve { Reserve }
 import ./shape { Shape }
 import ./spans { Span }
 
@@ -12,13 +13,13 @@ const tolerance = 0.001
 // A stream's buffer reaches `width` meters to each side of it.
 pub type Kind = permit | protected | stream(width: F64)
 
-pub data Zone { name: Text, kind: Kind, shape: Shape }
+pub data Zone { name: Text, kind: Kind, shape: Frozen<Shape> }
 
 // Zones whose buffers are within a factor of two in width, or under a meter. A leg searches each
 // layer only as far as its own widest buffer. `members` are the zones' indexes in the atlas.
 data Layer { members: List<Int>, index: BoundsTree, widest_buffer: F64 }
 
-pub type Atlas { zones: List<Frozen<Zone>>, layers: List<Layer> }
+pub type Atlas { zones: List<Frozen<Zone>>, layers: List<Layer>, reserve: Reserve? }
 
 pub fn new(take zones: List<Frozen<Zone>>) -> Atlas {
   widths = zones.map(zone => if zone.kind is :stream(width) { width } else { 0.0 })
@@ -30,7 +31,8 @@ pub fn new(take zones: List<Frozen<Zone>>) -> Atlas {
     widest_buffer: members.map(i => widths[i]).max() else panic("a group has a member"),
   })
 
-  Atlas { zones, layers }
+  patches = zones.filter(zone => zone.kind is :protected).map(zone => zone.shape)
+  Atlas { zones, layers, reserve: reserve.new(patches) }
 }
 
 // Whether a zone has this fact at a spot of the leg. It takes the geometry of `inside` and `near`
@@ -44,6 +46,7 @@ spec fn has_fact(zone: Zone, fact: Fact, leg: Leg, doubt: F64, spot: Int) -> Boo
     :near_permit => zone.kind is :permit and (is_inside or is_near_edge)
     :in_protected => zone.kind is :protected and (is_inside or is_on_edge)
     :deep_in_protected => zone.kind is :protected and is_inside and not is_near_edge
+    :deep_in_reserve => false  // No one zone has it.
     :in_buffer => zone.kind is :stream(width) and spans.covers(zone.shape.near(leg, width), spot)
     :deep_in_buffer => zone.kind is :stream(width)
       and not (width <= doubt)
@@ -65,25 +68,30 @@ spec fn any_has(
 }
 
 // Off permit land, a spot is a violation just when it's beyond a boundary by more than `doubt`. In
-// a patch, it's protected land whatever else is there.
+// a patch, it's protected land whatever else is there. `joint` is the road that's only deep in the
+// patches together.
 spec fn is_fair(
   given: Label,
   zones: [Frozen<Zone>],
   nearby: [Int],
+  joint: [Span],
   leg: Leg,
   doubt: F64,
   spot: Int,
 ) -> Bool {
-  is_beyond = any_has(zones, nearby, :deep_in_protected, leg, doubt, spot)
+  is_protected = any_has(zones, nearby, :in_protected, leg, doubt, spot)
+  is_deep = any_has(zones, nearby, :deep_in_protected, leg, doubt, spot)
+    or (is_protected and spans.covers(joint, spot))
+  is_beyond = is_deep
     or any_has(zones, nearby, :deep_in_buffer, leg, doubt, spot)
     or not any_has(zones, nearby, :near_permit, leg, doubt, spot)
-  is_protected = any_has(zones, nearby, :in_protected, leg, doubt, spot)
   is_permitted = any_has(zones, nearby, :in_permit, leg, doubt, spot)
     and not is_protected
     and not any_has(zones, nearby, :in_buffer, leg, doubt, spot)
   (given.verdict is :allowed) == is_permitted
     and (given.verdict is :violation(_)) == (is_beyond and not is_permitted)
     and (given.place.land == :protected) == is_protected
+    and (given.verdict is :violation(Place { land: :protected, .. })) == is_deep
 }
 
 // Cuts a leg whose position may be off by `accuracy` meters. `length` is its millimeters, which may
@@ -92,12 +100,47 @@ pub fn Atlas.cut(self, leg: Leg, length: Size, accuracy: F64) -> List<Piece> {
   claim result.sum(piece => piece.span.to - piece.span.from) == length
   claim every piece in result {
     every spot in piece.span.from..piece.span.to {
-      is_fair(piece.label, @zones, @zones_near(leg, accuracy + 0.001), leg, accuracy + 0.001, spot)
+      reach = accuracy + 0.001
+      nearby = @zones_near(leg, reach)
+      joint = @deep_together(@marks(nearby, leg, reach), leg, length, reach)
+      is_fair(piece.label, @zones, nearby, joint, leg, reach, spot)
     }
   }
 
   doubt = accuracy + tolerance
-  label.cut(length, @marks(@zones_near(leg, doubt), leg, doubt))
+  marks = @marks(@zones_near(leg, doubt), leg, doubt)
+  joint = @deep_together(marks, leg, length, doubt)
+  label.cut(length, with_reserve(marks, joint))
+}
+
+fn with_reserve(take marks: List<Mark>, joint: [Span]) -> List<Mark> {
+  claim every fact: Fact {
+    every spot: Int {
+      label.holds(result, spot, fact)
+        == (label.holds(old marks, spot, fact)
+          or (fact == :deep_in_reserve and spans.covers(joint, spot)))
+    }
+  }
+
+  marks + joint.map(span => Mark { span, fact: :deep_in_reserve, name: "" })
+}
+
+// Returns the road that's deep in the patches together, though the marks have it deep in none.
+fn Atlas.deep_together(self, marks: [Mark], leg: Leg, length: Size, doubt: F64) -> List<Span> {
+  patches = @reserve else return []
+  shallow = spans.without(
+    road_with(marks, :in_protected, length),
+    road_with(marks, :deep_in_protected, length),
+  )
+  patches.deep_parts(leg, shallow, doubt)
+}
+
+// Marks may run past the ends of the leg, and these spans don't.
+fn road_with(marks: [Mark], fact: Fact, length: Size) -> List<Span> {
+  marks.filter_map(mark => {
+    if mark.fact != fact { return none }
+    Span { from: max(mark.span.from, 0), to: min(mark.span.to, length) }
+  })
 }
 
 // Returns the indexes of the zones that may have something to say about the leg.

@@ -81,7 +81,7 @@ fn Point.moved(self, degrees: Vec2<F64>) -> Point {
   Point { latitude: @latitude + degrees.y, longitude: @longitude + degrees.x }
 }
 
-fn Leg.locate(self, point: Point) -> Vec2<F64> {
+pub fn Leg.locate(self, point: Point) -> Vec2<F64> {
   offset = point.offset_from(@from, @scale)
   vec2(@direction.dot(offset), @direction.cross(offset))
 }

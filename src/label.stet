@@ -20,8 +20,9 @@ pub type Fact =
   | deep_in_buffer
   | in_protected
   | deep_in_protected
+  | deep_in_reserve  // in all the patches together
 
-// A fact about one named zone, which holds along a span of the leg.
+// A fact about one named zone, or about the reserve, which holds along a span of the leg.
 pub data Mark { span: Span, fact: Fact, name: Text }
 
 pub data Piece { span: Span, label: Label }
@@ -49,18 +50,25 @@ spec fn has_right_land(label: Label, marks: [Mark], spot: Int) -> Bool {
   }
 }
 
-// A violation is beyond the accuracy, and uncertain road isn't.
+// A violation is beyond the accuracy, and uncertain road isn't. A breach of protected land comes
+// before any other.
 spec fn has_right_verdict(label: Label, marks: [Mark], spot: Int) -> Bool {
+  is_deep = holds(marks, spot, :deep_in_protected)
+    or (holds(marks, spot, :in_protected) and holds(marks, spot, :deep_in_reserve))
   match label.verdict {
     :allowed => label.place.land == :permit
     :uncertain => label.place.land != :permit
       and holds(marks, spot, :near_permit)
-      and not holds(marks, spot, :deep_in_protected)
+      and not is_deep
       and not holds(marks, spot, :deep_in_buffer)
     :violation(breach) => label.place.land != :permit and match breach.land {
-      :protected => holds_for(marks, spot, :deep_in_protected, breach.name)
-      :buffer => holds_for(marks, spot, :deep_in_buffer, breach.name)
-      :outside => not holds(marks, spot, :near_permit)
+      :protected => if holds(marks, spot, :deep_in_protected) {
+        holds_for(marks, spot, :deep_in_protected, breach.name)
+      } else {
+        is_deep and breach == label.place
+      }
+      :buffer => not is_deep and holds_for(marks, spot, :deep_in_buffer, breach.name)
+      :outside => not is_deep and not holds(marks, spot, :near_permit)
       :permit => false
     }
   }
@@ -99,7 +107,11 @@ fn label_for(marks: [Mark]) -> Label {
     else outside
   if place.land == :permit { return Label { place, verdict: :allowed } }
 
-  breach = find(marks, :deep_in_protected, :protected) else find(marks, :deep_in_buffer, :buffer)
+  is_deep = place.land == :protected and marks.any(mark => mark.fact == :deep_in_reserve)
+  reserve: Place? = if is_deep { place } else { none }
+  breach = find(marks, :deep_in_protected, :protected)
+    else reserve
+    else find(marks, :deep_in_buffer, :buffer)
   verdict: Verdict = if breach is some(zone) {
     :violation(zone)
   } else if marks.any(mark => mark.fact == :near_permit) {

@@ -178,6 +178,6 @@ pub fn atlas_of(drawings: [Drawing]) -> Atlas {
       try shape.of_rings(lines).without_seams()
     }
 
-    Frozen.of(Zone { name, kind, shape: drawn })
+    Frozen.of(Zone { name, kind, shape: Frozen.of(drawn) })
   }))
 }

@@ -105,7 +105,7 @@ fn Session.add_zone(edit self, name: Str, kind: Kind, lines: [List<Point>]) {
     :stream(_) => shape.of_lines(lines)
   }
 
-  @zones.push(Zone { name, kind, shape: drawn })
+  @zones.push(Zone { name, kind, shape: Frozen.of(drawn) })
 }
 
 fn Session.set_limit(edit self, setting: Setting, value: F64) {

@@ -76,3 +76,20 @@ pub fn without(kept: [Span], removed: [Span]) -> List<Span> {
 
   left
 }
+
+// Returns the range of the spans that overlap `other`. They have to be apart, here and below.
+fn overlapping(spans: [Span], other: Span) -> (Int, Int) {
+  first = spans.partition_point(span => span.to <= other.from)
+  (first, first + spans[first..].partition_point(span => span.from < other.to))
+}
+
+pub fn meets(spans: [Span], other: Span) -> Bool {
+  (first, end) = overlapping(spans, other)
+  first < end
+}
+
+// It's `without` for one hole, and only looks at the spans that it cuts.
+pub fn remove(edit spans: List<Span>, hole: Span) {
+  (first, end) = overlapping(spans, hole)
+  spans.replace_range(first, end, without(spans[first..end], [hole]))
+}

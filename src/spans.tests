@@ -23,3 +23,15 @@ test "one hole can cut several spans" {
   expect without(spans_of([(0, 3), (4, 5), (6, 9)]), spans_of([(2, 7)]))
     == spans_of([(0, 2), (7, 9)])
 }
+
+test "a hole is removed in place just as it is from a copy" (
+  ends: [(Spot, Spot)],
+  a: Spot,
+  b: Spot,
+) {
+  hole = Span { from: a, to: b }
+  var left = merged(spans_of(ends))
+  if a < b { expect meets(left, hole) == (without(left, [hole]) != left) }
+  remove(edit left, hole)
+  expect left == without(spans_of(ends), [hole])
+}

@@ -10,7 +10,10 @@ fn spot(east: Int, north: Int) -> Point {
 // The permit is the square within 100 m of the origin.
 fn new_survey() -> Survey {
   square = shape.of_rings([[spot(-100, -100), spot(100, -100), spot(100, 100), spot(-100, 100)]])
-  new(atlas.new([Frozen.of(Zone { name: "A", kind: :permit, shape: square })]), Limits {})
+  new(
+    atlas.new([Frozen.of(Zone { name: "A", kind: :permit, shape: Frozen.of(square) })]),
+    Limits {},
+  )
 }
 
 // Each fix is its time in seconds, its meters east and north, and its accuracy.
