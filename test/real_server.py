@@ -1,50 +1,10 @@
 #!/usr/bin/env python3
 """Drives the built server over real sockets, with the largest map and a long track."""
 import math
-import os
-import socket
-import subprocess
 import time
 from concurrent.futures import ThreadPoolExecutor
 
-PORT = int(os.environ["PORT"])
-SQUARE = "permit A -1,11 -1,12 1,12 1,11\n"
-
-
-def point(east, north):
-    """Meters from where the equator meets 11 degrees east."""
-    return f"{north / 110574.276:.9f},{11 + east / 111319.491:.9f}"
-
-
-def fix(second, east, north, accuracy):
-    when = time.strftime("%Y-%m-%dT%H:%M:%SZ", time.gmtime(1_800_000_000 + second))
-    return f"fix {when} {point(east, north)} {accuracy}\n"
-
-
-def inspect(text):
-    """Sends everything before it reads anything, as the simplest client would."""
-    with socket.create_connection(("127.0.0.1", PORT), timeout=120) as client:
-        client.sendall(text.encode())
-        client.shutdown(socket.SHUT_WR)
-        return client.makefile(encoding="utf-8").read().splitlines()
-
-
-def fields(line):
-    return dict(word.split("=") for word in line.split() if "=" in word)
-
-
-def totals(report):
-    """Returns the four lines of totals, after checking them against the stretches."""
-    land, verdict, breach, survey = (
-        {name: int(value) for name, value in fields(line).items()} for line in report[-4:]
-    )
-    stretches = [fields(line) for line in report if line.startswith("stretch ")]
-    assert sum(int(stretch["meters"]) for stretch in stretches) == survey["meters"]
-    for key, table in (("land", land), ("verdict", verdict), ("breach", breach)):
-        for name, meters in table.items():
-            chosen = [s for s in stretches if s.get(key, "").split(":")[0] == name]
-            assert sum(int(s["meters"]) for s in chosen) == meters, (key, name)
-    return land, verdict, breach, survey
+from harness import SQUARE, fix, inspect, point, run, totals
 
 
 def largest_map():
@@ -184,25 +144,14 @@ def check_clients_at_once():
         assert list(pool.map(walk, range(1, 101))) == list(range(1, 101))
 
 
-command = [os.environ["PROGRAM"], "--listen", f"127.0.0.1:{PORT}"]
-server = subprocess.Popen(command, stdout=subprocess.PIPE)
-try:
-    assert server.stdout.readline().startswith(b"listening on")
-    for check in (
-        check_unfinished_track,
-        check_clients_at_once,
-        check_largest,
-        check_touching_rings,
-        check_unread_replies,
-        check_long_replies,
-        check_long_stand,
-        check_dense_glitch,
-        check_late_lines,
-    ):
-        began = time.monotonic()
-        check()
-        print(f"{check.__name__}: {time.monotonic() - began:.1f} s", flush=True)
-    server.terminate()
-    assert server.wait(10) == 0
-finally:
-    server.kill()
+run(
+    check_unfinished_track,
+    check_clients_at_once,
+    check_largest,
+    check_touching_rings,
+    check_unread_replies,
+    check_long_replies,
+    check_long_stand,
+    check_dense_glitch,
+    check_late_lines,
+)
