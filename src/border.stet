@@ -12,14 +12,23 @@ const narrowest = 0.001
 // The land beside an edge is looked for this many meters from it, which is well clear of rounding.
 const hair = 1e-7
 
+// Places on a line that are this many meters apart are taken for the same.
+const rounding = 1e-5
+
 // The disk comes within `tip` meters of a corner, unless its sides part at under `sharp_slope`.
 const tip = 0.01
 const sharp_slope = 1.25 * narrowest / tip
 
 // The probe stays well within this many meters of the part of an edge that it's asked about.
-pub const leeway = 1.0
+const leeway = 1.0
 
 pub type Patches { pub readonly shapes: List<Frozen<Shape>>, index: BoundsTree }
+
+// The left side of an edge: how much of it was probed, and where that's in no patch. Millimeters
+// are too coarse for this, so these spans are in nanometers.
+data Side { edge: Leg, probed: Span, open: List<Span> }
+
+fn fine_span(from: F64, to: F64) -> Span { geo.span_between(from * 1e6, to * 1e6) }
 
 // There has to be at least one.
 pub fn Patches.new(take shapes: List<Frozen<Shape>>) -> Patches {
@@ -27,8 +36,10 @@ pub fn Patches.new(take shapes: List<Frozen<Shape>>) -> Patches {
   Patches { shapes, index }
 }
 
-pub fn Patches.near(self, leg: Leg, radius: F64) -> List<Frozen<Shape>> {
-  @index.find(bounds => leg.may_reach(bounds, radius)).map(i => @shapes[i])
+// Returns a probe for the edges within `radius` meters of the leg, or none if there are none.
+pub fn Patches.probe_around(self, leg: Leg, radius: F64) -> Probe? {
+  nearby = @index.find(bounds => leg.may_reach(bounds, radius + leeway))
+  probe.new(nearby.map(i => @shapes[i]), leg, radius + leeway)
 }
 
 // Returns the border that's on the edge with these ends, between the two points of `part`.
@@ -42,8 +53,7 @@ pub fn Patches.border_along(
     + @open_to_left(edit scout, (ends.1, ends.0), (part.1, part.0))
 }
 
-// The same, for unprotected land on the edge's left. Millimeters are too coarse for this, so its
-// spans are nanometers along the edge.
+// The same, for just the unprotected land on the edge's left.
 fn Patches.open_to_left(
   self,
   edit scout: Probe,
@@ -57,15 +67,16 @@ fn Patches.open_to_left(
   beside = edge.shifted(hair)
   (start, end) = (beside.point_after(from), beside.point_after(to))
   _ = scout.move_to(start)
+  shares = scout.move_to(end)
   open =
-    scout.move_to(end).map(((a, b)) => fine_span(from + a * (to - from), from + b * (to - from)))
-  if open.is_empty() { return [] }
+    spans.merged(shares.map(((a, b)) => fine_span(from + a * (to - from), from + b * (to - from))))
+  if not spans.meets(open, fine_span(rounding, edge.meters - rounding)) { return [] }
 
   way = geo.leg_between(start, end) else panic("the probe has moved along it")
   walls = scout.walls_near(way, narrowest).map(i => scout.walls[i])
+  roomy = @roomy_parts(Side { edge, probed: fine_span(from, to), open }, walls, edit scout.work)
   slack = geo.to_nanometers(tip)
-  reached = @roomy_parts(edge, open, walls)
-    .map(span => Span { from: span.from - slack, to: span.to + slack })
+  reached = roomy.map(span => Span { from: span.from - slack, to: span.to + slack })
   spans.without(open, spans.without(open, reached)).map(span => Edge {
     start: edge.point_after(F64(span.from) / 1e9),
     end: edge.point_after(F64(span.to) / 1e9),
@@ -73,21 +84,18 @@ fn Patches.open_to_left(
   })
 }
 
-fn fine_span(from: F64, to: F64) -> Span { geo.span_between(from * 1e6, to * 1e6) }
-
-// Rolls the disk along the edge's left side. Returns the open spans, less where a wall is in its
-// way.
-fn Patches.roomy_parts(self, edge: Leg, open: [Span], walls: [Wall]) -> List<Span> {
-  centers = edge.shifted((narrowest + hair) / 2.0)
+// Rolls the disk along the side. Returns its open spans, less where a wall is in the way.
+fn Patches.roomy_parts(self, side: Side, walls: [Wall], edit work: Size) -> List<Span> {
+  centers = side.edge.shifted((narrowest + hair) / 2.0)
   obstacles = walls.filter_map(wall => {
     (from, to) = try centers.meters_near(wall.start, wall.end, narrowest / 2.0)
     (wall, fine_span(from, to))
   })
 
   // The longest go first, which leaves few corners to look up.
-  var roomy = spans.merged(open)
+  var roomy = side.open
   for (wall, tight) in obstacles.sorted_by(((_, span)) => span.from - span.to) {
-    if spans.meets(roomy, tight) and not @is_sharp_corner(edge, wall) {
+    if spans.meets(roomy, tight) and not @is_sharp_corner(side, wall, edit work) {
       spans.remove(edit roomy, tight)
     }
   }
@@ -95,21 +103,29 @@ fn Patches.roomy_parts(self, edge: Leg, open: [Span], walls: [Wall]) -> List<Spa
   roomy
 }
 
-// Returns true if the edge and the wall are the sides of a sliver that widens until the disk fits.
-// That may be far away, along other edges that go on in the same two lines.
-fn Patches.is_sharp_corner(self, edge: Leg, wall: Wall) -> Bool {
+// Returns true if the side and the wall enclose a sliver that widens until the disk fits. That may
+// be far away, between other edges that go on in the same two lines.
+fn Patches.is_sharp_corner(self, side: Side, wall: Wall, edit work: Size) -> Bool {
+  edge = side.edge
   (near, far) = (edge.locate(wall.start), edge.locate(wall.end))
   slope = (far.y - near.y) / (far.x - near.x)
   if not ((far.y - near.y).abs() > hair and slope.abs() < sharp_slope) { return false }
 
+  // Both lines have to be edges where they're that far apart.
   width = narrowest + hair
   at = near.x + (width - near.y) / slope
   across =
     geo.leg_between(edge.point_after(at), edge.shifted(width).point_after(at)) else return false
-  patches = @near(across, 0.0)
+  patches = probe.search(@index, across, 0.0, edit work).map(i => @shapes[i])
   crossings = patches
     .flat_map(patch => patch.value.edges_near(across, 0.0))
     .filter_map(other => across.crossing(other.start, other.end))
-  [0.0, width].all(side => crossings.any(meters => meters.is_near(side, narrowest / 100.0)))
-    and not patches.any(patch => patch.value.inside(across).any(span => span.has(0)))
+  if not [0.0, width].all(end => crossings.any(meters => meters.is_near(end, rounding))) {
+    return false
+  }
+
+  // The land between them there has to be in no patch.
+  spot = fine_span(at, at).from
+  if side.probed.has(spot) { return side.open.any(span => span.has(spot)) }
+  not patches.any(patch => patch.value.inside(across).any(span => span.has(0)))
 }

@@ -11,7 +11,16 @@ const steps_per_degree = F64(1 << 52)
 // An edge of the patch that has this index.
 pub data Wall { start: Point, end: Point, patch: Int }
 
-pub type Probe { pub readonly walls: List<Wall>, index: BoundsTree, at: Point, within: Set<Int> }
+// Looking at a wall takes about as long as testing this many bounds.
+const work_per_wall = 20
+
+pub type Probe {
+  pub readonly walls: List<Wall>,
+  index: BoundsTree,
+  at: Point,
+  within: Set<Int>,    // the patches that it's in
+  pub work: Size = 0,  // what its searches have cost, in tests of bounds
+}
 
 // The probe may go anywhere in the rectangle `margin` meters around the leg. Returns none if no
 // patch has an edge there.
@@ -41,8 +50,19 @@ fn encloses(patch: Shape, spot: Point) -> Bool {
 
 // Returns the indexes of the walls that may be within `radius` meters of the line. Walls that are
 // close together tend to follow each other.
-pub fn Probe.walls_near(self, line: Leg, radius: F64) -> List<Int> {
-  @index.find(bounds => line.may_reach(bounds, radius))
+pub fn Probe.walls_near(edit self, line: Leg, radius: F64) -> List<Int> {
+  search(@index, line, radius, edit @work)
+}
+
+// Returns the items that may be within `radius` meters of the line, and adds their cost to `work`.
+pub fn search(index: BoundsTree, line: Leg, radius: F64, edit work: Size) -> List<Int> {
+  found = index.find(bounds => {
+    work += 1
+    line.may_reach(bounds, radius)
+  })
+
+  work += work_per_wall * found.size
+  found
 }
 
 // Moves in a straight line. Returns the parts of the way that are in no patch, as shares of it.

@@ -1,26 +1,65 @@
 // All the protected patches together, and the parts of a leg that are deep in their land.
+//
+// The border of that land is traced once, when the track begins. But patches that cross or pile up
+// can take far more work than they have corners. Such a map is traced just around each leg instead.
 import ./border { Patches }
-import ./geo { Leg }
+import ./geo { Leg, Point }
 import ./probe { Wall }
-import ./shape { Shape }
+import ./shape { Edge, Shape }
 import ./spans { Span }
 
-pub type Reserve { patches: Patches }
+// Tracing the whole border is given up once it has cost about a second more than this much for each
+// edge, which is a few times what tiles take, or once it has outgrown the largest map.
+const work_per_edge = 5000
+const spare_work = 200_000_000
+const max_border_size = 600_000
+
+type Border = traced(Shape) | tangled
+
+pub type Reserve { patches: Patches, border: Border }
 
 // Returns none if there are no patches.
 pub fn new(take shapes: List<Frozen<Shape>>) -> Reserve? {
   if shapes.is_empty() { return none }
-  Reserve { patches: Patches(shapes) }
+
+  patches = Patches(shapes)
+  match whole_border(patches) {
+    some(edges) => Reserve { patches, border: :traced(shape.of_edges(edges)) }
+    none => Reserve { patches, border: :tangled }
+  }
+}
+
+// Returns none if it gives up.
+fn whole_border(patches: Patches) -> List<Edge>? {
+  // Any leg will do, since everything is within an infinite distance of it.
+  origin = Point { latitude: 0.0, longitude: 0.0 }
+  anywhere = geo.leg_between(origin, Point { ..origin, longitude: 1.0 }) else panic("a leg")
+  var scout = try patches.probe_around(anywhere, F64.infinity()), edges = List<Edge>()
+  for done, i in scout.walls_near(anywhere, F64.infinity()) {
+    Wall { start, end, .. } = scout.walls[i]
+    edges += patches.border_along(edit scout, (start, end), (start, end))
+    if scout.work > spare_work + done * work_per_edge or edges.size > max_border_size {
+      return none
+    }
+  }
+
+  if edges.is_empty() { none } else { edges }
 }
 
 // `shallow` is road in protected land that's deep in no one patch. Returns the parts of it that are
 // more than `doubt` meters from all unprotected land.
 pub fn Reserve.deep_parts(self, leg: Leg, shallow: [Span], doubt: F64) -> List<Span> {
   if shallow.is_empty() { return [] }
+  match @border {
+    :traced(whole) => spans.without(shallow, whole.near(leg, doubt))
+    :tangled => @trace_around(leg, shallow, doubt)
+  }
+}
 
+// It only looks at the edges that could still change the answer.
+fn Reserve.trace_around(self, leg: Leg, shallow: [Span], doubt: F64) -> List<Span> {
   var deep = spans.merged(shallow)
-  margin = doubt + border.leeway
-  var scout = probe.new(@patches.near(leg, margin), leg, margin) else return deep
+  var scout = @patches.probe_around(leg, doubt) else return deep
   for i in scout.walls_near(leg, doubt) {
     Wall { start, end, .. } = scout.walls[i]
     reach = leg.span_near(start, end, doubt) else continue

@@ -23,7 +23,7 @@ pub fn of_lines(lines: [List<Point>]) -> Shape {
   of_edges(edges)
 }
 
-fn of_edges(take edges: List<Edge>) -> Shape {
+pub fn of_edges(take edges: List<Edge>) -> Shape {
   index = bounds_tree.new(edges.map(edge => edge.start.bounds().union(edge.end.bounds())))
   Shape { edges, index }
 }

@@ -1,0 +1,36 @@
+#!/usr/bin/env python3
+"""Drives the built server with the largest maps of protected patches."""
+from harness import SQUARE, fix, inspect, point, run, totals
+
+
+def patches(rings):
+    outlines = (" ".join(point(*corner) for corner in ring) for ring in rings)
+    return "".join(f"protected P{k} {outline}\n" for k, outline in enumerate(outlines))
+
+
+def block(west, south, width, height, parts=1):
+    """Its north and south sides each have so many edges."""
+    easts = [west + width * k / parts for k in range(parts + 1)]
+    return [(east, south) for east in easts] + [(east, south + height) for east in reversed(easts)]
+
+
+def verdicts(zones, stops, accuracy):
+    track = "".join(fix(3000 * k, *stop, accuracy) for k, stop in enumerate(stops))
+    return totals(inspect(f"{SQUARE}{zones}limit pause 3600\nlimit accuracy 1000\n{track}end\n"))[1]
+
+
+def check_adjoining_patches():
+    """Nearly the most zones and points, with each of 150 legs near a third of them."""
+    cells = [(20 * column + 7 * (row % 2), 20 * row) for column in range(223) for row in range(223)]
+    for size in (20, 21):  # Bricks that adjoin, and then overlap.
+        bricks = patches(block(*cell, size, size, parts=4) for cell in cells)
+        stops = [(2200, 3000 * (k % 2)) for k in range(151)]
+        assert verdicts(bricks, stops, 999.999) == {"allowed": 0, "uncertain": 150_000, "violation": 300_000}
+
+    # These two share 120 km of edge, and hardly a corner on it.
+    pair = patches([block(0, 0, 120_000, 900, parts=124_000), block(0, -900, 120_000, 900, parts=124_001)])
+    stops = [(1000 * k, 0) for k in range(101)]
+    assert verdicts(pair, stops, 5) == {"allowed": 0, "uncertain": 5, "violation": 99_995}
+
+
+run(check_adjoining_patches)
