@@ -77,7 +77,7 @@ fn Patches.open_to_left(
   roomy = @roomy_parts(Side { edge, probed: fine_span(from, to), open }, walls, edit scout.work)
   slack = geo.to_nanometers(tip)
   reached = roomy.map(span => Span { from: span.from - slack, to: span.to + slack })
-  spans.without(open, spans.without(open, reached)).map(span => Edge {
+  spans.shared_by(open, reached).map(span => Edge {
     start: edge.point_after(F64(span.from) / 1e9),
     end: edge.point_after(F64(span.to) / 1e9),
     line: 0,

@@ -14,7 +14,9 @@ const work_per_edge = 5000
 const spare_work = 200_000_000
 const max_border_size = 600_000
 
-type Border = traced(Shape) | tangled
+// `odd` is the land that's in an odd number of patches. It's cheap to outline, and patches that
+// share whole edges are one piece of it, even if thousands of them meet at a corner.
+type Border = traced(Shape) | tangled(odd: Shape?)
 
 pub type Reserve { patches: Patches, border: Border }
 
@@ -23,10 +25,13 @@ pub fn new(take shapes: List<Frozen<Shape>>) -> Reserve? {
   if shapes.is_empty() { return none }
 
   patches = Patches(shapes)
-  match whole_border(patches) {
-    some(edges) => Reserve { patches, border: :traced(shape.of_edges(edges)) }
-    none => Reserve { patches, border: :tangled }
-  }
+  edges = whole_border(patches) else return untraced(patches)
+  Reserve { patches, border: :traced(shape.of_edges(edges)) }
+}
+
+fn untraced(take patches: Patches) -> Reserve {
+  odd = shape.without_twins(patches.shapes.flat_map(patch => copy patch.value.edges))
+  Reserve { patches, border: :tangled(odd) }
 }
 
 // Returns none if it gives up.
@@ -52,16 +57,28 @@ pub fn Reserve.deep_parts(self, leg: Leg, shallow: [Span], doubt: F64) -> List<S
   if shallow.is_empty() { return [] }
   match @border {
     :traced(whole) => spans.without(shallow, whole.near(leg, doubt))
-    :tangled => @trace_around(leg, shallow, doubt)
+    :tangled(odd) => @trace_around(leg, shallow, doubt, odd)
   }
 }
 
 // It only looks at the edges that could still change the answer.
-fn Reserve.trace_around(self, leg: Leg, shallow: [Span], doubt: F64) -> List<Span> {
-  var deep = spans.merged(shallow)
-  var scout = @patches.probe_around(leg, doubt) else return deep
-  for i in scout.walls_near(leg, doubt) {
-    Wall { start, end, .. } = scout.walls[i]
+fn Reserve.trace_around(self, leg: Leg, shallow: [Span], doubt: F64, odd: Shape?) -> List<Span> {
+  var settled = List<Span>(), edges = List<(Point, Point)>()
+  if odd is some(land) {
+    deep_inside = spans.without(land.inside(leg), land.near(leg, doubt))
+    settled = spans.shared_by(shallow, deep_inside)
+
+    // These are the likeliest to be border, so they go first.
+    edges = land.edges_near(leg, doubt).map(edge => (edge.start, edge.end))
+  }
+
+  var deep = spans.without(shallow, settled)
+  if deep.is_empty() { return settled }
+
+  var scout = @patches.probe_around(leg, doubt) else return spans.merged(shallow)
+  edges += scout.walls_near(leg, doubt).map(i => (scout.walls[i].start, scout.walls[i].end))
+  edges.dedup()
+  for (start, end) in edges {
     reach = leg.span_near(start, end, doubt) else continue
     if not spans.meets(deep, reach) { continue }
 
@@ -71,5 +88,5 @@ fn Reserve.trace_around(self, leg: Leg, shallow: [Span], doubt: F64) -> List<Spa
     }
   }
 
-  deep
+  spans.merged(settled + deep)
 }

@@ -14,12 +14,13 @@ fn random_corner(edit rng: random.Rng) -> Point {
 test "tracing around each leg finds the same road as tracing the whole border" {
   var rng = random.new(each(0..500))
   shapes = List.filled_by(2 + rng.below(30), _ => {
-    Frozen.of(shape.of_rings([List.filled_by(3, _ => random_corner(edit rng))]))
+    drawn = shape.of_rings([List.filled_by(3, _ => random_corner(edit rng))])
+    Frozen.of(drawn.without_seams() else drawn)
   })
 
   traced = new(shapes) else panic("it has patches")
   expect traced.border is :traced(_)
-  tangled = Reserve { ..traced, border: :tangled }
+  tangled = untraced(traced.patches)
 
   leg = geo.leg_between(random_corner(edit rng), random_corner(edit rng)) else return
   length = geo.to_millimeters(leg.meters)
@@ -28,4 +29,13 @@ test "tracing around each leg finds the same road as tracing the whole border" {
     .map(span => Span { from: max(span.from, 0), to: min(span.to, length) })
   doubt = 10.0 * rng.float()
   expect tangled.deep_parts(leg, road, doubt) == traced.deep_parts(leg, road, doubt)
+}
+
+type Extreme = Int where 0 <= it < 6
+
+test "patches anywhere on Earth are traced without a panic" (corners: List<(Extreme, Extreme)>) {
+  shares = [-1.0, -0.999_999_99, 0.0, 1e-300, 1e-9, 1.0]
+  points =
+    corners.map(((a, b)) => Point { latitude: 90.0 * shares[a], longitude: 180.0 * shares[b] })
+  _ = new(points.first_items(12).chunks(3).map(ring => Frozen.of(shape.of_rings([copy ring]))))
 }

@@ -33,10 +33,13 @@ pub fn of_rings(rings: [List<Point>]) -> Shape { of_lines(rings.map(ring => ring
 
 // Returns the boundary of the land in an outline's rings, or none if there's no land. Where two
 // edges run together, both sides are the same, so that part of them is left out.
-//
-// They're left out in pairs with the very same ends, so a line still leaves as often as it enters.
 pub fn Shape.without_seams(self) -> Shape? {
-  var parts = @edges.flat_map(edge => @split_at_corners(edge))
+  without_twins(@edges.flat_map(edge => @split_at_corners(edge)))
+}
+
+// Leaves out pairs of edges with the very same ends, so a line still leaves as often as it enters.
+// Returns none if that's all of them.
+pub fn without_twins(take parts: List<Edge>) -> Shape? {
   parts.sort_by(part => (order_of(part.start), order_of(part.end)))
   var boundary = List<Edge>()
   for part in parts {

@@ -77,6 +77,14 @@ pub fn without(kept: [Span], removed: [Span]) -> List<Span> {
   left
 }
 
+pub fn shared_by(a: [Span], b: [Span]) -> List<Span> {
+  claim every spot: Int {
+    covers(result, spot) == (covers(a, spot) and covers(b, spot))
+  }
+
+  without(a, without(a, b))
+}
+
 // Returns the range of the spans that overlap `other`. They have to be apart, here and below.
 fn overlapping(spans: [Span], other: Span) -> (Int, Int) {
   first = spans.partition_point(span => span.to <= other.from)

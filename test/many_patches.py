@@ -1,5 +1,7 @@
 #!/usr/bin/env python3
 """Drives the built server with the largest maps of protected patches."""
+import math
+
 from harness import SQUARE, fix, inspect, point, run, totals
 
 
@@ -33,4 +35,21 @@ def check_adjoining_patches():
     assert verdicts(pair, stops, 5) == {"allowed": 0, "uncertain": 5, "violation": 99_995}
 
 
-run(check_adjoining_patches)
+def check_tangled_patches():
+    """Maps whose whole border would take far too long to trace."""
+    rim = [(5000 * math.cos(math.pi * k / 49_999), 5000 * math.sin(math.pi * k / 49_999)) for k in range(50_000)]
+    fan = patches([(0, 0), a, b] for a, b in zip(rim, rim[1:]))
+    assert verdicts(fan, [(0, 0), (0, 300)], 5) == {"allowed": 0, "uncertain": 5, "violation": 295}
+
+    piles = patches([block(0, 0, 900, 500), block(0, -500, 900, 500)] * 24_999)
+    assert verdicts(piles, [(100, 0), (950, 0)], 5) == {"allowed": 50, "uncertain": 5, "violation": 795}
+
+    # These strips leave 625 million holes, and the road is 1.5 m from two rows of them. So it's
+    # uncertain beside each hole, and for a meter before and after.
+    strips = [block(4 * k, 0, 3, 100_000) for k in range(24_999)]
+    lattice = patches(strips + [[corner[::-1] for corner in strip] for strip in strips])
+    stops = [(400, 401.5), (800, 401.5)]
+    assert verdicts(lattice, stops, math.hypot(1.5, 1)) == {"allowed": 0, "uncertain": 300, "violation": 100}
+
+
+run(check_adjoining_patches, check_tangled_patches)
