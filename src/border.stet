@@ -70,14 +70,17 @@ fn Patches.open_to_left(
   shares = scout.move_to(end)
   open =
     spans.merged(shares.map(((a, b)) => fine_span(from + a * (to - from), from + b * (to - from))))
-  if not spans.meets(open, fine_span(rounding, edge.meters - rounding)) { return [] }
+  body = fine_span(rounding, edge.meters - rounding)
+  if not spans.meets(open, body) { return [] }
 
   way = geo.leg_between(start, end) else panic("the probe has moved along it")
   walls = scout.walls_near(way, narrowest).map(i => scout.walls[i])
   roomy = @roomy_parts(Side { edge, probed: fine_span(from, to), open }, walls, edit scout.work)
-  slack = geo.to_nanometers(tip)
-  reached = roomy.map(span => Span { from: span.from - slack, to: span.to + slack })
-  spans.shared_by(open, reached).map(span => Edge {
+  (slack, length) = (geo.to_nanometers(tip), geo.to_nanometers(edge.meters))
+  reached =
+    roomy.map(span => Span { from: max(span.from - slack, 0), to: min(span.to + slack, length) })
+  exposed = spans.shared_by(open, reached).filter(span => spans.meets([span], body))
+  exposed.map(span => Edge {
     start: edge.point_after(F64(span.from) / 1e9),
     end: edge.point_after(F64(span.to) / 1e9),
     line: 0,
@@ -124,8 +127,8 @@ fn Patches.is_sharp_corner(self, side: Side, wall: Wall, edit work: Size) -> Boo
     return false
   }
 
-  // The land between them there has to be in no patch.
+  // The side has to be in no patch there.
   spot = fine_span(at, at).from
   if side.probed.has(spot) { return side.open.any(span => span.has(spot)) }
-  not patches.any(patch => patch.value.inside(across).any(span => span.has(0)))
+  not patches.any(patch => probe.encloses(patch.value, edge.shifted(hair).point_after(at)))
 }

@@ -41,7 +41,8 @@ pub fn new(patches: [Frozen<Shape>], leg: Leg, margin: F64) -> Probe? {
   Probe { walls, index: bounds_tree.new(bounds), at, within }
 }
 
-fn encloses(patch: Shape, spot: Point) -> Bool {
+// It looks at all the edges due east of the spot, so a short move is cheaper.
+pub fn encloses(patch: Shape, spot: Point) -> Bool {
   off_the_map = Point { ..spot, longitude: 360.0 }
   way_out = geo.leg_between(spot, off_the_map) else panic("the spot is on the map")
   edges = patch.edges_near(way_out, 0.0)

@@ -12,7 +12,8 @@ fn random_corner(edit rng: random.Rng) -> Point {
 }
 
 test "tracing around each leg finds the same road as tracing the whole border" {
-  var rng = random.new(each(0..500))
+  // The last few have several edges within a millimeter of each other, just where it matters.
+  var rng = random.new(each(each(0..500), 2827, 5690, 12_510, 21_974, 40_184))
   shapes = List.filled_by(2 + rng.below(30), _ => {
     drawn = shape.of_rings([List.filled_by(3, _ => random_corner(edit rng))])
     Frozen.of(drawn.without_seams() else drawn)
