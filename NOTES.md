@@ -2,39 +2,9 @@
 
 ## Open questions about the spec
 
-- **Does a stream buffer count outside every permit?** Here it does. The order is protected patch,
-  stream buffer, permit, and then outside.
-- **Is a whole stretch a violation once part of it is beyond the accuracy?** Here it isn't. The road
-  is cut again where it passes the accuracy, and the margin is reported as uncertain.
-- **What makes a jump impossible?** Here it's more than 20 km/h, after allowing for both fixes'
-  accuracies. A client can change that speed.
-- **Is a sharp turn in small steps a stand?** Here it is, since its fixes are within their
-  accuracies of one spot. So a right angle can lose a little over one accuracy of length, and a turn
-  back four, or eight if the accuracies vary. That can hide a violation, as README.md warns. Drawing
-  the road to the farthest fix would show more of them, but would break rule 7.
-- **How much of a leg that enters or leaves a stand is the stand's?** Here at most one leg has both
-  ends in a stand, and the survey is no longer than the track's other steps plus twice the stand's
-  worst accuracy. Several stands within about six accuracies of each other each meet that, but
-  together they can add a little more than the sum of their limits.
-- **Is a stand with gaps in it one stand?** Here it is, until a `break`. But the road before a gap
-  is reported at once, so the walk in, the stand and the walk out may each cross it. Holding all
-  three to twice the accuracy would mean delaying the report, or measuring across short gaps.
-- **Is it a glitch if its second or third fix is within reach of the road's end?** Here it isn't,
-  since the road is joined across one or two skipped fixes. So a near glitch can accuse, where
-  refusing that join would lose real road after a wild fix or two.
-- **Is it a glitch if the receiver slides back, with no second jump?** Here it isn't. Its fixes
-  agree with the good ones after them, so once that run has lasted a minute, all of it is road.
-- **Does one wild or late fix stop a run that's waiting out its minute?** Here it does. The run so
-  far is skipped, and the next one needs a minute of its own if it begins with a jump.
-- **Is a hole that shares edges with its permit damaged?** Here it isn't, unless it's the whole ring
-  again. So a ring that's repeated with one corner moved inward leaves only a sliver of permit.
-- **Is speed checked over more than one step?** Here it isn't. Each step is allowed both its
-  accuracies, so at 5 m and a fix each second, a receiver may slide away at 55 km/h and still be
-  road. Checking against earlier fixes too would skip more of those.
-- **Is a road that's walked twice counted twice?** Here it is, since the totals are of the surveyed
-  length.
-- **Should maps or reports be kept?** Here they aren't. Each connection is one inspection, and
-  shares nothing with the others, so there is no sign-in either.
+- **Is a sliver real where it tapers to under a millimeter?** Here it is, right to its tip, so long
+  as its two sides run straight on until they're over a millimeter apart. That accuses nobody beside
+  it. Closing just its thin ends would turn some uncertain road into violations.
 
 ## Rules that must always hold
 
@@ -68,11 +38,19 @@
 - A leg passes over fixes for as long as every two of them are within their accuracies together. Two
   legs become one where their corner would make a stand too long, but three never do. So a stretch
   that's walked in small steps is reported about three legs after it ends.
+- At most one leg has both ends in a stand. Several stands within about six accuracies of each other
+  each meet rule 7, but together they can add a little more than the sum of their limits.
+- A sharp turn in small steps is a stand. A right angle can lose a little over one accuracy of
+  length, and a turn back four, or eight if the accuracies vary.
+- A stand goes on across gaps, until a `break`.
+- A road that's walked twice is counted twice.
 - A leg's accuracy is the worst of its fixes', plus the farthest that one of them lies to its side.
 - A road begins with two fixes that can be joined. After a pause or skipped fixes it resumes once
   three agree, and if the first is a jump from the road's end, once they've also lasted 60 seconds.
 - A run that stops sooner, also at `break` or `end`, is skipped. Each fix is a `jump` if it's out of
   reach of the road's end by its own time, and otherwise `isolated`.
+- One wild or late fix stops a run that's waiting out its minute. The next run needs a minute of its
+  own if it begins with a jump.
 - The road is joined across one or two skipped fixes. More than that leave a gap.
 - A run of fixes after a gap that never leaves the stand before it has no length, unless the stand's
   road is then no longer than a straight walk from the stand's first fix. Its gaps are reported.
@@ -82,14 +60,15 @@
   Road and held fixes that weren't reported yet never are.
 - Road within a millimeter of an outline is inside it, and a violation has to pass the accuracy by a
   millimeter.
-- Unprotected land is over a millimeter wide where a disk of that size fits in it. A corner whose
-  two straight sides part that far counts right to its tip, however sharp it is.
+- Unprotected land is over a millimeter wide where a disk of that size fits in it.
+- A stream's buffer counts outside every permit too.
 - Where two edges of one outline run together, to within a millimeter, neither is a boundary. That
   covers a seam between its parts, an edge that a hole shares, a slit and a spike.
 - Where zones of one kind overlap, the first by name is reported. Zones may share a name.
 - An outline is refused if a ring crosses itself or another by more than 20 cm, even at a corner or
   along a shared edge, if two rings never part by more than that, or if it has no land. Rings may
-  touch and share edges. Land is in the outline if it's inside an odd number of its rings.
+  touch and share edges. Land is in the outline if it's inside an odd number of its rings. So a ring
+  that's repeated with one corner moved inward leaves only a sliver.
 - Stretches are rounded by their distance from the survey's start, so each is within a meter of its
   true length. A very short one is still listed, with 0 or 1 meters.
 - A skip is reported when it's known, which may be before the stretch that it fell in.
