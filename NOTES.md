@@ -2,9 +2,7 @@
 
 ## Open questions about the spec
 
-- **Is a sliver real where it tapers to under a millimeter?** Here it is, right to its tip, so long
-  as its two sides run straight on until they're over a millimeter apart. That accuses nobody beside
-  it. Closing just its thin ends would turn some uncertain road into violations.
+None.
 
 ## Rules that must always hold
 
@@ -14,7 +12,8 @@
    The measured road comes within twice the worst accuracy of every fix that it uses, or four times
    if the accuracies vary, give or take 1%.
 3. Protected land is never reported as permitted, whatever permit covers it.
-4. The labeled lengths add up exactly to the surveyed length, in whole meters.
+4. The labeled lengths add up exactly to the surveyed length, in whole meters. With a repeat width,
+   the counted and repeated meters add up exactly to the survey's meters without it.
 5. An impossible jump is never counted as road, and no fix is skipped without a word.
 6. A map or a track that arrived damaged or incomplete never gets totals.
 7. However long a stand lasts, the road within it is at most twice its worst accuracy. Its fixes
@@ -30,6 +29,10 @@
 11. The same protected land gives the same verdicts, however it's divided into patches.
 12. Nobody is accused of a breach of protected land where unprotected land, over a millimeter wide,
     is within their accuracy.
+13. Counting once never hides a road or a violation. Every repeat lies within the width of counted
+    road, and every repeated violation within the width of a counted violation of its kind.
+14. A repeat width changes no road's land, verdict or breach.
+15. A straight walk, made once, has no repeats.
 
 ## Other rules that a user would notice
 
@@ -43,7 +46,10 @@
 - A sharp turn in small steps is a stand. A right angle can lose a little over one accuracy of
   length, and a turn back four, or eight if the accuracies vary.
 - A stand goes on across gaps, until a `break`.
-- A road that's walked twice is counted twice.
+- A road that's walked twice is counted twice, unless there's a `limit repeat`.
+- A repeat begins and ends on a whole millimeter. If that's just one from the end of a leg or of a
+  kind of breach, it's moved there.
+- `limit repeat` with no width, or with more than one, gets the same error as a bad width.
 - A leg's accuracy is the worst of its fixes', plus the farthest that one of them lies to its side.
 - A road begins with two fixes that can be joined. After a pause or skipped fixes it resumes once
   three agree, and if the first is a jump from the road's end, once they've also lasted 60 seconds.
@@ -57,10 +63,12 @@
 - A fix is out of order if its time is the previous fix's, or isn't after the road's end. A repeated
   time doesn't count toward a gap, and `break` lets time start again.
 - When time goes back, each fix of the row gets its `skip` line before the error, the last one too.
-  Road and held fixes that weren't reported yet never are.
+  Road and held fixes that weren't reported yet never are. With a repeat width, there's only the
+  error.
 - Road within a millimeter of an outline is inside it, and a violation has to pass the accuracy by a
   millimeter.
-- Unprotected land is over a millimeter wide where a disk of that size fits in it.
+- Unprotected land is over a millimeter wide where a disk of that size fits in it. A sliver that
+  tapers to less is real right to its tip, if its sides run straight on until they're that far apart.
 - A stream's buffer counts outside every permit too.
 - Where two edges of one outline run together, to within a millimeter, neither is a boundary. That
   covers a seam between its parts, an edge that a hole shares, a slit and a spike.
