@@ -5,13 +5,15 @@
 import ./geo { Point }
 import ./label { Label, Land }
 
-// `start` is the meters of road that were surveyed before it.
-pub data Stretch { label: Label, entry: Point, start: Int, meters: Int }
+// `start` is the meters of road that were surveyed before it, repeats included.
+pub data Stretch { label: Label, is_repeat: Bool, entry: Point, start: Int, meters: Int }
 
 pub data ByLand { permit: Int = 0, outside: Int = 0, buffer: Int = 0, protected: Int = 0 }
 
+// Repeats are in `surveyed` and `repeated`, and in none of the others.
 pub data Totals {
   surveyed: Int = 0,
+  repeated: Int = 0,
   land: ByLand = ByLand {},
   allowed: Int = 0,
   uncertain: Int = 0,
@@ -20,9 +22,9 @@ pub data Totals {
 }
 
 // A number in the report's totals, apart from the surveyed length.
-pub type Column = land(Land) | allowed | uncertain | violation | breach(Land)
+pub type Column = land(Land) | allowed | uncertain | violation | breach(Land) | repeated
 
-pub data Opening { label: Label, entry: Point }
+pub data Opening { label: Label, is_repeat: Bool, entry: Point }
 
 pub type Ledger {
   pub readonly millimeters: Size = 0,
@@ -40,8 +42,8 @@ spec fn sum_of(lands: ByLand) -> Int {
 }
 
 pub spec fn adds_up(totals: Totals) -> Bool {
-  sum_of(totals.land) == totals.surveyed
-    and totals.allowed + totals.uncertain + totals.violation == totals.surveyed
+  sum_of(totals.land) == totals.surveyed - totals.repeated
+    and totals.allowed + totals.uncertain + totals.violation == totals.surveyed - totals.repeated
     and sum_of(totals.breaches) == totals.violation
 }
 
@@ -65,16 +67,20 @@ pub spec fn total_in(totals: Totals, column: Column) -> Int {
     :uncertain => totals.uncertain
     :violation => totals.violation
     :breach(land) => part_of(totals.breaches, land)
+    :repeated => totals.repeated
   }
 }
 
-pub spec fn belongs_in(label: Label, column: Column) -> Bool {
+pub spec fn belongs_in(stretch: Stretch, column: Column) -> Bool {
+  if stretch.is_repeat { return column is :repeated }
+  label = stretch.label
   match column {
     :land(land) => label.place.land == land
     :allowed => label.verdict is :allowed
     :uncertain => label.verdict is :uncertain
     :violation => label.verdict is :violation(_)
     :breach(land) => label.verdict is :violation(place) and place.land == land
+    :repeated => false
   }
 }
 
@@ -82,11 +88,7 @@ pub spec fn belongs_in(label: Label, column: Column) -> Bool {
 // all.
 spec fn is_counted(stretch: Stretch?, before: Totals, after: Totals) -> Bool {
   every column: Column {
-    added = if stretch is some(closed) and belongs_in(closed.label, column) {
-      closed.meters
-    } else {
-      0
-    }
+    added = if stretch is some(closed) and belongs_in(closed, column) { closed.meters } else { 0 }
 
     total_in(after, column) == total_in(before, column) + added
   }
@@ -96,6 +98,7 @@ spec fn is_counted(stretch: Stretch?, before: Totals, after: Totals) -> Bool {
 spec fn closes(stretch: Stretch, before: Ledger) -> Bool {
   before.open is some(open)
     and stretch.label == open.label
+    and stretch.is_repeat == open.is_repeat
     and identical(stretch.entry, open.entry)
     and stretch.start == before.totals.surveyed
     and stretch.start + stretch.meters == nearest_meter(before.millimeters)
@@ -112,8 +115,13 @@ fn ByLand.add(edit self, land: Land, meters: Int) {
   }
 }
 
-fn Totals.add(edit self, label: Label, meters: Int) {
+fn Totals.add(edit self, label: Label, is_repeat: Bool, meters: Int) {
   @surveyed += meters
+  if is_repeat {
+    @repeated += meters
+    return
+  }
+
   @land.add(label.place.land, meters)
   match label.verdict {
     :allowed => @allowed += meters
@@ -126,14 +134,20 @@ fn Totals.add(edit self, label: Label, meters: Int) {
 }
 
 // Adds a piece of road that begins at `entry`. Returns the stretch that this ends, if any.
-pub fn Ledger.add(edit self, label: Label, entry: Point, millimeters: Size) -> Stretch? {
+pub fn Ledger.add(
+  edit self,
+  label: Label,
+  entry: Point,
+  millimeters: Size,
+  is_repeat: Bool = false,
+) -> Stretch? {
   claim @millimeters == old @millimeters + millimeters
   claim @totals.surveyed == old @totals.surveyed + meters_of(result)
   claim is_counted(result, old @totals, @totals)
 
   // The piece goes to a stretch with its own label, which begins here unless one was open.
-  claim @open is some(open) and open.label == label
-  claim if old @open is some(open) and open.label == label {
+  claim @open is some(open) and open.label == label and open.is_repeat == is_repeat
+  claim if old @open is some(open) and open.label == label and open.is_repeat == is_repeat {
     result is none and identical(@open, old @open)
   } else {
     @totals.surveyed == nearest_meter(old @millimeters)
@@ -143,9 +157,9 @@ pub fn Ledger.add(edit self, label: Label, entry: Point, millimeters: Size) -> S
 
   claim if result is some(stretch) { closes(stretch, old self) }
 
-  continues = @open is some(open) and open.label == label
+  continues = @open is some(open) and open.label == label and open.is_repeat == is_repeat
   closed = if continues { none } else { @close() }
-  if not continues { @open = Opening { label, entry } }
+  if not continues { @open = Opening { label, is_repeat, entry } }
   @millimeters += millimeters
   closed
 }
@@ -160,9 +174,9 @@ pub fn Ledger.close(edit self) -> Stretch? {
   claim @open is none
   claim if result is some(stretch) { closes(stretch, old self) } else { old @open is none }
 
-  Opening { label, entry } = try @open.take()
+  Opening { label, is_repeat, entry } = try @open.take()
   start = @totals.surveyed
   meters = (@millimeters + 500) / 1000 - start
-  @totals.add(label, meters)
-  Stretch { label, entry, start, meters }
+  @totals.add(label, is_repeat, meters)
+  Stretch { label, is_repeat, entry, start, meters }
 }

@@ -47,3 +47,22 @@ test "the stretches add up to the road's rounded length" (pieces: [(Choice, Mill
   expect stretches.sum(s => s.meters) == totals.surveyed
   expect (totals.surveyed * 1000 - pieces.sum(piece => Int(piece.1))).abs() <= 500
 }
+
+test "a repeat is a stretch of its own, and is in no total of land, verdict or breach" {
+  var book = new(), stretches = List<Stretch>()
+  for is_repeat in [false, true, true, false] {
+    entry = Point { latitude: 0.0, longitude: 0.0 }
+    if book.add(labels[2], entry, 1400, is_repeat) is some(stretch) { stretches.push(stretch) }
+  }
+
+  if book.close() is some(stretch) { stretches.push(stretch) }
+  expect stretches.map(s => (s.is_repeat, s.start, s.meters))
+    == [(false, 0, 1), (true, 1, 3), (false, 4, 2)]
+  expect book.totals == Totals {
+    surveyed: 6,
+    repeated: 3,
+    land: ByLand { protected: 3 },
+    violation: 3,
+    breaches: ByLand { outside: 3 },
+  }
+}

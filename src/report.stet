@@ -35,9 +35,11 @@ fn verdict_text(verdict: Verdict) -> Text {
 
 fn event_line(event: Event) -> Text {
   match event {
-    :stretch(stretch) =>
-      "stretch start={stretch.start} meters={stretch.meters} entry={point_text(stretch.entry)}"
+    :stretch(stretch) => {
+      word = if stretch.is_repeat { "repeat" } else { "stretch" }
+      "{word} start={stretch.start} meters={stretch.meters} entry={point_text(stretch.entry)}"
         + " land={place_text(stretch.label.place)} verdict={verdict_text(stretch.label.verdict)}\n"
+    }
     :skip(line, reason) => "skip line={line} reason={reason.name}\n"
     :gap(from, to) => "gap from={point_text(from)} to={point_text(to)}\n"
   }
@@ -45,13 +47,14 @@ fn event_line(event: Event) -> Text {
 
 pub fn event_lines(events: [Event]) -> Text { events.map(event_line).join("") }
 
-pub fn total_lines(totals: Totals, counts: Counts) -> Text {
-  Totals { surveyed, land, allowed, uncertain, violation, breaches } = totals
+pub fn total_lines(totals: Totals, counts: Counts, shows_repeats: Bool = false) -> Text {
+  Totals { surveyed, repeated, land, allowed, uncertain, violation, breaches } = totals
+  last_field = if shows_repeats { " repeated={repeated}" } else { "" }
   """
     total land permit={land.permit} outside={land.outside} buffer={land.buffer} protected={land.protected}
     total verdict allowed={allowed} uncertain={uncertain} violation={violation}
     total breach outside={breaches.outside} buffer={breaches.buffer} protected={breaches.protected}
-    total survey meters={surveyed} fixes={counts.fixes} skipped={counts.skipped} gaps={counts.gaps}
+    total survey meters={surveyed - repeated} fixes={counts.fixes} skipped={counts.skipped} gaps={counts.gaps}{last_field}
 
     """
 }

@@ -18,3 +18,8 @@ test "each total is written under its own name" {
     "total survey meters=11 fixes=12 skipped=13 gaps=14",
   ]
 }
+
+test "the survey's meters leave out the repeats, which come last" {
+  lines = total_lines(Totals { surveyed: 11, repeated: 4 }, Counts {}, shows_repeats: true)
+  expect lines.ends_with("total survey meters=7 fixes=0 skipped=0 gaps=0 repeated=4\n")
+}

@@ -35,7 +35,7 @@ spec fn meters_in(events: [Event]) -> Int {
 
 spec fn meters_under(events: [Event], column: Column) -> Int {
   events.sum(event => {
-    if event is :stretch(stretch) and ledger.belongs_in(stretch.label, column) {
+    if event is :stretch(stretch) and ledger.belongs_in(stretch, column) {
       stretch.meters
     } else {
       0
