@@ -82,7 +82,7 @@ fn Section.cut_at(self, meters: F64) -> Int {
 }
 
 // Returns how much of the way from `a` to `b` is nearest to the spot.
-fn nearest_share(a: Vec2<F64>, b: Vec2<F64>, spot: Vec2<F64>) -> F64 {
+pub fn nearest_share(a: Vec2<F64>, b: Vec2<F64>, spot: Vec2<F64>) -> F64 {
   square = (b - a).length_squared()
   if square > 0.0 { ((spot - a).dot(b - a) / square).clamp(0.0, 1.0) } else { 0.0 }
 }
