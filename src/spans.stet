@@ -101,3 +101,20 @@ pub fn remove(edit spans: List<Span>, hole: Span) {
   (first, end) = overlapping(spans, hole)
   spans.replace_range(first, end, without(spans[first..end], [hole]))
 }
+
+// Cuts `whole` wherever one of the spans begins or ends, and says which parts are in one.
+pub fn divide(whole: Span, spans: [Span]) -> List<(Span, Bool)> {
+  (first, end) = overlapping(spans, whole)
+  var parts = List<(Span, Bool)>(), from = whole.from
+  for span in spans[first..end] {
+    for (cut, is_covered) in [(span.from, false), (span.to, true)] {
+      to = min(cut, whole.to)
+      if from >= to { continue }
+      parts.push((Span { from, to }, is_covered))
+      from = to
+    }
+  }
+
+  if from != whole.to { parts.push((Span { from, to: whole.to }, false)) }
+  parts
+}

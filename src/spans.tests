@@ -35,3 +35,18 @@ test "a hole is removed in place just as it is from a copy" (
   remove(edit left, hole)
   expect left == without(spans_of(ends), [hole])
 }
+
+test "dividing a span gives each of its spots once, in order" (
+  ends: [(Spot, Spot)],
+  a: Spot,
+  b: Spot,
+) {
+  whole = Span { from: min(a, b), to: max(a, b) }
+  spots = divide(whole, merged(spans_of(ends))).flat_map(
+    ((part, is_covered)) => List.filled_by(part.to - part.from, i => (part.from + i, is_covered))
+  )
+  expect spots == List.filled_by(
+    whole.to - whole.from,
+    i => (whole.from + i, holds(spans_of(ends), whole.from + i)),
+  )
+}

@@ -1,10 +1,12 @@
 // Follows one track over a map, and reports its stretches, gaps and skipped fixes as they're
 // settled.
 import ./atlas { Atlas }
-import ./geo { Point }
+import ./geo { Leg, Point }
 import ./label { Piece }
 import ./ledger { Column, Ledger, Stretch }
 import ./pen { Pen, Stroke }
+import ./repeats
+import ./spans { Span }
 import ./track { Fix, Limits, SkipReason, Step, Track }
 
 pub type Event =
@@ -22,6 +24,7 @@ type Leftover = Int where -500_000 <= it < 500_000
 pub type Survey {
   atlas: Frozen<Atlas>,
   pub readonly track: Track,
+  repeats: repeats.Repeats?,  // if there's a repeat width
   pen: Pen? = none,
   stopped_at: Point? = none,  // where the next gap begins
   leftover: Leftover = 0,     // of the road so far, which goes to the next leg
@@ -48,11 +51,24 @@ spec fn unreported(book: Ledger, events: [Event], column: Column) -> Int {
   ledger.total_in(book.totals, column) - meters_under(events, column)
 }
 
-pub fn new(take map: Atlas, limits: Limits) -> Survey {
+// With a repeat width, this is only the first pass, and its events and totals aren't final.
+pub fn new(take map: Atlas, limits: Limits, repeat_width: F64? = none) -> Survey {
   claim result.ledger.totals.surveyed == 0
   claim every column: Column { ledger.total_in(result.ledger.totals, column) == 0 }
 
-  Survey { atlas: Frozen.of(map), track: track.new(limits) }
+  Survey { atlas: Frozen.of(map), track: track.new(limits), repeats: repeat_width.map(repeats.new) }
+}
+
+// Begins again once the track is finished, knowing its violations. It has to get the same track.
+pub fn Survey.second_pass(self) -> Survey {
+  claim result.ledger.totals.surveyed == 0
+  claim every column: Column { ledger.total_in(result.ledger.totals, column) == 0 }
+
+  Survey {
+    atlas: @atlas,
+    track: track.new(@track.limits),
+    repeats: @repeats.map(first => first.second_pass()),
+  }
 }
 
 pub fn Survey.add(edit self, fix: Fix) -> List<Event> {
@@ -153,9 +169,16 @@ fn Survey.measure(edit self, strokes: [Stroke], edit events: List<Event>) {
     nanometers = @leftover + geo.to_nanometers(leg.meters)
     length = (nanometers + nanometers_per_millimeter / 2) / nanometers_per_millimeter
     @leftover = nanometers - length * nanometers_per_millimeter
-    for Piece { span, label } in @atlas.value.cut(leg, length, accuracy) {
-      closed = @ledger.add(label, leg.point_at(span.from), span.to - span.from)
-      if closed is some(stretch) { events.push(:stretch(stretch)) }
-    }
+    pieces = @atlas.value.cut(leg, length, accuracy)
+    var repeated = List<Span>()
+    if edit @repeats is some(known) { repeated = known.add(leg, @ledger.millimeters, pieces) }
+    for piece in pieces { @enter(leg, piece, repeated, edit events) }
+  }
+}
+
+fn Survey.enter(edit self, leg: Leg, piece: Piece, repeated: [Span], edit events: List<Event>) {
+  for (part, is_repeat) in spans.divide(piece.span, repeated) {
+    closed = @ledger.add(piece.label, leg.point_at(part.from), part.to - part.from, is_repeat)
+    if closed is some(stretch) { events.push(:stretch(stretch)) }
   }
 }
