@@ -1,5 +1,6 @@
 // One inspection, from a client's lines to the server's replies. Nothing here waits.
 import ./atlas { Kind, Zone }
+import ./bundles { Bundles }
 import ./command { Refusal, Setting, max_points }
 import ./geo { Point }
 import ./outline
@@ -10,27 +11,13 @@ import ./track { Fix, Limits }
 
 const max_zones = 50_000
 const batch_reply_size = 1 << 20
-const bundle_size = 256
-
-// The zones so far. All but the latest few are in bundles, so a copy has few parts to count.
-type Zones { bundles: List<Frozen<List<Frozen<Zone>>>> = [], latest: List<Frozen<Zone>> = [] }
-
-fn Zones.count(self) -> Int { @bundles.size * bundle_size + @latest.size }
-
-fn Zones.push(edit self, take zone: Zone) {
-  @latest.push(Frozen.of(zone))
-  if @latest.size == bundle_size { @bundles.push(Frozen.of(replace(edit @latest, []))) }
-}
-
-fn Zones.list(self) -> List<Frozen<Zone>> {
-  @bundles.flat_map(bundle => copy bundle.value) + @latest
-}
 
 // A session is copied for each batch of lines, so what's large in it is Frozen.
 pub type Session {
   pub readonly lines_read: Size = 0,
   pub readonly is_over: Bool = false,
-  zones: Zones = Zones {},  // These move into the survey when the track begins.
+  // These move into the survey when the track begins.
+  zones: Bundles<Frozen<Zone>> = bundles.new(),
   points: Size = 0,
   limits: Limits = Limits {},
   survey: Survey? = none,
@@ -105,7 +92,7 @@ fn Session.add_zone(edit self, name: Str, kind: Kind, lines: [List<Point>]) {
     :stream(_) => shape.of_lines(lines)
   }
 
-  @zones.push(Zone { name, kind, shape: Frozen.of(drawn) })
+  @zones.push(Frozen.of(Zone { name, kind, shape: Frozen.of(drawn) }))
 }
 
 fn Session.set_limit(edit self, setting: Setting, value: F64) {
@@ -122,7 +109,7 @@ fn Session.with_survey(edit self, work: fn(edit Survey) -> Text) -> Text {
   if edit @survey is some(current) { return work(edit current) }
 
   // With no permit, every meter would be a violation.
-  zones = replace(edit @zones, Zones {}).list()
+  zones = replace(edit @zones, bundles.new()).list()
   if not zones.any(zone => zone.kind is :permit) {
     fail Refusal { reason: "a permit must come before the track" }
   }
