@@ -20,6 +20,7 @@ pub table Setting | unit: Str | ceiling: F64 {
 pub type Command =
   | zone(name: Text, kind: Kind, lines: List<List<Point>>)
   | limit(Setting, F64)
+  | repeat_width(F64)
   | fix(time: Moment, point: Point, accuracy: F64)
   | break_road
   | end
@@ -52,6 +53,7 @@ pub fn parse(line: [u8]) -> Command {
       parse_lines(words[3..], 2),
     )
     ["stream", ..] => fail Refusal { reason: "write stream NAME WIDTH LAT,LON ..." }
+    ["limit", "repeat", ..] => :repeat_width(parse_repeat_width(words[2..]))
     ["limit", name, value] if Setting.from_name(name) is some(setting) =>
       :limit(setting, parse_amount(value, name, setting.unit, setting.ceiling))
     ["limit", ..] => fail Refusal { reason: "write limit speed|pause|accuracy NUMBER" }
@@ -76,6 +78,14 @@ fn parse_name(word: Str) -> Text {
 fn parse_amount(word: Str, what: Str, unit: Str, ceiling: F64) -> F64 {
   if word.to_float() is some(amount) and 0.0 < amount <= ceiling { return amount }
   fail Refusal { reason: "the {what} must be above 0 and at most {ceiling} {unit}" }
+}
+
+fn parse_repeat_width(words: [Str]) -> F64 {
+  if words is [word] and word.to_float() is some(meters) and 1.0 <= meters <= 200.0 {
+    return meters
+  }
+
+  fail Refusal { reason: "the repeat width must be from 1 to 200 meters" }
 }
 
 // Reads lists of points with `/` between them.

@@ -35,6 +35,20 @@ test "stretches come as the track does, however its lines are split" with scenar
   })
 }
 
+test "with a repeat width, nothing comes until `end`, and then all of it does" with scenarios {
+  with_server(() => {
+    fixes = ["00:00Z 0,11 5", "01:00Z 0,11 500", "02:00Z 0,11.002 5", "04:00Z 0,11 5"]
+    track = fixes.map(rest => "fix 2027-01-07T08:{rest}\n").join("")
+    expect send("a", "{permit}limit repeat 20\n{track}break\n") == ""
+
+    reply = write_bytes("a", each("end\n", "end\noops\n"), 1s)
+    lines = reply.bytes().utf8_lossy().lines().map(line => "{line}")
+    expect lines.size == 11 and lines[0] == "skip line=4 reason=inaccurate"
+    expect lines[10] == "total survey meters=233 fixes=4 skipped=1 gaps=0 repeated=212"
+    expect reply.is_closed()
+  })
+}
+
 test "inspectors who send at once each get their own map" with scenarios {
   with_server(() => {
     replies = simulate(only: [], () => tasks.map_index(3, i => {

@@ -4,23 +4,28 @@ import ./bundles { Bundles }
 import ./command { Refusal, Setting, max_points }
 import ./geo { Point }
 import ./outline
+import ./replay { Replay }
 import ./report
 import ./shape
-import ./survey { Survey }
+import ./survey { Event, Survey }
 import ./track { Fix, Limits }
 
 const max_zones = 50_000
 const batch_reply_size = 1 << 20
+const batch_fixes = 256
 
 // A session is copied for each batch of lines, so what's large in it is Frozen.
 pub type Session {
   pub readonly lines_read: Size = 0,
   pub readonly is_over: Bool = false,
+  pub readonly is_replaying: Bool = false,  // It has more to say, and takes no more lines.
   // These move into the survey when the track begins.
   zones: Bundles<Frozen<Zone>> = bundles.new(),
   points: Size = 0,
   limits: Limits = Limits {},
+  repeat_width: F64? = none,
   survey: Survey? = none,
+  replay: Replay = replay.new(),  // It has no fixes unless there's a repeat width.
 }
 
 pub fn new() -> Session { Session {} }
@@ -28,15 +33,43 @@ pub fn new() -> Session { Session {} }
 // Returns the replies to these lines, or to just the first few if they're long. `lines_read` says
 // how many were taken. A refused line ends the session, since a report that left out part of the
 // map or the track could accuse someone wrongly.
+//
+// With a repeat width, the report comes from the calls after the one that takes `end`.
 pub fn Session.answer(edit self, lines: [List<u8>]) -> Text {
+  if @is_replaying { return @replay_batch() }
+
   var replies = ""
   for line in lines {
-    if @is_over or replies.size >= batch_reply_size { break }
+    if @is_over or @is_replaying or replies.size >= batch_reply_size { break }
     @lines_read += 1
     replies += @run(line) catch Refusal { reason } { @stop(@lines_read, reason) }
   }
 
   replies
+}
+
+// Returns the next part of a report with a repeat width.
+fn Session.replay_batch(edit self) -> Text {
+  edit second = @survey else panic("`end` began the second pass")
+  var replies = ""
+  for _ in 0..batch_fixes {
+    events = @replay.play(edit second) else {
+      @is_replaying = false
+      @is_over = true
+      return replies + last_lines(edit second, shows_repeats: true)
+    }
+
+    replies += report.event_lines(events)
+    if replies.size >= batch_reply_size { break }
+  }
+
+  replies
+}
+
+// Returns the rest of the road, and the totals.
+fn last_lines(edit current: Survey, shows_repeats: Bool) -> Text {
+  road = report.event_lines(current.finish())
+  road + report.total_lines(current.ledger.totals, current.counts, shows_repeats)
 }
 
 // Ends the session with no totals, and returns its last reply.
@@ -56,21 +89,42 @@ fn Session.run(edit self, line: [u8]) -> Text {
       @set_limit(setting, value)
       ""
     }
+    :repeat_width(meters) => {
+      @refuse_late_limit()
+      @repeat_width = meters
+      ""
+    }
     :fix(time, point, accuracy) => {
       fix = Fix { line: @lines_read, time, point, accuracy }
-      replies = @with_survey(current => report.event_lines(current.add(fix)))
+      if @repeat_width is not none { @replay.keep(fix) }
+      replies = @follow(current => current.add(fix))
       first = @survey?.track.went_back_at() else return replies
       replies + @stop(first, "time goes back; mend the times, or send `break` before this line")
     }
-    :break_road => @with_survey(current => report.event_lines(current.finish()))
-    :end => {
+    :break_road => {
+      @replay.keep_break()
+      @follow(current => current.finish())
+    }
+    :end if @repeat_width is none => {
       @is_over = true
-      @with_survey(current => {
-        last_lines = report.event_lines(current.finish())
-        last_lines + report.total_lines(current.ledger.totals, current.counts)
+      @with_survey(current => last_lines(edit current, shows_repeats: false))
+    }
+    :end => {
+      @survey = @with_survey(first => {
+        _ = first.finish()
+        first.second_pass()
       })
+
+      @is_replaying = true
+      ""
     }
   }
+}
+
+// Runs a line of the track. With a repeat width, nothing is settled until `end`.
+fn Session.follow(edit self, step: fn(edit Survey) -> List<Event>) -> Text {
+  events = @with_survey(step)
+  if @repeat_width is none { report.event_lines(events) } else { "" }
 }
 
 fn Session.add_zone(edit self, name: Str, kind: Kind, lines: [List<Point>]) {
@@ -95,8 +149,12 @@ fn Session.add_zone(edit self, name: Str, kind: Kind, lines: [List<Point>]) {
   @zones.push(Frozen.of(Zone { name, kind, shape: Frozen.of(drawn) }))
 }
 
-fn Session.set_limit(edit self, setting: Setting, value: F64) {
+fn Session.refuse_late_limit(self) {
   if @survey is not none { fail Refusal { reason: "limits must come before the track" } }
+}
+
+fn Session.set_limit(edit self, setting: Setting, value: F64) {
+  @refuse_late_limit()
   match setting {
     :speed => @limits.speed_kmh = value
     :pause => @limits.pause = Duration.from_float_seconds(value) else panic("it's at most an hour")
@@ -105,7 +163,7 @@ fn Session.set_limit(edit self, setting: Setting, value: F64) {
 }
 
 // Begins the survey if this is the track's first line, and then runs `work` on it.
-fn Session.with_survey(edit self, work: fn(edit Survey) -> Text) -> Text {
+fn Session.with_survey<R: Owned>(edit self, work: fn(edit Survey) -> R) -> R {
   if edit @survey is some(current) { return work(edit current) }
 
   // With no permit, every meter would be a violation.
@@ -114,8 +172,8 @@ fn Session.with_survey(edit self, work: fn(edit Survey) -> Text) -> Text {
     fail Refusal { reason: "a permit must come before the track" }
   }
 
-  var begun = survey.new(atlas.new(zones), @limits)
-  replies = work(edit begun)
+  var begun = survey.new(atlas.new(zones), @limits, @repeat_width)
+  outcome = work(edit begun)
   @survey = begun
-  replies
+  outcome
 }
