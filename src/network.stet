@@ -6,7 +6,7 @@ import ./geo { Point }
 import ./passage { Order, Passage, Section }
 import ./spans { Span }
 
-const leaf_size = 8
+const leaf_size = 32
 
 // Trees this large aren't joined, since that needs as much memory again.
 const max_tree_size = 1 << 17
@@ -76,7 +76,12 @@ fn Tree.remove_matches(self, section: Section, order: Order, width: F64, edit le
       continue
     }
 
+    // Where passages are far shorter than the width, any one of them settles most of the others.
     middle = (first + end) / 2
+    if radius < width {
+      remove_each(@passages[middle..middle + 1], section, order, width, edit left)
+    }
+
     pending.push((2 * node + 1, first, middle))
     pending.push((2 * node + 2, middle, end))
   }

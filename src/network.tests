@@ -15,7 +15,7 @@ test "the index finds the same matches as trying every passage" (seed: u32) {
   var rng = random.new(seed), counted = new(), all = List<Passage>()
   camp = Point { latitude: each(-3.9, 70.0), longitude: 11.1 }
   width = 1.0 + 199.0 * rng.float().powi(4)
-  for _ in 0..150 {
+  for _ in 0..300 {
     section = any_section(edit rng, camp)
     for order in Order.all {
       var left: List<Span> = [section.span]

@@ -29,7 +29,7 @@ pub fn Section.passage(self, part: Span) -> Passage {
 // The pairs of spots that match are a convex set, so the answer is one span. At each of its ends,
 // either the passage goes out of reach, or a pair is exactly twice the width apart.
 pub fn Section.matching(self, other: Passage, order: Order, width: F64) -> Span? {
-  (first, last) = try @leg.meters_near(other.from, other.to, width)
+  (first, last) = try @meters_near(other.from, other.to, width)
   (a, b) = (@leg.locate(other.from), @leg.locate(other.to))
   apart = @meters_when_apart(other.span.from, order, width)
   length = F64(other.span.to - other.span.from) / 1000.0
@@ -54,10 +54,20 @@ pub fn Section.matching(self, other: Passage, order: Order, width: F64) -> Span?
 // Returns a span that holds the matches of every passage that's within `radius` meters of `axis`,
 // and within its span of the survey.
 pub fn Section.may_match(self, axis: Passage, radius: F64, order: Order, width: F64) -> Span? {
-  (first, last) = try @leg.meters_near(axis.from, axis.to, width + radius)
+  (first, last) = try @meters_near(axis.from, axis.to, width + radius)
   match order {
     :earlier => @between(max(first, @meters_when_apart(axis.span.from - 1, order, width)), last)
     :later => @between(first, min(last, @meters_when_apart(axis.span.to + 1, order, width)))
+  }
+}
+
+// Most of what's tried lies wholly to one side of the leg, which is quick to see.
+inline fn Section.meters_near(self, from: Point, to: Point, radius: F64) -> (F64, F64)? {
+  (a, b) = (@leg.locate(from).y, @leg.locate(to).y)
+  if (a + b).abs() - (a - b).abs() > 2.0 * radius {
+    none
+  } else {
+    @leg.meters_near(from, to, radius)
   }
 }
 
