@@ -8,6 +8,9 @@ import ./spans { Span }
 
 const leaf_size = 32
 
+// A passage, and its share of the hulls.
+pub const bytes_per_passage = 52
+
 // Trees this large aren't joined, since that needs as much memory again.
 const max_tree_size = 1 << 17
 

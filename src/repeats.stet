@@ -33,7 +33,8 @@ table yields_to(spot: Kind, counted: Kind, order: Order) -> Bool {
 
 pub type Repeats {
   width: F64,
-  counted: [Network; 4],  // for each kind
+  counted: [Network; 4],         // for each kind
+  pub readonly bytes: Size = 0,  // that they take up
   is_second_pass: Bool = false,
 }
 
@@ -66,6 +67,7 @@ fn Repeats.settle(edit self, section: Section, kind: Kind) -> List<Span> {
   is_kept_already = @is_second_pass and kind != :no_breach
   if not is_kept_already {
     for part in left { @counted[Int(kind)].add(section.passage(part)) }
+    @bytes += left.size * network.bytes_per_passage
   }
 
   spans.without([section.span], left)

@@ -3,8 +3,9 @@ import random
 import time
 import ./session
 
-fn answer(lines: [Text]) -> List<Text> {
-  var inspection = session.new(), replies = inspection.answer(lines.map(line => copy line.bytes))
+fn answer(lines: [Text], memory: Size = session.max_memory) -> List<Text> {
+  var inspection = session.new(memory)
+  var replies = inspection.answer(lines.map(line => copy line.bytes))
   while inspection.is_replaying { replies += inspection.answer([]) }
   replies.lines().map(line => "{line}")
 }
@@ -152,6 +153,16 @@ test "if the inspection stops, its error is the only line" {
 test "time that goes back gets its error before `end`, with no skips" {
   expect answer(spur()[..5] + spur()[2..5])
     == ["error line 6: time goes back; mend the times, or send `break` before this line"]
+}
+
+test "counted road that outgrows the connection's memory gets no totals, in either pass" {
+  // The spur's violations are two passages, and the rest of it is a third.
+  (memory, line) = each((100, 5), (150, 6))
+  replies = answer(spur(), memory)
+  expect replies.last()
+    == "error line {line}: the counted road is in too many parts to fit in memory"
+  expect not replies.any(reply => reply.starts_with("total"))
+  expect answer(spur(), 200) == answer(spur())
 }
 
 test "an empty track has nothing repeated" {

@@ -10,9 +10,12 @@ import ./shape
 import ./survey { Event, Survey }
 import ./track { Fix, Limits }
 
+pub const max_memory = 256 << 20
+
 const max_zones = 50_000
 const batch_reply_size = 1 << 20
 const batch_fixes = 256
+const out_of_memory = "the counted road is in too many parts to fit in memory"
 
 // A session is copied for each batch of lines, so what's large in it is Frozen.
 pub type Session {
@@ -26,9 +29,10 @@ pub type Session {
   repeat_width: F64? = none,
   survey: Survey? = none,
   replay: Replay = replay.new(),  // It has no fixes unless there's a repeat width.
+  memory: Size,
 }
 
-pub fn new() -> Session { Session {} }
+pub fn new(memory: Size = max_memory) -> Session { Session { memory } }
 
 // Returns the replies to these lines, or to just the first few if they're long. `lines_read` says
 // how many were taken. A refused line ends the session, since a report that left out part of the
@@ -50,9 +54,10 @@ pub fn Session.answer(edit self, lines: [List<u8>]) -> Text {
 
 // Returns the next part of a report with a repeat width.
 fn Session.replay_batch(edit self) -> Text {
-  edit second = @survey else panic("`end` began the second pass")
   var replies = ""
   for _ in 0..batch_fixes {
+    if @is_out_of_memory() { return replies + @stop(@lines_read, out_of_memory) }
+    edit second = @survey else panic("`end` began the second pass")
     events = @replay.play(edit second) else {
       @is_replaying = false
       @is_over = true
@@ -66,6 +71,11 @@ fn Session.replay_batch(edit self) -> Text {
   replies
 }
 
+// A connection's limit doesn't count what's Frozen, and a few fixes can cut road into many parts.
+fn Session.is_out_of_memory(self) -> Bool {
+  @survey?.repeats is some(known) and known.bytes > @memory
+}
+
 // Returns the rest of the road, and the totals.
 fn last_lines(edit current: Survey, shows_repeats: Bool) -> Text {
   road = report.event_lines(current.finish())
@@ -74,6 +84,7 @@ fn last_lines(edit current: Survey, shows_repeats: Bool) -> Text {
 
 // Ends the session with no totals, and returns its last reply.
 fn Session.stop(edit self, line: Size, reason: Str) -> Text {
+  @is_replaying = false
   @is_over = true
   "error line {line}: {reason}\n"
 }
@@ -98,6 +109,7 @@ fn Session.run(edit self, line: [u8]) -> Text {
       fix = Fix { line: @lines_read, time, point, accuracy }
       if @repeat_width is not none { @replay.keep(fix) }
       replies = @follow(current => current.add(fix))
+      if @is_out_of_memory() { fail Refusal { reason: out_of_memory } }
       first = @survey?.track.went_back_at() else return replies
       replies + @stop(first, "time goes back; mend the times, or send `break` before this line")
     }

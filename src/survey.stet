@@ -24,7 +24,7 @@ type Leftover = Int where -500_000 <= it < 500_000
 pub type Survey {
   atlas: Frozen<Atlas>,
   pub readonly track: Track,
-  repeats: repeats.Repeats?,  // if there's a repeat width
+  pub readonly repeats: repeats.Repeats?,  // if there's a repeat width
   pen: Pen? = none,
   stopped_at: Point? = none,  // where the next gap begins
   leftover: Leftover = 0,     // of the road so far, which goes to the next leg

@@ -10,14 +10,12 @@ const max_line_size = 16 << 20
 // How much a client may send ahead while it isn't reading its replies.
 const max_unread_input = 64 << 20
 
-const max_session_memory = 256 << 20
-
 pub const options: listener.Options = listener.Options {
   idle_timeout: 15m,
   shutdown_timeout: 4s,
-  limits: tasks.Limits { cpu: :between_waits(60s), memory: max_session_memory },
+  limits: tasks.Limits { cpu: :between_waits(60s), memory: session.max_memory },
   files_per_connection: 0,
-  memory_per_connection: max_session_memory,
+  memory_per_connection: session.max_memory,
 }
 
 pub fn handle_connection(edit connection: listener.Connection) {
