@@ -37,6 +37,8 @@ def totals(report):
     )
     stretches = [fields(line) for line in report if line.startswith("stretch ")]
     assert sum(int(stretch["meters"]) for stretch in stretches) == survey["meters"]
+    repeats = [fields(line) for line in report if line.startswith("repeat ")]
+    assert sum(int(repeat["meters"]) for repeat in repeats) == survey.get("repeated", 0)
     for key, table in (("land", land), ("verdict", verdict), ("breach", breach)):
         for name, meters in table.items():
             chosen = [s for s in stretches if s.get(key, "").split(":")[0] == name]
