@@ -1,6 +1,5 @@
 // Counted road, indexed so that a section only looks at the passages that may match it. Unlike a
 // BoundsTree, it grows, knows when each part was walked, and fits closely around slanting road.
-import sorted
 import vectors { Vec2, vec2 }
 import ./geo { Point }
 import ./passage { Order, Passage, Section }
@@ -26,9 +25,39 @@ type Tree { passages: List<Passage>, hulls: List<Hull> }
 // A tree never changes, so a copy is cheap. Two of the same size are joined to make a new one.
 pub type Network { trees: List<Frozen<Tree>> = [], latest: List<Passage> = [] }
 
+spec fn is_among(passages: [Passage], wanted: Passage) -> Bool {
+  any each in passages { identical(each, wanted) }
+}
+
+pub spec fn Network.has(self, wanted: Passage) -> Bool {
+  is_among(@latest, wanted) or any tree in @trees { is_among(tree.passages, wanted) }
+}
+
+spec fn any_matches(
+  passages: [Passage],
+  section: Section,
+  order: Order,
+  width: F64,
+  spot: Int,
+) -> Bool {
+  any counted in passages {
+    section.matching(counted, order, width) is some(span) and span.has(spot)
+  }
+}
+
+// Whether a spot of the section matches one of the network. It takes the geometry as given.
+pub spec fn Network.matches(self, section: Section, order: Order, width: F64, spot: Int) -> Bool {
+  any_matches(@latest, section, order, width, spot)
+    or any tree in @trees { any_matches(tree.passages, section, order, width, spot) }
+}
+
 pub fn new() -> Network { Network {} }
 
 pub fn Network.add(edit self, counted: Passage) {
+  claim every other: Passage {
+    @has(other) == ((old self).has(other) or identical(other, counted))
+  }
+
   @latest.push(counted)
   if @latest.size < leaf_size { return }
 
@@ -50,6 +79,12 @@ pub fn Network.remove_matches(
   width: F64,
   edit left: List<Span>,
 ) {
+  claim every spot: Int {
+    if spans.covers(old left, spot) and not spans.covers(left, spot) {
+      @matches(section, order, width, spot)
+    }
+  }
+
   remove_each(@latest, section, order, width, edit left)
   for tree in @trees { tree.value.remove_matches(section, order, width, edit left) }
 }
@@ -61,6 +96,12 @@ fn remove_each(
   width: F64,
   edit left: List<Span>,
 ) {
+  claim every spot: Int {
+    if spans.covers(old left, spot) and not spans.covers(left, spot) {
+      any_matches(passages, section, order, width, spot)
+    }
+  }
+
   for counted in passages {
     if left.is_empty() { return }
     matched = section.matching(counted, order, width) else continue
@@ -69,6 +110,12 @@ fn remove_each(
 }
 
 fn Tree.remove_matches(self, section: Section, order: Order, width: F64, edit left: List<Span>) {
+  claim every spot: Int {
+    if spans.covers(old left, spot) and not spans.covers(left, spot) {
+      any_matches(@passages, section, order, width, spot)
+    }
+  }
+
   var pending: List<(Int, Int, Int)> = [(0, 0, @passages.size)]
   while not left.is_empty() and pending.pop() is some((node, first, end)) {
     Hull { axis, radius } = @hulls[node]
@@ -91,9 +138,17 @@ fn Tree.remove_matches(self, section: Section, order: Order, width: F64, edit le
 }
 
 fn tree_of(take passages: List<Passage>) -> Tree {
+  claim every each: Passage {
+    is_among(result.passages, each) == is_among(old passages, each)
+  }
+
   var hulls = List<Hull>(), size = passages.size
   while size >= leaf_size {
+    invariant is_permutation(passages, old passages)
+
     for index in 0..passages.size / size {
+      invariant is_permutation(passages, old passages)
+
       (first, end) = (index * size, (index + 1) * size)
       hulls.push(hull_of(passages[first..end]))
       if size > leaf_size { halve(edit passages[first..end]) }
@@ -109,8 +164,7 @@ fn coordinates(counted: Passage) -> [F64; 4] {
   [counted.from.latitude, counted.from.longitude, counted.to.latitude, counted.to.longitude]
 }
 
-// Parts the passages by the coordinate that varies most, so each half is alike at both ends.
-fn halve(edit passages: [Passage]) {
+fn widest_coordinate(passages: [Passage]) -> Int {
   var low = coordinates(passages[0]), high = copy low
   for counted in passages {
     for i, value in coordinates(counted) {
@@ -119,12 +173,15 @@ fn halve(edit passages: [Passage]) {
     }
   }
 
-  widest = [0, 1, 2, 3].max_by(i => high[i] - low[i]) else panic("there are four")
-  sorted.select_nth(
-    edit passages,
-    passages.size / 2,
-    (a, b) => coordinates(a)[widest] < coordinates(b)[widest],
-  )
+  [0, 1, 2, 3].max_by(i => high[i] - low[i]) else panic("there are four")
+}
+
+// Parts the passages by the coordinate that varies most, so each half is alike at both ends.
+fn halve(edit passages: [Passage]) {
+  claim is_permutation(passages, old passages)
+
+  widest = widest_coordinate(passages)
+  passages.sort_by(counted => coordinates(counted)[widest])
 }
 
 fn in_degrees(point: Point) -> Vec2<F64> { vec2(point.longitude, point.latitude) }

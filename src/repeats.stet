@@ -5,7 +5,7 @@
 import ./geo { Leg }
 import ./label { Place, Piece, Verdict }
 import ./network { Network }
-import ./passage { Order, Section }
+import ./passage { Order, Passage, Section }
 import ./spans { Span }
 
 // A violation's kind of breach, whatever the zone's name.
@@ -38,6 +38,18 @@ pub type Repeats {
   is_second_pass: Bool = false,
 }
 
+// The spot matches counted road. If it's a violation, that's an earlier violation of its kind.
+spec fn Repeats.shows(self, section: Section, kind: Kind, spot: Int) -> Bool {
+  if kind != :no_breach {
+    return @counted[Int(kind)].matches(section, :earlier, @width, spot)
+  }
+
+  any other: Kind {
+    @counted[Int(other)].matches(section, :earlier, @width, spot)
+      or (other != :no_breach and @counted[Int(other)].matches(section, :later, @width, spot))
+  }
+}
+
 pub fn new(width: F64) -> Repeats {
   Repeats { width, counted: [network.new(), network.new(), network.new(), network.new()] }
 }
@@ -63,6 +75,26 @@ pub fn Repeats.add(edit self, leg: Leg, start: Int, pieces: [Piece]) -> List<Spa
 
 // Returns the section's repeats, and keeps the rest of it as counted road.
 fn Repeats.settle(edit self, section: Section, kind: Kind) -> List<Span> {
+  // Counting once never hides a road or a violation.
+  claim every spot: Int {
+    if spans.covers(result, spot) {
+      section.span.has(spot) and (old self).shows(section, kind, spot)
+    }
+  }
+
+  // No repeat is kept as counted road, so it can't make another. Nor does a kind change.
+  claim every other: Kind {
+    every kept: Passage {
+      if @counted[Int(other)].has(kept) != (old @counted)[Int(other)].has(kept) {
+        other == kind and @counted[Int(other)].has(kept) and every spot: Int {
+          if kept.span.from <= section.start + spot < kept.span.to {
+            not spans.covers(result, spot)
+          }
+        }
+      }
+    }
+  }
+
   left = @unmatched(section, kind)
   is_kept_already = @is_second_pass and kind != :no_breach
   if not is_kept_already {
@@ -74,6 +106,10 @@ fn Repeats.settle(edit self, section: Section, kind: Kind) -> List<Span> {
 }
 
 fn Repeats.unmatched(self, section: Section, kind: Kind) -> List<Span> {
+  claim every spot in section.span.from..section.span.to {
+    spans.covers(result, spot) or @shows(section, kind, spot)
+  }
+
   var left: List<Span> = [section.span]
   for other in Kind.all {
     for order in Order.all {

@@ -98,12 +98,18 @@ pub fn meets(spans: [Span], other: Span) -> Bool {
 
 // It's `without` for one hole, and only looks at the spans that it cuts.
 pub fn remove(edit spans: List<Span>, hole: Span) {
+  claim every spot: Int {
+    if not hole.has(spot) { covers(spans, spot) == covers(old spans, spot) }
+  }
+
   (first, end) = overlapping(spans, hole)
   spans.replace_range(first, end, without(spans[first..end], [hole]))
 }
 
 // Cuts `whole` wherever one of the spans begins or ends, and says which parts are in one.
 pub fn divide(whole: Span, spans: [Span]) -> List<(Span, Bool)> {
+  claim result.sum(part => part.0.to - part.0.from) == whole.to - whole.from
+
   (first, end) = overlapping(spans, whole)
   var parts = List<(Span, Bool)>(), from = whole.from
   for span in spans[first..end] {

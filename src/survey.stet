@@ -177,6 +177,15 @@ fn Survey.measure(edit self, strokes: [Stroke], edit events: List<Event>) {
 }
 
 fn Survey.enter(edit self, leg: Leg, piece: Piece, repeated: [Span], edit events: List<Event>) {
+  // All of the piece is entered, whichever parts of it are repeats.
+  claim @ledger.millimeters == old @ledger.millimeters + piece.span.to - piece.span.from
+  claim @leftover == old @leftover
+  claim @ledger.totals.surveyed - meters_in(events)
+    == old (@ledger.totals.surveyed - meters_in(events))
+  claim every column: Column {
+    unreported(@ledger, events, column) == unreported(old @ledger, old events, column)
+  }
+
   for (part, is_repeat) in spans.divide(piece.span, repeated) {
     closed = @ledger.add(piece.label, leg.point_at(part.from), part.to - part.from, is_repeat)
     if closed is some(stretch) { events.push(:stretch(stretch)) }
