@@ -147,8 +147,6 @@ fn tree_of(take passages: List<Passage>) -> Tree {
     invariant is_permutation(passages, old passages)
 
     for index in 0..passages.size / size {
-      invariant is_permutation(passages, old passages)
-
       (first, end) = (index * size, (index + 1) * size)
       hulls.push(hull_of(passages[first..end]))
       if size > leaf_size { halve(edit passages[first..end]) }
