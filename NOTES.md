@@ -68,7 +68,8 @@ None.
 - Road within a millimeter of an outline is inside it, and a violation has to pass the accuracy by a
   millimeter.
 - Unprotected land is over a millimeter wide where a disk of that size fits in it. A sliver that
-  tapers to less is real right to its tip, if its sides run straight on until they're that far apart.
+  tapers to less is real right to its tip, if its sides run straight on until they're that far
+  apart.
 - A stream's buffer counts outside every permit too.
 - Where two edges of one outline run together, to within a millimeter, neither is a boundary. That
   covers a seam between its parts, an edge that a hole shares, a slit and a spike.
