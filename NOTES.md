@@ -2,7 +2,9 @@
 
 ## Open questions about the spec
 
-None.
+- Should `limit bridge` cross a short gap whose ends are an impossible jump apart, such as 40 m in a
+  second? The ticket bridges every short gap but a `break`, and rule 5 says that a jump is never
+  road. Rule 5 is kept, so that gap stays, and counts in `gaps`.
 
 ## Rules that must always hold
 
@@ -33,6 +35,8 @@ None.
     road, and every repeated violation within the width of a counted violation of its kind.
 14. A repeat width changes no road's land, verdict or breach.
 15. A straight walk, made once, has no repeats.
+16. Bridged road is measured, cut, judged and counted once like any other road.
+17. `limit bridge` changes no skip, and `gaps` and `bridged` add up to the `gaps` without it.
 
 ## Other rules that a user would notice
 
@@ -57,7 +61,12 @@ None.
   reach of the road's end by its own time, and otherwise `isolated`.
 - One wild or late fix stops a run that's waiting out its minute. The next run needs a minute of its
   own if it begins with a jump.
-- The road is joined across one or two skipped fixes. More than that leave a gap.
+- The road is joined across one or two skipped fixes. More than that leave a gap, unless it's
+  bridged.
+- A gap is bridged only once the road has resumed, and never if there's a `break` anywhere in it.
+  Why its fixes were skipped doesn't matter, and their positions and accuracies play no part.
+- A bridge is one more step of the road, so one that's within a stand adds no length of its own.
+- `limit bridge` with no number, or with more than one, gets the error for a badly formed limit.
 - A run of fixes after a gap that never leaves the stand before it has no length, unless the stand's
   road is then no longer than a straight walk from the stand's first fix. Its gaps are reported.
 - A fix is out of order if its time is the previous fix's, or isn't after the road's end. A repeated
