@@ -3,7 +3,7 @@ import ./geo { Point }
 
 // A fix is joined to the road across at most this many skipped ones. Past that, nobody knows where
 // the road went, and a straight line could cut through land that the road goes around.
-const max_bridged = 2
+const max_skipped = 2
 
 // Fixes that jump off the road are taken for a glitch until they've agreed for this long.
 const min_run_after_jump = 60s
@@ -113,7 +113,7 @@ fn Limits.can_walk(self, from: Fix, to: Fix) -> Bool {
 }
 
 fn Limits.joins(self, from: Numbered, to: Numbered) -> Bool {
-  to.number - from.number <= max_bridged + 1 and @can_walk(from.fix, to.fix)
+  to.number - from.number <= max_skipped + 1 and @can_walk(from.fix, to.fix)
 }
 
 // Returns what this fix settles, which may include earlier fixes or be nothing yet.
@@ -218,8 +218,8 @@ pub fn Track.went_back_at(self) -> Size? {
   if is_long { first.line } else { none }
 }
 
-// The road moves to the held fixes once they outnumber any glitch that could be bridged, and, if
-// they begin with a jump, outlast a glitch too. If there's no road to contradict them, two are
+// The road moves to the held fixes once they outnumber any glitch that could be passed over, and,
+// if they begin with a jump, outlast a glitch too. If there's no road to contradict them, two are
 // enough.
 fn Track.hold(edit self, next: Numbered) -> List<Step> {
   if @held.last() is some(last) and not @limits.joins(last, next) {
@@ -229,7 +229,7 @@ fn Track.hold(edit self, next: Numbered) -> List<Step> {
   }
 
   @held.push(next)
-  needed = if @road_end is none { 2 } else { max_bridged + 1 }
+  needed = if @road_end is none { 2 } else { max_skipped + 1 }
   if @held.size < needed { return [] }
 
   first = @held[0].fix
