@@ -14,7 +14,7 @@ pub type Event =
   | skip(line: Size, reason: SkipReason)
   | gap(from: Point, to: Point)
 
-pub data Counts { fixes: Size = 0, skipped: Size = 0, gaps: Size = 0 }
+pub data Counts { fixes: Size = 0, skipped: Size = 0, gaps: Size = 0, bridged: Size = 0 }
 
 const nanometers_per_millimeter = 1_000_000
 
@@ -122,7 +122,8 @@ fn Survey.follow(edit self, steps: [Step]) -> List<Event> {
         events.push(:skip(fix.line, reason))
       }
       :start(fix) => @start_road(fix, edit events)
-      :walk(_, to) => {
+      :bridge(_, to) | :walk(_, to) => {
+        if step is :bridge(_, _) { @counts.bridged += 1 }
         edit current = @pen else panic("a road starts before it's walked")
         @measure(current.add(to), edit events)
       }

@@ -8,17 +8,16 @@ fn spot(east: Int, north: Int) -> Point {
 }
 
 // The permit is the square within 100 m of the origin.
-fn new_survey() -> Survey {
+fn new_survey(bridge: F64? = none) -> Survey {
   square = shape.of_rings([[spot(-100, -100), spot(100, -100), spot(100, 100), spot(-100, 100)]])
-  new(
-    atlas.new([Frozen.of(Zone { name: "A", kind: :permit, shape: Frozen.of(square) })]),
-    Limits {},
-  )
+  new(atlas.new([Frozen.of(Zone { name: "A", kind: :permit, shape: Frozen.of(square) })]), Limits {
+    bridge,
+  })
 }
 
 // Each fix is its time in seconds, its meters east and north, and its accuracy.
-fn story(fixes: [(Int, Int, Int, Int)]) -> List<Text> {
-  var walk = new_survey(), events = List<Event>()
+fn story(fixes: [(Int, Int, Int, Int)], bridge: F64? = none) -> List<Text> {
+  var walk = new_survey(bridge), events = List<Event>()
   for index, (seconds, east, north, accuracy) in fixes {
     time = Moment.from_seconds(seconds)
     events += walk.add(Fix {
@@ -67,6 +66,19 @@ test "a jump out of the permit accuses nobody" {
 test "a gap ends a stretch, and has no length" {
   expect story([(0, 0, 0, 5), (10, 10, 0, 5), (900, 50, 0, 5), (910, 60, 0, 5), (920, 70, 0, 5)])
     == ["allowed 10", "gap", "allowed 20"]
+}
+
+test "a bridge has its length, and doesn't end a stretch" {
+  fixes = [(0, 0, 0, 5), (10, 10, 0, 5), (900, 50, 0, 5), (910, 60, 0, 5), (920, 70, 0, 5)]
+  expect story(fixes, bridge: 41.0) == ["allowed 70"]
+  expect story(fixes, bridge: 39.0) == story(fixes)
+}
+
+test "a bridge is judged by the worse of its two ends" {
+  (first, second) = each((3, 20), (20, 3))
+  run = List.filled_by(3, i => (900 + i, 150, 0, second))
+  expect story([(0, 0, 0, first), (1, 0, 0, first)] + run, bridge: 200.0)
+    == ["allowed 100", "uncertain 20", "violation 30"]
 }
 
 expect story([]) == []

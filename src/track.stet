@@ -2,7 +2,8 @@
 import ./geo { Point }
 
 // A fix is joined to the road across at most this many skipped ones. Past that, nobody knows where
-// the road went, and a straight line could cut through land that the road goes around.
+// the road went, and a straight line could cut through land that the road goes around. So there's a
+// gap, unless the client has asked for bridges.
 const max_skipped = 2
 
 // Fixes that jump off the road are taken for a glitch until they've agreed for this long.
@@ -15,13 +16,19 @@ const min_backdated_time = 60s
 // `line` is where the client sent it, and `accuracy` is in meters.
 pub data Fix { line: Size, time: Moment, point: Point, accuracy: F64 } where accuracy > 0.0
 
-pub data Limits { speed_kmh: F64 = 20.0, pause: Duration = 5m, accuracy: F64 = 100.0 }
+pub data Limits {
+  speed_kmh: F64 = 20.0,
+  pause: Duration = 5m,
+  accuracy: F64 = 100.0,
+  bridge: F64? = none,  // the longest gap that the road is carried across, in meters
+}
 
 pub type SkipReason = jump | isolated | out_of_order | inaccurate
 
 pub type Step =
   | skip(Fix, SkipReason)
-  | start(Fix)  // The road begins here, or resumes after a gap.
+  | start(Fix)                  // The road begins here, or resumes after a gap.
+  | bridge(from: Fix, to: Fix)  // The road resumes, and goes straight across the gap.
   | walk(from: Fix, to: Fix)
 
 // `number` counts the fixes so far, apart from those that only repeat a time.
@@ -86,7 +93,7 @@ spec fn is_off_road(track: Track, fix: Fix) -> Bool {
 
 spec fn fix_of(step: Step) -> Fix {
   match step {
-    :skip(fix, _) | :start(fix) | :walk(_, fix) => fix
+    :skip(fix, _) | :start(fix) | :bridge(_, fix) | :walk(_, fix) => fix
   }
 }
 
@@ -116,6 +123,13 @@ fn Limits.joins(self, from: Numbered, to: Numbered) -> Bool {
   to.number - from.number <= max_skipped + 1 and @can_walk(from.fix, to.fix)
 }
 
+// However short it is, a jump is never road.
+fn Limits.can_bridge(self, from: Fix, to: Fix) -> Bool {
+  @bridge is some(longest)
+    and geo.meters_between(from.point, to.point) <= longest
+    and not @is_jump(from, to)
+}
+
 // Returns what this fix settles, which may include earlier fixes or be nothing yet.
 pub fn Track.add(edit self, fix: Fix) -> List<Step> {
   claim every step in result {
@@ -124,7 +138,7 @@ pub fn Track.add(edit self, fix: Fix) -> List<Step> {
 
   // The road only starts with a run that's to be believed, and then from the run's first fix.
   claim every step in result {
-    if step is :start(first) {
+    if step is :start(first) | :bridge(_, first) {
       is_road(@limits, old @road_end, first, fix, result.size)
         and @held.is_empty()
         and identical(first, (old @held)[0].fix)
@@ -236,9 +250,14 @@ fn Track.hold(edit self, next: Numbered) -> List<Step> {
   is_brief = next.fix.time - first.time < min_run_after_jump
   if is_brief and @limits.jumps_off(@road_end, first) { return [] }
 
-  var steps: List<Step> = [:start(first)]
+  opening: Step = match @road_end {
+    some(end) if @limits.can_bridge(end.fix, first) => :bridge(end.fix, first)
+    else => :start(first)
+  }
+
+  var steps: List<Step> = [opening]
   for i in 1..@held.size {
-    invariant steps.size == i and steps[0] is :start(start) and identical(start, first)
+    invariant steps.size == i and identical(steps[0], opening)
     invariant every k in 1..i {
       steps[k] is :walk(from, to)
         and identical(from, @held[k - 1].fix)

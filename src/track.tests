@@ -1,6 +1,6 @@
 // Each fix is its time in seconds, its meters east along the equator, and its accuracy.
-fn steps_for(fixes: [(Int, Int, Int)]) -> List<Step> {
-  var track = new(Limits {}), steps = List<Step>()
+fn steps_for(fixes: [(Int, Int, Int)], bridge: F64? = none) -> List<Step> {
+  var track = new(Limits { bridge }), steps = List<Step>()
   for index, (seconds, east, accuracy) in fixes {
     point = Point { latitude: 0.0, longitude: 11.0 + F64(east) / 111_319.49 }
     time = Moment.from_seconds(seconds)
@@ -10,11 +10,12 @@ fn steps_for(fixes: [(Int, Int, Int)]) -> List<Step> {
   steps + track.finish()
 }
 
-fn story(fixes: [(Int, Int, Int)]) -> Text {
-  steps_for(fixes)
+fn story(fixes: [(Int, Int, Int)], bridge: F64? = none) -> Text {
+  steps_for(fixes, bridge)
     .map(step => match step {
       :skip(fix, reason) => "{reason.name} {fix.line}"
       :start(fix) => "start {fix.line}"
+      :bridge(from, to) => "bridge {from.line}-{to.line}"
       :walk(from, to) => "{from.line}-{to.line}"
     })
     .join(", ")
@@ -83,6 +84,37 @@ test "repeated and late fixes are skipped" {
     == "out_of_order 2, start 1, 1-3, out_of_order 4, 3-5"
 }
 
+test "a gap is bridged if it's short enough, after a pause of any length" {
+  (east, resumes) =
+    each((1, "bridge 2-3"), (50, "bridge 2-3"), (-48, "bridge 2-3"), (52, "start 3"))
+  later = each(302, 9_000_000_000)
+  run = List.filled_by(3, i => (later + i, east, 5))
+  expect story([(0, 0, 5), (1, 1, 5)] + run, bridge: 50.0) == "start 1, 1-2, {resumes}, 3-4, 4-5"
+}
+
+test "a gap of exactly the limit is bridged" {
+  fixes = [(0, 0, 5), (1, 1, 5), (400, 44, 5), (401, 44, 5), (402, 44, 5)]
+  :bridge(from, to) = steps_for(fixes, bridge: 50.0)[2] else panic("it's a short gap")
+  meters = geo.meters_between(from.point, to.point)
+  expect story(fixes, bridge: meters).contains("bridge 2-3")
+  expect story(fixes, bridge: meters - 1e-9) == story(fixes)
+}
+
+test "a glitch that's skipped is bridged, once the road resumes" {
+  fixes = [(0, 0, 5), (1, 1, 5), (2, 900, 5), (3, 900, 5), (4, 900, 5), (5, 5, 5), (6, 6, 5)]
+  before = "start 1, 1-2, jump 3, jump 4, jump 5"
+  expect story(fixes, bridge: 50.0) == "{before}, isolated 6, isolated 7"
+  expect story(fixes + [(7, 7, 5)], bridge: 50.0) == "{before}, bridge 2-6, 6-7, 7-8"
+}
+
+test "a jump is never bridged, though the road resumes after it" {
+  // Nine seconds reach 60 m with both accuracies.
+  poor = [(0, 0, 5), (1, 0, 5), (2, 0, 150), (3, 0, 150), (4, 0, 150)]
+  (east, resumes) = each((59, "bridge 2-6"), (61, "start 6"))
+  expect story(poor + [(10, east, 5), (11, east, 5), (70, east, 5)], bridge: 200.0)
+    == "start 1, 1-2, inaccurate 3, inaccurate 4, inaccurate 5, {resumes}, 6-7, 7-8"
+}
+
 type Seconds = Int where -2 <= it <= 320
 type Stride = Int where -400 <= it <= 400
 type Accuracy = Int where 1 <= it <= 110
@@ -105,6 +137,7 @@ test "each fix is used or skipped once, and the road is a possible walk" (
         settled.push(fix.line)
         road_end = fix.line
       }
+      :bridge(_, _) => panic("there's no bridge without its limit")
       :walk(from, to) => {
         expect from.line == road_end
         (a, b) = (fixes[from.line - 1], fixes[to.line - 1])
