@@ -15,6 +15,7 @@ pub table Setting | unit: Str | ceiling: F64 {
   speed           | "km/h"    | 200.0
   pause           | "seconds" | 3600.0
   accuracy        | "meters"  | 10_000.0
+  bridge          | "meters"  | 200.0
 }
 
 pub type Command =
@@ -56,7 +57,9 @@ pub fn parse(line: [u8]) -> Command {
     ["limit", "repeat", ..] => :repeat_width(parse_repeat_width(words[2..]))
     ["limit", name, value] if Setting.from_name(name) is some(setting) =>
       :limit(setting, parse_amount(value, name, setting.unit, setting.ceiling))
-    ["limit", ..] => fail Refusal { reason: "write limit speed|pause|accuracy NUMBER" }
+    ["limit", ..] => fail Refusal {
+      reason: "write limit speed|pause|accuracy|repeat|bridge NUMBER",
+    }
     ["fix", when, point, accuracy] =>
       :fix(parse_time(when), parse_point(point), parse_accuracy(accuracy))
     ["fix", ..] => fail Refusal { reason: "write fix TIME LAT,LON ACCURACY" }

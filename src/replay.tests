@@ -3,16 +3,16 @@ import random
 import time
 import ./session
 
-fn answer(lines: [Text], memory: Size = session.max_memory) -> List<Text> {
+pub fn answer(lines: [Text], memory: Size = session.max_memory) -> List<Text> {
   var inspection = session.new(memory)
   var replies = inspection.answer(lines.map(line => copy line.bytes))
   while inspection.is_replaying { replies += inspection.answer([]) }
   replies.lines().map(line => "{line}")
 }
 
-const permit = "permit A -0.01,11 -0.01,11.01 0.01,11.01 0.01,11"
+pub const permit = "permit A -0.01,11 -0.01,11.01 0.01,11.01 0.01,11"
 
-fn fix_at(seconds: Int, rest: Str) -> Text {
+pub fn fix_at(seconds: Int, rest: Str) -> Text {
   "fix {time.format(Moment.from_seconds(seconds))} {rest}"
 }
 
@@ -29,7 +29,7 @@ fn lines_of(steps: [Str]) -> List<Text> {
 }
 
 // Leaves out the totals and the points.
-fn outline_of(replies: [Text]) -> List<Text> {
+pub fn outline_of(replies: [Text]) -> List<Text> {
   replies
     .filter(line => not line.starts_with("total"))
     .map(line => line.words().filter(word => not word.has(',')).join(" "))

@@ -47,14 +47,21 @@ fn event_line(event: Event) -> Text {
 
 pub fn event_lines(events: [Event]) -> Text { events.map(event_line).join("") }
 
-pub fn total_lines(totals: Totals, counts: Counts, shows_repeats: Bool = false) -> Text {
+pub fn total_lines(
+  totals: Totals,
+  counts: Counts,
+  shows_repeats: Bool = false,
+  shows_bridges: Bool = false,
+) -> Text {
   Totals { surveyed, repeated, land, allowed, uncertain, violation, breaches } = totals
-  last_field = if shows_repeats { " repeated={repeated}" } else { "" }
+  var last_fields = ""
+  if shows_repeats { last_fields += " repeated={repeated}" }
+  if shows_bridges { last_fields += " bridged={counts.bridged}" }
   """
     total land permit={land.permit} outside={land.outside} buffer={land.buffer} protected={land.protected}
     total verdict allowed={allowed} uncertain={uncertain} violation={violation}
     total breach outside={breaches.outside} buffer={breaches.buffer} protected={breaches.protected}
-    total survey meters={surveyed - repeated} fixes={counts.fixes} skipped={counts.skipped} gaps={counts.gaps}{last_field}
+    total survey meters={surveyed - repeated} fixes={counts.fixes} skipped={counts.skipped} gaps={counts.gaps}{last_fields}
 
     """
 }

@@ -79,7 +79,8 @@ fn Session.is_out_of_memory(self) -> Bool {
 // Returns the rest of the road, and the totals.
 fn last_lines(edit current: Survey, shows_repeats: Bool) -> Text {
   road = report.event_lines(current.finish())
-  road + report.total_lines(current.ledger.totals, current.counts, shows_repeats)
+  shows_bridges = current.track.limits.bridge is not none
+  road + report.total_lines(current.ledger.totals, current.counts, shows_repeats, shows_bridges)
 }
 
 // Ends the session with no totals, and returns its last reply.
@@ -171,6 +172,7 @@ fn Session.set_limit(edit self, setting: Setting, value: F64) {
     :speed => @limits.speed_kmh = value
     :pause => @limits.pause = Duration.from_float_seconds(value) else panic("it's at most an hour")
     :accuracy => @limits.accuracy = value
+    :bridge => @limits.bridge = value
   }
 }
 
