@@ -1,4 +1,7 @@
 // Whole inspections with `limit bridge`.
+import random
+import ./geo { Point }
+import ./model
 import ./replay { answer, fix_at, outline_of, permit }
 
 // The point on the equator that's this many ten-thousandths of a degree, or 11.13 m, east of 11° E.
@@ -125,4 +128,101 @@ test "the last bridge counts, and it has to come before the track" {
 
 test "an empty track has nothing bridged" {
   expect report_on([]).last() == "total survey meters=0 fixes=0 skipped=0 gaps=0 bridged=0"
+}
+
+data Sent { seconds: Int, point: Point, accuracy: Int, is_after_break: Bool }
+
+fn Sent.place(self) -> Text {
+  "{@point.latitude.to_fixed(7)},{@point.longitude.to_fixed(7)}"
+}
+
+fn Sent.lines(self) -> List<Text> {
+  fix = fix_at(@seconds, "{@point.latitude},{@point.longitude} {@accuracy}")
+  if @is_after_break { ["break", fix] } else { [fix] }
+}
+
+// It has poor spells, glitches, lasting jumps, pauses, late fixes and breaks, by the permit's edge.
+fn rough_track(edit rng: random.Rng) -> List<Sent> {
+  corner = Point { latitude: 0.005, longitude: 11.01 }
+  (interval, stride) = (2 + rng.below(20), 2.0 + 25.0 * rng.float())
+  var track = List<Sent>(), seconds = 0, x = 0.0, y = 0.0
+  for _ in 0..rng.below(30) {
+    spell = rng.below(10)
+    if spell == 0 { seconds += 400 }
+    if spell == 1 {
+      (x, y) = (200.0 * rng.float() - 100.0, 200.0 * rng.float() - 100.0)
+    }
+
+    for i in 0..1 + rng.below(8) {
+      seconds += interval
+      x += stride * (rng.float() - 0.5)
+      y += stride * (rng.float() - 0.5)
+      track.push(Sent {
+        seconds: if spell == 2 and i == 0 { seconds - 30 } else { seconds },
+        point: model.moved(corner, x, if spell == 3 { y + 9000.0 } else { y }),
+        accuracy: if spell is 4 | 5 { 150 } else { 1 + rng.below(6) },
+        is_after_break: rng.below(40) == 0,
+      })
+    }
+  }
+
+  track
+}
+
+// Goes by the report without the limit, and returns the track that the bridges amount to. It has
+// just the fixes that were used, and they're neighbors unless there's a gap that stays.
+fn mended(track: [Sent], first_line: Int, plain: [Text], bridge: F64) -> List<Sent> {
+  var kept = List<Sent>(), line = first_line - 1, seconds = 0
+  var previous: Sent? = none, is_after_break = false
+  for fix in track {
+    line += fix.lines().size
+    is_after_break = is_after_break or fix.is_after_break
+    if plain.any(reply => reply.starts_with("skip line={line} ")) { continue }
+
+    seconds += 200
+    if previous is some(from) and plain.has("gap from={from.place()} to={fix.place()}") {
+      meters = model.distance(from.point, fix.point)
+      reach = F64(fix.seconds - from.seconds) * 20.0 / 3.6 + F64(from.accuracy + fix.accuracy)
+      if meters > bridge or meters > reach { seconds += 400 }
+    }
+
+    kept.push(Sent { ..fix, seconds, is_after_break: replace(edit is_after_break, false) })
+    previous = fix
+  }
+
+  kept
+}
+
+fn starting(replies: [Text], word: Str) -> List<Text> {
+  replies.filter(line => line.starts_with(word))
+}
+
+type Bridge = Int where 1 <= it <= 200
+
+test "bridged road is like any other, and only the count of gaps is split" (
+  seed: u32,
+  bridge: Bridge,
+) {
+  var rng = random.new(seed)
+  track = rough_track(edit rng)
+  map: List<Text> = [
+    "protected P 0.0052,11 0.0052,12 1,11",
+    "stream S 15 0.0047,11 0.0047,12",
+    each("# Every pass is counted.", "limit repeat 15"),
+  ]
+  sent = map + track.flat_map(fix => fix.lines())
+  plain = answer(["{permit}", "# No gap is bridged."] + sent + ["end"])
+  bridged = report_on(sent, "{bridge}")
+  expect starting(bridged, "skip") == starting(plain, "skip")
+
+  same_road = mended(track, map.size + 3, plain, F64(bridge)).flat_map(fix => fix.lines())
+  expected = answer(["{permit}"] + map + same_road + ["end"])
+  expect bridged[..bridged.size - 1].filter(line => not line.starts_with("skip"))
+    == expected[..expected.size - 1]
+
+  gaps_lost = starting(plain, "gap").size - starting(expected, "gap").size
+  var fields: List<Text> = expected[expected.size - 1].words().map(word => "{word}")
+  fields[3] = "fixes={track.size}"
+  fields[4] = "skipped={starting(plain, "skip").size}"
+  expect bridged.last() == "{fields.join(" ")} bridged={gaps_lost}"
 }

@@ -108,6 +108,7 @@ type Outing {
   seconds: Int = 0,
   skipped: Size = 0,
   gaps: Size = 0,
+  bridge: F64? = none,
 }
 
 fn toward(degrees: Int, meters: F64) -> Vec2<F64> {
@@ -154,11 +155,13 @@ fn Outing.drop_out(edit self, dropout: Dropout) {
 
 // Returns the meters of road, having checked that only the dropouts made skips and gaps.
 fn Outing.measure(self) -> F64 {
-  var walk = new_survey()
+  var walk = new_survey(@bridge)
   for fix in @fixes { _ = walk.add(fix) }
   _ = walk.finish()
   if @fixes.size > 1 {
-    expect walk.counts == Counts { fixes: @fixes.size, skipped: @skipped, gaps: @gaps }
+    bridged = if @bridge is none { 0 } else { walk.counts.bridged }
+    expect walk.counts
+      == Counts { fixes: @fixes.size, skipped: @skipped, gaps: @gaps - bridged, bridged }
   }
 
   F64(walk.ledger.millimeters) / 1000.0
@@ -173,6 +176,7 @@ type Percent = Int where 0 <= it <= 100
 type Steps = Int where 0 <= it <= 40
 type Stride = Int where 1 <= it <= 1500  // in centimeters
 type Repeats = Int where 1 <= it <= 100
+type Bridge = Int where 1 <= it <= 200
 
 data Walk { heading: Degrees, stride: Stride, steps: Steps }
 
@@ -229,13 +233,14 @@ test "a stand adds at most twice its worst accuracy, wherever it is in the road"
   expect outing.measure() <= allowed + rounding
 }
 
-test "gaps don't make a stand longer, however many there are" (
+test "gaps don't make a stand longer, however many there are or are bridged" (
   before: Walk,
   first: Wander,
   runs: List<(Dropout, Wander, Wander, Wander)>,
   repeats: Steps,
   after: Walk,
   is_even: Bool,
+  bridge: Bridge,
 ) {
   (has_before, has_after) = (each(false, true), each(false, true))
   var outing = Outing {}, walked = 0.0, worst = first.accuracy
@@ -266,9 +271,15 @@ test "gaps don't make a stand longer, however many there are" (
   // The walk in is drawn before a gap, and the walk out after one, so each may cross the stand too.
   crossings = 1 + [has_before, has_after].count(has => has)
   expect outing.measure() <= walked + F64(2 * worst * crossings) + rounding
+  outing.bridge = F64(bridge)
+  expect outing.measure() <= walked + F64(2 * worst * crossings) + rounding
+
+  // With no gap left, it's a stand like any other.
+  outing.bridge = 2.0 * F64(worst) + rounding
+  expect outing.measure() <= walked + F64(2 * worst) + rounding
 }
 
-test "a straight walk loses only its gaps" (
+test "a straight walk loses only its gaps, and nothing once they're bridged" (
   heading: Degrees,
   accuracy: Accuracy,
   runs: List<(Stride, Steps, Dropout, Percent)>,
@@ -285,6 +296,8 @@ test "a straight walk loses only its gaps" (
   }
 
   expect (outing.measure() - walked).abs() <= rounding
+  outing.bridge = 2.0
+  expect (outing.measure() - outing.here.length()).abs() <= rounding
 }
 
 test "a straight walk keeps its whole length, whatever its steps and accuracies" (
