@@ -109,6 +109,7 @@ fn Survey.follow(edit self, steps: [Step]) -> List<Event> {
   }
 
   claim @counts.skipped == old @counts.skipped + steps.count(step => step is :skip(_, _))
+  claim @counts.bridged == old @counts.bridged + steps.count(step => step is :bridge(_, _))
   claim @ledger.totals.surveyed == old @ledger.totals.surveyed + meters_in(result)
   claim every column: Column {
     unreported(@ledger, result, column) == ledger.total_in(old @ledger.totals, column)

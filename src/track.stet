@@ -47,6 +47,9 @@ pub type Track {
   backdated: Backdated? = none,
 }
   claim every i in 1..@held.size { is_possible(@limits, @held[i - 1].fix, @held[i].fix) }
+  claim if @road_end is some(end) {
+    every held in @held { end.fix.time < held.fix.time }
+  }
   // A run isn't kept waiting once it's road.
   claim if @held.size > 0 {
     not is_road(@limits, @road_end, @held[0].fix, @held[@held.size - 1].fix, @held.size)
@@ -61,6 +64,10 @@ spec fn is_out_of_reach(limits: Limits, from: Fix, to: Fix) -> Bool {
 // Time runs forward with no long pause, and the distance is within reach.
 spec fn is_possible(limits: Limits, from: Fix, to: Fix) -> Bool {
   0s < to.time - from.time <= limits.pause and not is_out_of_reach(limits, from, to)
+}
+
+spec fn is_short(limits: Limits, from: Fix, to: Fix) -> Bool {
+  limits.bridge is some(longest) and geo.meters_between(from.point, to.point) <= longest
 }
 
 // Whether a run of `size` agreeing fixes, from `first` to `last`, is to be believed.
@@ -142,6 +149,24 @@ pub fn Track.add(edit self, fix: Fix) -> List<Step> {
       is_road(@limits, old @road_end, first, fix, result.size)
         and @held.is_empty()
         and identical(first, (old @held)[0].fix)
+    }
+  }
+
+  // A bridge goes from the road's end, and only over a short gap. It's never an impossible jump.
+  claim every step in result {
+    if step is :bridge(from, to) {
+      old @road_end is some(end)
+        and identical(from, end.fix)
+        and is_short(@limits, from, to)
+        and from.time < to.time
+        and not is_out_of_reach(@limits, from, to)
+    }
+  }
+
+  // Every other short gap is bridged.
+  claim every step in result {
+    if step is :start(first) and old @road_end is some(end) and is_short(@limits, end.fix, first) {
+      is_out_of_reach(@limits, end.fix, first)
     }
   }
 
@@ -236,6 +261,8 @@ pub fn Track.went_back_at(self) -> Size? {
 // if they begin with a jump, outlast a glitch too. If there's no road to contradict them, two are
 // enough.
 fn Track.hold(edit self, next: Numbered) -> List<Step> {
+  proved require if @road_end is some(end) { end.fix.time < next.fix.time }
+
   if @held.last() is some(last) and not @limits.joins(last, next) {
     skips = @skip_held()
     @held.push(next)
@@ -291,6 +318,9 @@ pub fn Track.finish(edit self) -> List<Step> {
   claim every step in result { step is :skip(_, _) }
   claim result.size == (old @held).size and @held.is_empty()
   claim every i, step in result { identical(fix_of(step), (old @held)[i].fix) }
+
+  // So no bridge crosses a `break`.
+  claim @road_end is none
 
   skips = @skip_held()
   @previous_time = none
