@@ -301,7 +301,11 @@ fn Track.hold(edit self, next: Numbered) -> List<Step> {
 
 fn Track.skip_held(edit self) -> List<Step> {
   claim result.size == (old @held).size
-  claim every i, step in result { step is :skip(fix, _) and identical(fix, (old @held)[i].fix) }
+  claim every i, step in result {
+    step is :skip(fix, reason)
+      and identical(fix, (old @held)[i].fix)
+      and reason == if is_off_road(old self, fix) { :jump } else { :isolated }
+  }
 
   var skips = List<Step>()
   for held in @held {
@@ -327,4 +331,31 @@ pub fn Track.finish(edit self) -> List<Step> {
   @road_end = none
   @backdated = none
   skips
+}
+
+spec fn is_same_but_for_bridge(step: Step, plain: Step) -> Bool {
+  match step {
+    :bridge(_, to) => plain is :start(first) and identical(first, to)
+    else => identical(step, plain)
+  }
+}
+
+// Whatever the track so far, a bridge only ever takes the place of a start. It changes no skip, and
+// nothing that the track remembers.
+pub fn bridge_only_replaces_gaps(track: Track, fix: Fix) -> ProofOnly<Bool> {
+  claim result
+
+  var bridged = copy track
+  var plain = Track { ..track, limits: Limits { ..track.limits, bridge: none } }
+  steps = bridged.add(fix)
+  plain_steps = plain.add(fix)
+  prove steps.size == plain_steps.size
+  prove identical(bridged.held, plain.held)
+  prove identical(bridged, Track { ..plain, limits: track.limits })
+  prove every i, step in steps { is_same_but_for_bridge(step, plain_steps[i]) }
+  proof_only(
+    identical(bridged, Track { ..plain, limits: track.limits })
+      and steps.size == plain_steps.size
+      and every i, step in steps { is_same_but_for_bridge(step, plain_steps[i]) },
+  )
 }
