@@ -5,6 +5,9 @@
 - Should `limit bridge` cross a short gap whose ends are an impossible jump apart, such as 40 m in a
   second? The ticket bridges every short gap but a `break`, and rule 5 says that a jump is never
   road. Rule 5 is kept, so that gap stays, and counts in `gaps`.
+- Should the gap that a glitch leaves be bridged? It is, since the ticket bridges any skipped fixes
+  and accepts that a bridge can cut a bend. Rule 9 is taken to be about the glitch's own positions,
+  which are never used. So a bridge across a glitch can be a violation, like any other bridge.
 
 ## Rules that must always hold
 
@@ -65,7 +68,7 @@
   bridged.
 - A gap is bridged only once the road has resumed, and never if there's a `break` anywhere in it.
   Why its fixes were skipped doesn't matter, and their positions and accuracies play no part.
-- A bridge is one more step of the road, so one that's within a stand adds no length of its own.
+- A bridge is one more step of the road, so a stand with bridges in it is still one stand.
 - `limit bridge` with no number, or with more than one, gets the error for a badly formed limit.
 - A run of fixes after a gap that never leaves the stand before it has no length, unless the stand's
   road is then no longer than a straight walk from the stand's first fix. Its gaps are reported.
