@@ -99,3 +99,98 @@ only `break`. NOTES.md already asks about that.
 - Odd numbers and names, times from year 0 to 9999, time zones, CRLF, the poles, bytes that aren't
   UTF-8, and an HTTP request.
 - 24 clients at once, an early error with 600,000 lines still to send, and a shutdown in mid-track.
+
+## 2027-01-08, a second review, at a7c7f87
+
+This one looked where the first didn't, and found two more bugs in the built server. Both cost the
+user a report, and neither gives wrong totals. The code hasn't changed, so bugs 1 to 3 are still
+open. Line 1, the accuracies and `end` are as above.
+
+### Bugs, worst first
+
+**4. A sound outline is refused as crossing itself, if two rings meet on a slanting edge and their
+corners are rounded.**
+
+- Input: this permit in place of line 1, and then fixes at `0.01,11.002` and `0.01,11.008`, 250
+  seconds apart. Its second part adjoins the first part's south edge, and the two corners on that
+  edge are rounded to six decimals.
+
+      permit A 0,11 0.01,11.03 0.02,11.03 0.02,11 / 0.003333,11.01 0.003667,11.011 0,11.011 0,11.01
+
+- Right answer: 668 m allowed. Each corner is under 4 cm from the edge, one on each side. README.md
+  says that rings may touch and share edges, and NOTES.md refuses a crossing only if it's "by more
+  than 20 cm".
+- The only reply is `error line 1: the outline crosses itself at 0.0035000,11.0105000`. The outline
+  is accepted with `0.003666` for `0.003667`, with nine decimals, or as two permits.
+- A hole that shares the edge is refused too, in a permit or a patch. So is a hole that only touches
+  it at a shallow angle, such as the second ring `0.003333,11.01 0.0038,11.011 0.005,11.01`.
+- It's common. Of 1,000 random permits 5 to 20 km across, each with a part of 100 to 1000 m
+  adjoining one side, 271 were refused at six decimals, and 24 at seven.
+
+**5. A client that sends before it reads is cut off after a minute, far below 64 MiB.**
+
+- Input: `permit A -1,11 -1,14 1,14 1,11` in place of line 1, and fixes 0 to 89,999, a second apart.
+  Fix i is at latitude 0 and longitude 11 + 0.00001 × i, and the last three of every thirty have an
+  accuracy of 150. That's 3.4 MB. Send it, wait 70 seconds, send `end`, and only then read.
+- Right answer: the whole report, ending `meters=86829 fixes=90000 skipped=9000 gaps=2999`, as after
+  a wait of 50 seconds. README.md says that only a client that sends more than 64 MiB has to read as
+  it sends, and that silence is allowed for 15 minutes. Its own example sends before it reads.
+- The connection is reset. The client gets about 2,400 of the 15,003 lines, with the last one cut
+  short, and no `error` line or totals. The server's log says that it read nothing for 60 seconds.
+- It needs no silence. With the usual line 1, send 100,000 fixes, ten seconds apart, at `0,10.9998`
+  and `0,11.0002` in turn, at a steady 30 KB/s. That's reset after 63 seconds and 1.9 MB. Sent at
+  full speed, or read as it's sent, it gets its totals.
+- It takes a long report, and how long may depend on the machine's socket buffers. The first track
+  survived a wait of two minutes with 30,000 fixes, and a steady 30 KB/s with 250,000.
+
+### For the owner to decide
+
+Each of these follows from a rule or a gap that README.md or NOTES.md gives, but could hurt a user.
+All were seen in the built server.
+
+Violations that go missing:
+
+- **A few poor fixes that aren't skipped can excuse a whole road.** Take fixes 0 to 800, a second
+  apart, at latitude 0.0107 and longitude 11.001 + 0.00001 × i. That's 77 m outside the permit, and
+  has `violation=891`. If every eighth fix has an accuracy of 99, it has `violation=0`, and all of
+  it is uncertain. At 101 those fixes are skipped, and it's 891 again.
+- **Road can be uncertain though no allowed land is near.** Add `protected P -0.005,11.005
+  -0.005,11.01 0.005,11.01 0.005,11.005`, which reaches the permit's east edge, and walk from
+  `-0.003,11.00998` to `0.003,11.00998`. It has `uncertain=663 violation=0`. The road is either in
+  the patch or outside the permit, and the nearest allowed land is 220 m away.
+- **Two parts of one patch that overlap by under 20 cm leave an unprotected strip,** with no error.
+  With an overlap of 11 cm, 668 m of road is `allowed` in the strip, and uncertain 2 m from it. The
+  latter is a violation if the parts are two patches. README.md warns only of corners that miss.
+- If a patch's second ring goes around its first, the first becomes a hole, and road in it is
+  `allowed`. That's NOTES.md's rule, but README.md says that the second is "a further part".
+- If each good fix follows an inaccurate one with the same time, as from a device with two sources,
+  every fix is skipped, and the totals have `meters=0`.
+- A drive at 40 km/h, with a fix each second, is all road under the usual limit of 20. But if every
+  50th fix has an accuracy of 150, only the first 534 of its 3328 m are, and `violation=2432`
+  becomes 0. The skips are reported.
+
+Road that isn't there:
+
+- **One poor fix just before a glitch turns it into road.** Take bug 1's track, but with just fixes
+  100 to 129 off the road, and no accuracies of 150. If fix 99 has an accuracy of 100, the report
+  has a gap, no skips and `violation=24`, though fixes 98 and 100 are 100 m and two seconds apart.
+  At 101, it has `violation=0`.
+- A track that's written as `LON,LAT` is all violation, 1,700 km from the permit, with no warning.
+
+### What else was tried, with no bug found
+
+- 6,000 squares of protected land, each whole, and divided into patches and into rings whose corners
+  lie on each other's edges, at nine or more decimals. Their totals agreed, as rule 11 says.
+- 4,500 maps of patches with slivers from rounding, against a separate search for unprotected land
+  (rule 12). Each gave the same stretches with 4,000 crossing patches added far away.
+- 13,000 walks with a repeat width, sampled against README.md's rule for a repeat.
+- 21,000 random tracks with other limits on speed, pause and accuracy, and no bridge. Each reply
+  was the same as from the server before `limit bridge`, as the ticket asks.
+- 3,000 legs of up to 200 km all over Gabon, against Vincenty's formula.
+- 2,500 outlines whose rings cross by 30 cm or more, with long edges and short. All were refused.
+- Large maps of overlapping circles, holes, checkerboards, strips, branches and doubled points, each
+  in under 20 seconds. A stream of 400,000 points with a buffer of 10 km was slow, at 100 seconds
+  for 30,000 fixes, but no real map is likely to have one.
+- A track of three million fixes, which took 4 MB of memory. A leap second, lines after `end`, a
+  slow reader, and 400 idle clients. Five clients that each used up their minute of work didn't hold
+  up a sixth.
