@@ -1,4 +1,7 @@
 // Whole inspections of tracks that jump off the road, and have skipped fixes after the jump.
+import random
+import ./geo { Point }
+import ./model
 import ./replay { answer, fix_at, permit }
 
 // Fixes 0 to 300 of a walk east, a second apart and 44 m inside the permit. Those that are off are
@@ -57,4 +60,116 @@ test "a glitch isn't joined to the road that comes back after poor fixes" {
   replies = report_on(fixes, each(no_bridge, "limit bridge 200"))
   expect violation_in(replies) == 0
   expect skipped_in(replies) == List.filled_by(35, i => 100 + i)
+}
+
+// Its place is in meters east and north of a spot that's 5 m inside the permit's north line.
+data Sent { seconds: Int, east: F64, north: F64, is_poor: Bool = false }
+
+const start: Point = Point { latitude: 0.009_955, longitude: 11.002 }
+
+fn lines_of(track: [Sent]) -> List<Text> {
+  track.map(fix => {
+    Point { latitude, longitude } = model.moved(start, fix.east, fix.north)
+    fix_at(fix.seconds, "{latitude},{longitude} {if fix.is_poor { 150 } else { 5 }}")
+  })
+}
+
+// 20 km/h is 50 m in 9 s, and each fix is good to 5 m. A near tie doesn't count.
+fn is_jump(from: Sent, to: Sent) -> Bool {
+  reach = F64(to.seconds - from.seconds) * 50.0 / 9.0 + 10.0
+  (to.east - from.east).hypot(to.north - from.north) > reach + 0.1
+}
+
+// A walk east along the line for three minutes, at up to 2 m/s.
+fn road(edit rng: random.Rng, interval: Int) -> List<Sent> {
+  pace = 2.0 * rng.float()
+  List.filled_by(180 / interval, i => {
+    Sent { seconds: i * interval, east: pace * F64(i * interval), north: 0.0 }
+  })
+}
+
+// Moves these fixes north. They drift by so many meters a second.
+fn displace(edit fixes: [Sent], meters: F64, drift: F64 = 0.0) {
+  began = fixes[0].seconds
+  for edit fix in fixes { fix.north = meters + drift * F64(fix.seconds - began) }
+}
+
+fn add_poor_spells(edit fixes: [Sent], edit rng: random.Rng) {
+  for _ in 0..1 + rng.below(4) {
+    first = rng.below(fixes.size)
+    for i in first..min(first + 1 + rng.below(1 + fixes.size / 2), fixes.size) {
+      fixes[i].is_poor = true
+    }
+  }
+}
+
+// Checks that just those fixes are skipped.
+fn expect_skipped(track: [Sent], from: Int, to: Int) {
+  replies = report_on(lines_of(track), each(no_bridge, "limit bridge 200"))
+  expect skipped_in(replies) == List.filled_by(to - from, i => from + i)
+  expect violation_in(replies) == 0
+}
+
+test "a glitch of under a minute accuses nobody, whatever poor fixes fall in it" {
+  var rng = random.new(each(0..600))
+  interval = 1 + rng.below(5)
+  var track = road(edit rng, interval)
+  end = 6 + rng.below(60) / interval
+  displace(edit track[5..end], 30.0 + 300.0 * rng.float(), drift: 6.0 * rng.float() - 3.0)
+  add_poor_spells(edit track[5..end], edit rng)
+
+  good = track[5..end].filter(fix => not fix.is_poor)
+  if good.size < 3 or not good[..3].all(fix => is_jump(track[4], fix)) { return }
+  if is_jump(good[good.size - 1], track[end]) { expect_skipped(track, 5, end) }
+}
+
+test "whatever is skipped in a glitch that keeps its place, the rest of it isn't road" {
+  var rng = random.new(each(0..300))
+  var track = road(edit rng, 1)
+  end = 15 + rng.below(51)
+  displace(edit track[5..end], 150.0 + 100.0 * rng.float())
+  for _ in 0..1 + rng.below(4) {
+    first = 6 + rng.below(end - 7)
+    size = min(1 + rng.below(25), end - 1 - first)
+    match rng.below(4) {
+      0 => add_poor_spells(edit track[first..first + size], edit rng)
+      1 => displace(edit track[first..first + size], 9000.0 + 90_000.0 * rng.float())
+      2 => track[first].north = -5000.0
+      else => track[first].seconds -= 1 + rng.below(5)
+    }
+  }
+
+  expect_skipped(track, 5, end)
+}
+
+test "nor is a second glitch, soon after the road has come back from the first" {
+  var rng = random.new(each(0..300))
+  var track = road(edit rng, 1)
+  (lost, back) = (8 + rng.below(5), 30 + rng.below(20))
+  displace(edit track[5..lost], 120.0)
+  for edit fix in track[lost..back] { fix.is_poor = true }
+
+  again = back + 3 + rng.below(10)
+  end = again + 3 + rng.below(57)
+  displace(edit track[again..end], 60.0 + 100.0 * rng.float())
+  if rng.below(2) == 0 { track[again].north = 9000.0 }
+
+  replies = report_on(lines_of(track))
+  expect violation_in(replies) == 0 and skipped_in(replies).last() == end - 1
+}
+
+test "fixes that stay in a new place lose at most their first minute, however far it is" {
+  var rng = random.new(each(0..300))
+  var track = road(edit rng, 1)
+  displace(edit track[5..], 50.0 * 200.0.pow(rng.float()))
+
+  // Three good fixes follow each poor spell, as the road always needs to resume.
+  var next = 8 + rng.below(30)
+  while next < 140 {
+    size = 1 + rng.below(30)
+    for edit fix in track[next..next + size] { fix.is_poor = true }
+    next += size + 3 + rng.below(30)
+  }
+
+  expect skipped_in(report_on(lines_of(track))).all(i => track[i].is_poor or 5 <= i < 65)
 }
