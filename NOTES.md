@@ -2,12 +2,9 @@
 
 ## Open questions about the spec
 
-- Should `limit bridge` cross a short gap whose ends are an impossible jump apart, such as 40 m in a
-  second? The ticket bridges every short gap but a `break`, and rule 5 says that a jump is never
-  road. Rule 5 is kept, so that gap stays, and counts in `gaps`.
-- Should the gap that a glitch leaves be bridged? It is, since the ticket bridges any skipped fixes
-  and accepts that a bridge can cut a bend. Rule 9 is taken to be about the glitch's own positions,
-  which are never used. So a bridge across a glitch can be a violation, like any other bridge.
+- When fixes resume after poor ones, within reach of both the road's end and a glitch, which are
+  they? If three of the glitch's fixes were seen, they may be the rest of it, so rule 9 makes them
+  wait until the glitch's minute is over. Real road that stops again before then is skipped.
 
 ## Rules that must always hold
 
@@ -28,7 +25,8 @@
    accuracies together. A poor fix doesn't hide the walking that good ones show.
 9. A glitch of less than a minute accuses nobody, if it begins and ends with a jump, and each of its
    fixes is where nobody could have been by its own time, going from the road's end. If its fixes
-   agree with each other, only the first three have to be out of that reach.
+   agree with each other, only the first three have to be out of that reach. Poor fixes in it don't
+   count, however many there are.
 10. A track whose time goes back, and runs on from there for a minute in a row of three or more
     backdated fixes, never gets totals.
 11. The same protected land gives the same verdicts, however it's divided into patches.
@@ -62,10 +60,17 @@
   three agree, and if the first is a jump from the road's end, once they've also lasted 60 seconds.
 - A run that stops sooner, also at `break` or `end`, is skipped. Each fix is a `jump` if it's out of
   reach of the road's end by its own time, and otherwise `isolated`.
-- One wild or late fix stops a run that's waiting out its minute. The next run needs a minute of its
-  own if it begins with a jump.
+- Three poor fixes stop a run, but not a glitch's minute. The next run waits for just the rest of it,
+  if it's within reach of the glitch's last fix. Where the glitch had under three fixes, that run
+  only waits if it's nearer to them than to the road's end, or is out of the road's reach.
+- After a wild or late fix, or a pause with no skipped fix in it, a run that begins with a jump needs
+  a minute of its own. Any other waits for the rest of a glitch's minute, if it's within reach of
+  that glitch and nearer to it than to the road's end.
+- If a waiting run that was nearer to the road's end is skipped, a jump from it needs a minute too.
 - The road is joined across one or two skipped fixes. More than that leave a gap, unless it's
   bridged.
+- The gap that a glitch leaves is bridged like any other, so that bridge can be a violation. Rule 9
+  is about the glitch's own positions, which are never used.
 - A gap is bridged only once the road has resumed, and never if there's a `break` anywhere in it.
   Why its fixes were skipped doesn't matter, and their positions and accuracies play no part.
 - A bridge is one more step of the road, so a stand with bridges in it is still one stand.

@@ -1,13 +1,11 @@
 // Decides which fixes to believe, and which of them are joined by road.
 import ./geo { Point }
+import ./glitch { Glitch, Glitches }
 
 // A fix is joined to the road across at most this many skipped ones. Past that, nobody knows where
 // the road went, and a straight line could cut through land that the road goes around. So there's a
 // gap, unless the client has asked for bridges.
 const max_skipped = 2
-
-// Fixes that jump off the road are taken for a glitch until they've agreed for this long.
-const min_run_after_jump = 60s
 
 // So many backdated fixes in a row, over this long, mean that the clock went back.
 const min_backdated_fixes = 3
@@ -44,6 +42,7 @@ pub type Track {
   road_end: Numbered? = none,
   // Fixes that follow each other but not the road. They're either a glitch or where it resumes.
   held: List<Numbered> = [],
+  glitches: Glitches = glitch.new(),
   backdated: Backdated? = none,
 }
   claim every i in 1..@held.size { is_possible(@limits, @held[i - 1].fix, @held[i].fix) }
@@ -51,8 +50,16 @@ pub type Track {
     every held in @held { end.fix.time < held.fix.time }
   }
   // A run isn't kept waiting once it's road.
-  claim if @held.size > 0 {
-    not is_road(@limits, @road_end, @held[0].fix, @held[@held.size - 1].fix, @held.size)
+  claim if @held.last() is some(last) { not is_road(@road_end, @glitches, last.fix, @held.size) }
+  // A run that begins with a jump is part of a glitch, which is known as far as the run's last fix.
+  claim if @road_end is some(end) and @held.size > 0 {
+    if is_out_of_reach(@limits, end.fix, @held[0].fix) { @glitches.current is not none }
+  }
+  claim if @glitches.current is some(doubted) {
+    @road_end is not none
+      and @held.last() is some(last)
+      and identical(doubted.last, last.fix)
+      and doubted.size >= @held.size
   }
 
 spec fn is_out_of_reach(limits: Limits, from: Fix, to: Fix) -> Bool {
@@ -70,14 +77,10 @@ spec fn is_short(limits: Limits, from: Fix, to: Fix) -> Bool {
   limits.bridge is some(longest) and geo.meters_between(from.point, to.point) <= longest
 }
 
-// Whether a run of `size` agreeing fixes, from `first` to `last`, is to be believed.
-spec fn is_road(limits: Limits, road_end: Numbered?, first: Fix, last: Fix, size: Int) -> Bool {
-  match road_end {
-    none => size >= 2
-    some(end) if is_out_of_reach(limits, end.fix, first) =>
-      size >= 3 and last.time - first.time >= 60s
-    some(_) => size >= 3
-  }
+// Whether a run of `size` agreeing fixes, which ends at `last`, is to be believed.
+spec fn is_road(road_end: Numbered?, glitches: Glitches, last: Fix, size: Int) -> Bool {
+  size >= (if road_end is none { 2 } else { 3 })
+    and if glitches.current is some(doubted) { last.time - doubted.since >= 60s }
 }
 
 // The fix isn't skipped for its own accuracy or time.
@@ -98,6 +101,15 @@ spec fn is_off_road(track: Track, fix: Fix) -> Bool {
   track.road_end is some(end) and is_out_of_reach(track.limits, end.fix, fix)
 }
 
+// The fix follows skipped ones, and is within reach of the glitch that came before them.
+spec fn carries_on(track: Track, fix: Fix, doubted: Glitch) -> Bool {
+  track.glitches.current is some(before)
+    and before.since == doubted.since
+    and track.held.last() is some(last)
+    and last.number < track.count
+    and if last.fix.time < fix.time { not is_out_of_reach(track.limits, last.fix, fix) }
+}
+
 spec fn fix_of(step: Step) -> Fix {
   match step {
     :skip(fix, _) | :start(fix) | :bridge(_, fix) | :walk(_, fix) => fix
@@ -113,7 +125,7 @@ pub fn new(limits: Limits) -> Track { Track { limits } }
 
 // Returns true if nobody could get from one fix to the other in time, even if each is off by its
 // whole accuracy.
-fn Limits.is_jump(self, from: Fix, to: Fix) -> Bool {
+pub fn Limits.is_jump(self, from: Fix, to: Fix) -> Bool {
   reach = @speed_kmh / 3.6 * (to.time - from.time).float_seconds()
   geo.meters_between(from.point, to.point) > reach + from.accuracy + to.accuracy
 }
@@ -146,7 +158,7 @@ pub fn Track.add(edit self, fix: Fix) -> List<Step> {
   // The road only starts with a run that's to be believed, and then from the run's first fix.
   claim every step in result {
     if step is :start(first) | :bridge(_, first) {
-      is_road(@limits, old @road_end, first, fix, result.size)
+      is_road(old @road_end, old @glitches, fix, result.size)
         and @held.is_empty()
         and identical(first, (old @held)[0].fix)
     }
@@ -208,14 +220,42 @@ pub fn Track.add(edit self, fix: Fix) -> List<Step> {
 
   claim if is_usable(old self, fix)
       and follows(old self, (old @held).last(), fix)
-      and is_road(@limits, old @road_end, (old @held)[0].fix, fix, (old @held).size + 1) {
+      and is_road(old @road_end, old @glitches, fix, (old @held).size + 1) {
     result.last() is some(:walk(_, _))
   }
 
+  // A run that goes on keeps its glitch, and gains none.
+  claim if follows(old self, (old @held).last(), fix) and not @held.is_empty() {
+    @glitches.current?.since == (old @glitches.current)?.since
+  }
+
+  // A glitch's minute begins with the fix that jumps off the road, unless that carries on a glitch
+  // across skipped fixes.
+  claim if is_usable(old self, fix)
+      and is_off_road(old self, fix)
+      and not follows(old self, (old @held).last(), fix) {
+    @glitches.current is some(doubted)
+      and (doubted.since >= fix.time or carries_on(old self, fix, doubted))
+  }
+
+  // For that minute, no fix that agrees with a glitch of three or more is road, however many were
+  // skipped before it, and the minute doesn't get any shorter.
+  claim if old @glitches.current is some(doubted)
+      and doubted.size >= 3
+      and 0s <= fix.time - doubted.since < 60s
+      and doubted.last.time < fix.time
+      and not is_out_of_reach(@limits, doubted.last, fix)
+      and not follows(old self, old @road_end, fix) {
+    every step in result { step is :skip(_, _) }
+      and @glitches.current is some(later)
+      and later.since >= doubted.since
+      and later.size >= 3
+  }
+
   // While the fixes have been out of reach of the road for less than a minute, none is road.
-  claim if is_off_road(old self, fix) and every held in old @held {
-    is_off_road(old self, held.fix) and fix.time - held.fix.time < 60s
-  } {
+  claim if is_off_road(old self, fix)
+      and every held in old @held { is_off_road(old self, held.fix) }
+      and if old @glitches.current is some(doubted) { fix.time - doubted.since < 60s } {
     every step in result { step is :skip(_, _) }
   }
 
@@ -233,7 +273,9 @@ pub fn Track.add(edit self, fix: Fix) -> List<Step> {
     }
 
     if @limits.joins(end, next) {
-      skips = @skip_held()
+      skips = @held_as_skips()
+      @held.clear()
+      @glitches = glitch.new()
       @road_end = next
       return skips + [:walk(end.fix, fix)]
     }
@@ -258,25 +300,21 @@ pub fn Track.went_back_at(self) -> Size? {
 }
 
 // The road moves to the held fixes once they outnumber any glitch that could be passed over, and,
-// if they begin with a jump, outlast a glitch too. If there's no road to contradict them, two are
+// if they may be part of one, outlast it too. If there's no road to contradict them, two are
 // enough.
 fn Track.hold(edit self, next: Numbered) -> List<Step> {
   proved require if @road_end is some(end) { end.fix.time < next.fix.time }
 
-  if @held.last() is some(last) and not @limits.joins(last, next) {
-    skips = @skip_held()
-    @held.push(next)
-    return skips
-  }
+  if not (@held.last() is some(last) and @limits.joins(last, next)) { return @begin_run(next) }
 
   @held.push(next)
+  @glitches.extend_run(next.fix)
   needed = if @road_end is none { 2 } else { max_skipped + 1 }
   if @held.size < needed { return [] }
 
-  first = @held[0].fix
-  is_brief = next.fix.time - first.time < min_run_after_jump
-  if is_brief and @limits.jumps_off(@road_end, first) { return [] }
+  if @glitches.current is some(doubted) and doubted.is_brief_at(next.fix.time) { return [] }
 
+  first = @held[0].fix
   opening: Step = match @road_end {
     some(end) if @limits.can_bridge(end.fix, first) => :bridge(end.fix, first)
     else => :start(first)
@@ -295,26 +333,36 @@ fn Track.hold(edit self, next: Numbered) -> List<Step> {
   }
 
   @held.clear()
+  @glitches = glitch.new()
   @road_end = next
   steps
 }
 
-fn Track.skip_held(edit self) -> List<Step> {
-  claim result.size == (old @held).size
+// Skips the run so far.
+fn Track.begin_run(edit self, next: Numbered) -> List<Step> {
+  proved require if @road_end is some(end) { end.fix.time < next.fix.time }
+
+  skips = @held_as_skips()
+  if @road_end is some(end) {
+    is_after_skip = @held.last() is some(last) and next.number - last.number > 1
+    @glitches.begin_run(@limits, end.fix, next.fix, is_after_skip)
+  }
+
+  @held = [next]
+  skips
+}
+
+fn Track.held_as_skips(self) -> List<Step> {
+  claim result.size == @held.size
   claim every i, step in result {
     step is :skip(fix, reason)
-      and identical(fix, (old @held)[i].fix)
-      and reason == if is_off_road(old self, fix) { :jump } else { :isolated }
+      and identical(fix, @held[i].fix)
+      and reason == if is_off_road(self, fix) { :jump } else { :isolated }
   }
 
-  var skips = List<Step>()
-  for held in @held {
-    is_jump = @limits.jumps_off(@road_end, held.fix)
-    skips.push(:skip(held.fix, if is_jump { :jump } else { :isolated }))
-  }
-
-  @held.clear()
-  skips
+  @held.map(held => {
+    Step.skip(held.fix, if @limits.jumps_off(@road_end, held.fix) { :jump } else { :isolated })
+  })
 }
 
 // Ends the road, and settles every fix. The next fix may be at any time and place.
@@ -326,7 +374,9 @@ pub fn Track.finish(edit self) -> List<Step> {
   // So no bridge crosses a `break`.
   claim @road_end is none
 
-  skips = @skip_held()
+  skips = @held_as_skips()
+  @held.clear()
+  @glitches = glitch.new()
   @previous_time = none
   @road_end = none
   @backdated = none
