@@ -1,0 +1,45 @@
+// Whole inspections of road in the bends of a stream, and between its branches.
+import ./replay { answer, fix_at, outline_of, permit }
+
+fn one_leg(streams: [Text], from: Str, to: Str, accuracy: Int = 5) -> List<Text> {
+  fixes: List<Text> = [fix_at(0, "{from} {accuracy}"), fix_at(250, "{to} {accuracy}")]
+  outline_of(answer(["{permit}"] + streams + fixes + ["end"]))
+}
+
+// These are 26.5 m to each side of the equator.
+const north_arm = "0.00024,11.001 0.00024,11.009"
+const south_arm = "-0.00024,11.009 -0.00024,11.001"
+const bend: Text = "{north_arm} {south_arm}"
+
+const all_uncertain: List<Text> = ["stretch start=0 meters=668 land=buffer:S verdict=uncertain"]
+
+test "road in a bend or between branches is as deep as the buffer's boundary is far" {
+  stream: Text = "stream S 30 {north_arm} {each("", "/")} {south_arm}"
+  expect one_leg([stream], "0,11.002", "0,11.008", each(5, 56))
+    == ["stretch start=0 meters=668 land=buffer:S verdict=violation breach=buffer:S"]
+  expect one_leg([stream], "0,11.002", "0,11.008", 57) == all_uncertain
+}
+
+test "separate streams are judged each by itself" {
+  streams: List<Text> = ["stream S 30 {north_arm}", "stream T 30 {south_arm}"]
+  expect one_leg(streams, "0,11.002", "0,11.008") == all_uncertain
+}
+
+test "a strip between a bend's arms is outside the buffer" {
+  expect one_leg(["stream S 26 {bend}"], "0.00003,11.002", "0.00003,11.008") == all_uncertain
+}
+
+test "road that leaves by a buffer's inner corner is judged by its distance from that corner" {
+  expect one_leg(["stream S 30 0.002,11.005 0,11.005 0,11.007"], "0,11.005", "0.001,11.006", 20)
+    == [
+      "stretch start=0 meters=22 land=buffer:S verdict=violation breach=buffer:S",
+      "stretch start=22 meters=21 land=buffer:S verdict=uncertain",
+      "stretch start=43 meters=114 land=permit:A verdict=allowed",
+    ]
+}
+
+test "a breach of protected land still comes first" {
+  zones: List<Text> = ["stream S 30 {bend}", "protected P -1,10 -1,12 1,12 1,10"]
+  expect one_leg(zones, "0,11.002", "0,11.008")
+    == ["stretch start=0 meters=668 land=protected:P verdict=violation breach=protected:P"]
+}
