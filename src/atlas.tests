@@ -51,6 +51,17 @@ test "so does every piece among many patches, which overlap and adjoin" {
   compare_with_model(grid, patches, edit rng)
 }
 
+test "so does every piece by one stream that winds and branches, whatever its width" {
+  var rng = random.new(each(0..150))
+  grid = Grid { center: on_equator, step: each(1, 40) }
+  lines = List.filled_by(1 + rng.below(5), _ => {
+    List.filled_by(2 + rng.below(4), _ => grid.random_spot(edit rng))
+  })
+
+  stream = Drawing { name: "S", kind: :stream(F64(2 + rng.below(50)) + 0.3), lines }
+  compare_with_model(grid, [stream], edit rng)
+}
+
 fn compare_with_model(grid: Grid, drawings: [Drawing], edit rng: random.Rng) {
   (from, to) = (grid.random_spot(edit rng), grid.random_spot(edit rng))
   accuracy = F64(1 + rng.below(4)) * 5.0
@@ -86,12 +97,28 @@ fn frame_error(meters_to_boundary: F64, leg_meters: F64) -> F64 {
   0.002 + meters_to_boundary * 1e-8 * (leg_meters + meters_to_boundary)
 }
 
+// Where a buffer's boundary has an inner corner, that error is in its distance from each of the two
+// parts of the stream, and can move a sharp corner much farther.
+fn is_close_call_in_bend(drawing: Drawing, spot: Point, accuracy: F64, leg_meters: F64) -> Bool {
+  :stream(width) = drawing.kind else return false
+  error = frame_error(width + accuracy, leg_meters)
+  if drawing.extra_depth(spot, width + error) < 1e-6 { return false }
+
+  [least, most] = [-error, error].map(change => {
+    Drawing { ..drawing, kind: :stream(width + change) }.depth(spot) + change
+  }) else panic("two")
+
+  least <= accuracy <= most
+}
+
 // Returns true if the spot is so close to a change of label that the frame's error could decide it.
 fn is_close_call(drawings: [Drawing], spot: Point, accuracy: F64, leg_meters: F64) -> Bool {
   to_border = model.distance_to_border(drawings, spot)
   if (to_border - accuracy).abs() <= frame_error(accuracy, leg_meters) { return true }
 
   drawings.any(drawing => {
+    if is_close_call_in_bend(drawing, spot, accuracy, leg_meters) { return true }
+
     (width, depth) =
       (if drawing.kind is :stream(meters) { meters } else { 0.0 }, drawing.depth(spot))
     margin = if drawing.kind is :permit { -accuracy } else { accuracy }

@@ -2,7 +2,7 @@
 // It's written from the spec, and shares no geometry with the code: its distances are straight
 // lines between points on the ellipsoid, in three dimensions.
 import math { pi }
-import vectors { Vec3, vec2, vec3 }
+import vectors { Vec2, Vec3, vec2, vec3 }
 import ./atlas { Atlas, Kind, Zone }
 import ./geo { Point }
 import ./label { Label, Place }
@@ -121,9 +121,82 @@ fn distance_to_nearest(spot: Point, edges: [(Point, Point)]) -> F64 {
   edges.map(((a, b)) => distance_to_edge(spot, a, b)).min() else F64.infinity()
 }
 
+// Where a line, given by a point and a direction, meets a circle.
+fn meetings(line: (Vec2<F64>, Vec2<F64>), center: Vec2<F64>, radius: F64) -> List<Vec2<F64>> {
+  foot = line.0 + line.1.scale((center - line.0).dot(line.1))
+  spare = radius * radius - (foot - center).length_squared()
+  if spare < 0.0 { return [] }
+  [foot + line.1.scale(spare.sqrt()), foot - line.1.scale(spare.sqrt())]
+}
+
+// A buffer's boundary is made of lines and circles. Returns the point of each that's nearest to the
+// origin, and every point where two of them meet.
+fn ways_out(edges: [(Vec2<F64>, Vec2<F64>)], width: F64) -> List<Vec2<F64>> {
+  var lines = List<(Vec2<F64>, Vec2<F64>)>(), centers = List<Vec2<F64>>()
+  for (a, b) in edges {
+    centers.push_unique(a)
+    centers.push_unique(b)
+    along = (b - a).normalize() else continue
+    for side in [width, -width] { lines.push((a + along.perpendicular().scale(side), along)) }
+  }
+
+  var points = List<Vec2<F64>>()
+  for i, (on, along) in lines {
+    points.push(on - along.scale(on.dot(along)))
+    for center in centers { points += meetings((on, along), center, width) }
+    for (other, way) in lines[..i] {
+      points.push(on + along.scale((other - on).cross(way) / along.cross(way)))
+    }
+  }
+
+  for i, center in centers {
+    points.push(center - (center.normalize() else vec2(1.0, 0.0)).scale(width))
+    for other in centers[..i] {
+      between = (center.mix(other, 0.5), (other - center).normalize_or_zero().perpendicular())
+      points += meetings(between, center, width)
+    }
+  }
+
+  points.filter(point => point.is_finite())
+}
+
+fn flat_distance(spot: Vec2<F64>, edges: [(Vec2<F64>, Vec2<F64>)]) -> F64 {
+  distances = edges.map(((a, b)) => {
+    share = if a == b { 0.0 } else { (spot - a).dot(b - a) / (b - a).length_squared() }
+    (a.mix(b, share.clamp(0.0, 1.0)) - spot).length()
+  })
+
+  distances.min() else F64.infinity()
+}
+
+// Returns how much farther the spot is from the land outside a stream's buffer than its distance
+// from the stream shows. It's worked out on a flat sheet around the spot.
+pub fn Drawing.extra_depth(self, spot: Point, width: F64) -> F64 {
+  meter = moved(spot, 1.0, 1.0)
+  edges = @edges().map(((a, b)) => {
+    [start, end] = [a, b].map(
+      point => vec2(
+        (point.longitude - spot.longitude) / (meter.longitude - spot.longitude),
+        (point.latitude - spot.latitude) / (meter.latitude - spot.latitude),
+      )
+    ) else panic("two")
+    (start, end)
+  })
+
+  least = width - flat_distance(vec2(0.0, 0.0), edges)
+  if least <= 0.0 { return 0.0 }
+
+  nearest_first = ways_out(edges, width).sorted_by(point => point.length_squared())
+  exit = nearest_first.first_where(point => flat_distance(point, edges) >= width - 1e-7)
+    else panic("a buffer ends somewhere")
+  exit.length() - least
+}
+
 // Returns how far inside the zone the spot is, which is negative if it's outside.
 pub fn Drawing.depth(self, spot: Point) -> F64 {
-  if @kind is :stream(width) { return width - distance_to_nearest(spot, @edges()) }
+  if @kind is :stream(width) {
+    return width - distance_to_nearest(spot, @edges()) + @extra_depth(spot, width)
+  }
 
   // A hair's breadth settles which side a spot is on, if it's on two edges at once.
   beside = Point { latitude: spot.latitude + 1e-12, longitude: spot.longitude + pi * 1e-12 }
