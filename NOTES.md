@@ -38,6 +38,8 @@
 15. A straight walk, made once, has no repeats.
 16. Bridged road is measured, cut, judged and counted once like any other road.
 17. `limit bridge` changes no skip, and `gaps` and `bridged` add up to the `gaps` without it.
+18. Road that's deeper in one stream's buffer than its accuracy is always a violation, and no other
+    road is in breach of that buffer.
 
 ## Other rules that a user would notice
 
@@ -87,7 +89,8 @@
 - Unprotected land is over a millimeter wide where a disk of that size fits in it. A sliver that
   tapers to less is real right to its tip, if its sides run straight on until they're that far
   apart.
-- A stream's buffer counts outside every permit too.
+- A stream's buffer counts outside every permit too. A strip between two parts of it is land outside
+  it once it's about two micrometers wide.
 - Where two edges of one outline run together, to within a millimeter, neither is a boundary. That
   covers a seam between its parts, an edge that a hole shares, a slit and a spike.
 - Where zones of one kind overlap, the first by name is reported. Zones may share a name.

@@ -1,5 +1,6 @@
 // The permits, protected patches and streams of one inspection, and what they say about a leg.
 import ./bounds_tree { BoundsTree }
+import ./buffer
 import ./geo { Leg }
 import ./label { Fact, Label, Mark, Piece, Place }
 import ./reserve { Reserve }
@@ -48,10 +49,17 @@ spec fn has_fact(zone: Zone, fact: Fact, leg: Leg, doubt: F64, spot: Int) -> Boo
     :deep_in_protected => zone.kind is :protected and is_inside and not is_near_edge
     :deep_in_reserve => false  // No one zone has it.
     :in_buffer => zone.kind is :stream(width) and spans.covers(zone.shape.near(leg, width), spot)
-    :deep_in_buffer => zone.kind is :stream(width)
-      and not (width <= doubt)
-      and spans.covers(zone.shape.near(leg, width - doubt), spot)
+    :deep_in_buffer =>
+      zone.kind is :stream(width) and is_deep_in_buffer(zone.shape.value, width, leg, doubt, spot)
   }
+}
+
+// The spot is that much nearer to the stream than the width, or else `deep_parts` finds it deep.
+spec fn is_deep_in_buffer(course: Shape, width: F64, leg: Leg, doubt: F64, spot: Int) -> Bool {
+  core = if width <= doubt { List<Span>() } else { course.near(leg, width - doubt) }
+  shallow = spans.without(course.near(leg, width), core)
+  spans.covers(core, spot)
+    or spans.covers(buffer.deep_parts(course, width, leg, shallow, doubt), spot)
 }
 
 spec fn any_has(
@@ -181,9 +189,10 @@ fn Zone.marks(self, leg: Leg, doubt: F64) -> List<Mark> {
         + @mark(:deep_in_protected, spans.without(inside, @shape.near(leg, doubt)))
     }
     :stream(width) => {
-      buffer = @mark(:in_buffer, @shape.near(leg, width))
-      if width <= doubt { return buffer }
-      buffer + @mark(:deep_in_buffer, @shape.near(leg, width - doubt))
+      within = @shape.near(leg, width)
+      core = if width <= doubt { List<Span>() } else { @shape.near(leg, width - doubt) }
+      in_bends = buffer.deep_parts(@shape.value, width, leg, spans.without(within, core), doubt)
+      @mark(:in_buffer, within) + @mark(:deep_in_buffer, core + in_bends)
     }
   }
 }

@@ -45,19 +45,26 @@ pub fn BoundsTree.bounds(self) -> Bounds { @levels[@levels.size - 1][0] }
 // Returns the indexes of the items whose bounds pass the test. Any bounds that hold such an item
 // have to pass it too.
 pub fn BoundsTree.find(self, test: fn(Bounds) -> Bool) -> List<Int> {
-  var found = List<Int>(), pending: List<(Int, Int)> = [(@levels.size - 1, 0)]
-  while pending.pop() is some((depth, position)) {
-    if not test(@levels[depth][position]) { continue }
-    if depth == 0 {
-      found.push(@order[position])
-      continue
-    }
+  var found = List<Int>(), rest = @search()
+  while rest.next(test) is some(item) { found.push(item) }
+  found
+}
+
+// It finds one item at a time, so the test can get stricter as it goes.
+pub type Search { tree: read BoundsTree, pending: List<(Int, Int)> }
+
+pub fn BoundsTree.search(self) -> Search { Search { tree: self, pending: [(@levels.size - 1, 0)] } }
+
+pub fn Search.next(edit self, test: fn(Bounds) -> Bool) -> Int? {
+  while @pending.pop() is some((depth, position)) {
+    if not test(@tree.levels[depth][position]) { continue }
+    if depth == 0 { return @tree.order[position] }
 
     first = position * fanout
-    for child in first..min(first + fanout, @levels[depth - 1].size) {
-      pending.push((depth - 1, child))
+    for child in first..min(first + fanout, @tree.levels[depth - 1].size) {
+      @pending.push((depth - 1, child))
     }
   }
 
-  found
+  none
 }

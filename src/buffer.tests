@@ -1,5 +1,8 @@
 // Whole inspections of road in the bends of a stream, and between its branches.
+import ./geo { Point }
+import ./model
 import ./replay { answer, fix_at, outline_of, permit }
+import ./shape
 
 fn one_leg(streams: [Text], from: Str, to: Str, accuracy: Int = 5) -> List<Text> {
   fixes: List<Text> = [fix_at(0, "{from} {accuracy}"), fix_at(250, "{to} {accuracy}")]
@@ -42,4 +45,43 @@ test "a breach of protected land still comes first" {
   zones: List<Text> = ["stream S 30 {bend}", "protected P -1,10 -1,12 1,12 1,10"]
   expect one_leg(zones, "0,11.002", "0,11.008")
     == ["stretch start=0 meters=668 land=protected:P verdict=violation breach=protected:P"]
+}
+
+test "arms whose buffers just touch leave no land between them, but a millimeter more does" {
+  to_arm = model.distance(
+    Point { latitude: 0.0, longitude: 11.0 },
+    Point { latitude: 0.00024, longitude: 11.0 },
+  )
+  road = ("0.00001,11.002", "0.00001,11.008")
+  expect one_leg(["stream S {to_arm} {bend}"], road.0, road.1)
+    == ["stretch start=0 meters=668 land=buffer:S verdict=violation breach=buffer:S"]
+  expect one_leg(["stream S {to_arm - 0.0005} {bend}"], road.0, road.1) == all_uncertain
+}
+
+test "a part of a stream that's given twice still has its boundary" {
+  twice: Text = "stream S 30 {north_arm} {each("/ {north_arm}", "0.00024,11.009 0.00024,11.001")}"
+  expect one_leg([twice], "0,11.002", "0,11.008") == all_uncertain
+}
+
+type Extreme = Int where 0 <= it < 6
+
+test "a buffer anywhere on Earth is traced without a panic" (
+  course: List<(Extreme, Extreme)>,
+  from: (Extreme, Extreme),
+  heading: Extreme,
+) {
+  shares = [-1.0, -0.999_999_99, 0.0, 1e-300, 1e-9, 1.0]
+  points = ([from, from] + course).map(((a, b)) => {
+    Point { latitude: 90.0 * shares[a], longitude: 180.0 * shares[b] }
+  })
+
+  to = Point {
+    latitude: points[0].latitude * 0.999,
+    longitude: points[0].longitude + shares[heading],
+  }
+
+  leg = geo.leg_between(points[0], to) else return
+  stream = shape.of_lines([points])
+  width = each(1e-300, 30.0, 10_000.0)
+  _ = deep_parts(stream, width, leg, stream.near(leg, width), each(0.001, 10_000.0))
 }

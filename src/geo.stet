@@ -109,10 +109,14 @@ pub fn Leg.span_near(self, start: Point, end: Point, radius: F64) -> Span? {
   span_between(from, to)
 }
 
-// The same, unrounded. The area around the edge is convex, and is bounded by a circle around each
-// end and by the edge moved to either side.
+// The same, unrounded.
 pub fn Leg.meters_near(self, start: Point, end: Point, radius: F64) -> (F64, F64)? {
-  (a, b) = (@locate(start), @locate(end))
+  axis_near(@locate(start), @locate(end), radius)
+}
+
+// The same for the x axis of any frame. The area around the edge is convex, and is bounded by a
+// circle around each end and by the edge moved to either side.
+pub fn axis_near(a: Vec2<F64>, b: Vec2<F64>, radius: F64) -> (F64, F64)? {
   var low = F64.infinity(), high = -F64.infinity()
   for center in [a, b] {
     if center.y.abs() > radius { continue }
@@ -129,6 +133,14 @@ pub fn Leg.meters_near(self, start: Point, end: Point, radius: F64) -> (F64, F64
   }
 
   if low < high { (low, high) } else { none }
+}
+
+// Returns how far the spot is from the straight line between two others in its frame.
+pub fn distance_to_line(spot: Vec2<F64>, line: (Vec2<F64>, Vec2<F64>)) -> F64 {
+  (offset, way) = (spot - line.0, line.1 - line.0)
+  ahead = offset.dot(way)
+  share = if ahead <= 0.0 { 0.0 } else { min(ahead / way.length_squared(), 1.0) }
+  (offset - way.scale(share)).length()
 }
 
 // Returns the ends of the part of an edge that's in the rectangle `margin` meters around the leg.
@@ -192,6 +204,13 @@ pub fn Leg.may_reach(self, bounds: Bounds, radius: F64) -> Bool {
   (center, half) = @enclose(bounds)
   middle = @meters / 2.0
   center.y.abs() <= half.y + radius and (center.x - middle).abs() <= half.x + middle + radius
+}
+
+// The same, for the straight line between any two spots in the leg's frame.
+pub fn Leg.may_near(self, bounds: Bounds, line: (Vec2<F64>, Vec2<F64>), radius: F64) -> Bool {
+  (center, half) = @enclose(bounds)
+  apart = (center - line.0.mix(line.1, 0.5)).abs() - half - (line.1 - line.0).abs().scale(0.5)
+  apart.max(vec2(0.0, 0.0)).length_squared() <= radius * radius
 }
 
 // Returns false only if the leg's line, extended both ways, misses the bounds.
