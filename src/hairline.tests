@@ -1,4 +1,11 @@
 // Whole inspections of outlines whose edges run together, but not exactly.
+import math { tau }
+import random
+import vectors { Vec2, vec2 }
+import ./atlas { Kind }
+import ./geo { Point }
+import ./label { Place }
+import ./model { Drawing }
 import ./replay { answer, fix_at, outline_of }
 
 // The hole's east edge is at this longitude, and the permit's is at 11.01.
@@ -22,4 +29,90 @@ test "a hairline between a hole and its permit's edge is no land, but a strip is
     == ["stretch start=0 meters=663 land=outside verdict=violation breach=outside"]
   expect walk_north(holed_permit("11.00999"), "11.01002")
     == ["stretch start=0 meters=663 land=outside verdict=uncertain"]
+}
+
+// A line that zigzags east for 400 m or more.
+fn random_seam(edit rng: random.Rng) -> List<Vec2<F64>> {
+  swing = if rng.below(2) == 0 { 0.0 } else { 200.0 * rng.float() }
+  List.filled_by(5 + rng.below(4), i => vec2(100.0 * F64(i), swing * rng.float()))
+}
+
+// Draws the seam again, with every corner within half a millimeter of it, and some more corners.
+// Those may be far apart, where the other ring has its own, or under a millimeter from another.
+fn redrawn(seam: [Vec2<F64>], edit rng: random.Rng) -> List<Vec2<F64>> {
+  var corners: List<Vec2<F64>> = [seam[0]]
+  for i in 1..seam.size {
+    meters = (seam[i] - seam[i - 1]).length()
+    shares = List.filled_by(rng.below(4), _ => match rng.below(4) {
+      0 => rng.float()
+      1 => 0.5
+      2 => 0.5 + 0.002 * rng.float() / meters
+      else => 1.0 - 0.002 * rng.float() / meters
+    })
+
+    corners += shares.sorted_by(share => share).map(share => seam[i - 1].mix(seam[i], share))
+    corners.push(seam[i])
+  }
+
+  error = [0.0, 1e-9, 0.000_1, 0.000_49][rng.below(4)]
+  offset = vec2(0.0, error * F64(2 * rng.below(2) - 1))
+  is_even = rng.below(2) == 0
+  corners.map(corner => {
+    angle = tau * rng.float()
+    corner + (if is_even { offset } else { vec2(angle.cos(), angle.sin()).scale(error) })
+  })
+}
+
+type Seam = between_parts | along_hole | slit
+
+test "edges that run within a millimeter are no boundary, wherever their corners lie" (seed: u32) {
+  var rng = random.new(seed)
+  seam = random_seam(edit rng)
+  (one, other) = (redrawn(seam, edit rng), redrawn(seam, edit rng))
+  (west, east) = (seam[0].x - 100.0, seam[seam.size - 1].x + 100.0)
+  (kind, rings) = match each(Seam.all) {
+    :between_parts => (
+      Kind.protected,
+      [
+        one + [vec2(east, 900.0), vec2(west, 900.0)],
+        other + [vec2(east, -900.0), vec2(west, -900.0)],
+      ],
+    )
+    :along_hole => (
+      Kind.permit,
+      [
+        one + [vec2(east, 900.0), vec2(west, 900.0)],
+        other + [vec2(east - 100.0, 500.0), vec2(west + 100.0, 500.0)],
+      ],
+    )
+    :slit => (
+      Kind.protected,
+      [
+        [vec2(west, -900.0)] + one + other.reversed() + [vec2(west, 900.0)],
+        [vec2(west, 900.0), vec2(east, 900.0), vec2(east, -900.0), vec2(west, -900.0)],
+      ],
+    )
+  }
+
+  // The map may be turned any way, and the road is on the seam or beside it, away from its ends.
+  angle = if rng.below(2) == 0 { tau * rng.float() } else { tau * F64(rng.below(8)) / 8.0 }
+  camp = Point { latitude: -3.9, longitude: 11.1 }
+  lines = (rings.map(ring => copy ring) + [seam]).map(line => line.map(spot => {
+    turned = spot.rotate(vec2(angle.cos(), angle.sin()))
+    model.moved(camp, turned.x, turned.y)
+  }))
+
+  map = model.atlas_of([Drawing { name: "Z", kind, lines: lines[..2].map(ring => copy ring) }])
+  breach = if kind is :permit {
+    Place { land: :outside, name: "" }
+  } else {
+    Place { land: :protected, name: "Z" }
+  }
+
+  for i in 2..seam.size - 1 {
+    leg = geo.leg_between(lines[2][i - 1], lines[2][i]) else panic("a leg")
+    for piece in map.cut(leg, geo.to_millimeters(leg.meters), 5.0) {
+      expect piece.label.place == breach and piece.label.verdict == :violation(breach)
+    }
+  }
 }
