@@ -91,8 +91,11 @@
   apart.
 - A stream's buffer counts outside every permit too. A strip between two parts of it is land outside
   it once it's about two micrometers wide.
-- Where two edges of one outline run together, to within a millimeter, neither is a boundary. That
-  covers a seam between its parts, an edge that a hole shares, a slit and a spike.
+- Where two edges of one outline run together, to within a millimeter, neither is a boundary,
+  wherever their corners lie. That covers a seam between its parts, an edge that a hole shares, a
+  slit and a spike. Two that part by more before either has a corner enclose a real sliver.
+- Where a corner is within a millimeter of another edge of its outline, and within 4 mm of that
+  edge's end, all the corners within 4 mm of that end are moved onto it.
 - Where zones of one kind overlap, the first by name is reported. Zones may share a name.
 - An outline is refused if a ring crosses itself or another by more than 20 cm, even at a corner or
   along a shared edge, if two rings never part by more than that, or if it has no land. Rings may

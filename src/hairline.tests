@@ -6,7 +6,7 @@ import ./atlas { Kind }
 import ./geo { Point }
 import ./label { Place }
 import ./model { Drawing }
-import ./replay { answer, fix_at, outline_of }
+import ./replay { answer, fix_at, outline_of, permit }
 
 // The hole's east edge is at this longitude, and the permit's is at 11.01.
 fn holed_permit(east: Str) -> Text {
@@ -29,6 +29,37 @@ test "a hairline between a hole and its permit's edge is no land, but a strip is
     == ["stretch start=0 meters=663 land=outside verdict=violation breach=outside"]
   expect walk_north(holed_permit("11.00999"), "11.01002")
     == ["stretch start=0 meters=663 land=outside verdict=uncertain"]
+}
+
+test "a third ring's corner doesn't pull one side of a hairline away from the other" {
+  // The hole is 0.8 mm to the west, and this tip is 0.8 mm to the east, 110 m from the road.
+  zone = holed_permit("11.0099999928") + " / 0.004,11.0100000072 0.0045,11.02 0.004,11.02"
+  expect walk_north(zone, "11.01")
+    == ["stretch start=0 meters=663 land=outside verdict=violation breach=outside"]
+}
+
+// Corners every 0.55 mm, for a meter north from the equator.
+fn tiny_steps(longitude: Str, first: F64 = 0.0) -> Text {
+  List.filled_by(2000, i => "{first + 5e-9 * F64(i)},{longitude}").join(" ")
+}
+
+test "a hairline is no land even where its sides are drawn in tiny steps" {
+  outer = each("", tiny_steps("11.01"), tiny_steps("11.01", first: 2e-9))
+  zone = "permit A -0.01,11 -0.01,11.01 {outer} 0.01,11.01 0.01,11"
+    + " / -0.005,11.005 -0.005,11.009999995 {tiny_steps("11.009999995")} 0.005,11.009999995 0.005,11.005"
+  expect walk_north(zone, "11.01")
+    == ["stretch start=0 meters=663 land=outside verdict=violation breach=outside"]
+}
+
+test "a hole of 3 mm is real, though its corners are under a millimeter apart" {
+  hole = List.filled_by(24, i => {
+    angle = tau * F64(i) / 24.0
+    "{1.4e-8 * angle.sin()},{11.005 + 1.4e-8 * angle.cos()}"
+  })
+
+  zones: List<Text> = [permit, "protected P -1,10 -1,12 1,12 1,10 / {hole.join(" ")}"]
+  replies = answer(zones + [fix_at(0, "0,11.002 5"), fix_at(250, "0,11.008 5"), "end"])
+  expect replies.has("total verdict allowed=0 uncertain=10 violation=658")
 }
 
 // A line that zigzags east for 400 m or more.

@@ -6,6 +6,7 @@ import vectors { Vec2, Vec3, vec2, vec3 }
 import ./atlas { Atlas, Kind, Zone }
 import ./geo { Point }
 import ./label { Label, Place }
+import ./seams
 import ./shape
 
 const semi_major_axis = 6_378_137.0
@@ -248,7 +249,7 @@ pub fn atlas_of(drawings: [Drawing]) -> Atlas {
     drawn = if kind is :stream(_) {
       shape.of_lines(lines)
     } else {
-      try shape.of_rings(lines).without_seams()
+      try seams.removed_from(shape.of_rings(lines))
     }
 
     Frozen.of(Zone { name, kind, shape: Frozen.of(drawn) })

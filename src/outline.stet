@@ -4,6 +4,7 @@
 // Edges that meet at a corner or run together may only be touching, and nothing at that spot says
 // which. So the land around each such contact is probed, by how often a ring winds around it.
 import ./geo { Leg, Point }
+import ./seams
 import ./shape { Edge, Shape }
 import ./spans { Span }
 
@@ -31,7 +32,7 @@ data Sides { contact: Point, is_inside: Bool = false, is_outside: Bool = false }
 pub fn boundary_of(rings: [List<Point>]) -> Shape {
   drawn = shape.of_rings(rings)
   inspect(drawn)
-  drawn.without_seams() else fail Damage.no_land
+  seams.removed_from(drawn) else fail Damage.no_land
 }
 
 // Fails with the first Damage that it finds. Edges that only touch are none.

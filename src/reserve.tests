@@ -1,5 +1,6 @@
 import random
 import ./model
+import ./seams
 
 const camp: Point = Point { latitude: -3.9, longitude: 11.1 }
 
@@ -16,7 +17,7 @@ test "tracing around each leg finds the same road as tracing the whole border" {
   var rng = random.new(each(each(0..500), 2827, 5690, 12_510, 21_974, 40_184))
   shapes = List.filled_by(2 + rng.below(30), _ => {
     drawn = shape.of_rings([List.filled_by(3, _ => random_corner(edit rng))])
-    Frozen.of(drawn.without_seams() else drawn)
+    Frozen.of(seams.removed_from(drawn) else drawn)
   })
 
   traced = new(shapes) else panic("it has patches")

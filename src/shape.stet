@@ -3,9 +3,6 @@ import ./bounds_tree { BoundsTree }
 import ./geo { Bounds, Leg, Point }
 import ./spans { Span }
 
-// A corner that's within this many meters of an edge is on it.
-const tolerance = 0.001
-
 // `line` is the index of the ring or the branch that it's part of.
 pub data Edge { start: Point, end: Point, line: Size }
 
@@ -31,15 +28,13 @@ pub fn of_edges(take edges: List<Edge>) -> Shape {
 // Also joins each ring's last point to its first.
 pub fn of_rings(rings: [List<Point>]) -> Shape { of_lines(rings.map(ring => ring + [ring[0]])) }
 
-// Returns the boundary of the land in an outline's rings, or none if there's no land. Where two
-// edges run together, both sides are the same, so that part of them is left out.
-pub fn Shape.without_seams(self) -> Shape? {
-  without_twins(@edges.flat_map(edge => @split_at_corners(edge)))
-}
-
-// Leaves out pairs of edges with the very same ends, so a line still leaves as often as it enters.
-// Returns none if that's all of them.
+// Leaves out pairs of edges with the very same ends, whichever way they run, so a line still leaves
+// as often as it enters. Returns none if that's all of them.
 pub fn without_twins(take parts: List<Edge>) -> Shape? {
+  for edit part in parts {
+    if order_of(part.end) < order_of(part.start) { swap(edit part.start, edit part.end) }
+  }
+
   parts.sort_by(part => (order_of(part.start), order_of(part.end)))
   var boundary = List<Edge>()
   for part in parts {
@@ -51,28 +46,6 @@ pub fn without_twins(take parts: List<Edge>) -> Shape? {
   }
 
   if boundary.is_empty() { none } else { of_edges(boundary) }
-}
-
-// Each part's ends are in order, whichever way the edge runs.
-fn Shape.split_at_corners(self, edge: Edge) -> List<Edge> {
-  leg = geo.leg_between(edge.start, edge.end) else return []
-  corners = @index
-    .find(bounds => leg.may_reach(bounds, tolerance))
-    .map(i => @edges[i].start)
-    .filter(
-      corner => leg.meters_aside(corner) <= tolerance
-        and 0.0 < leg.meters_along(corner) < leg.meters
-    )
-  var stops = [edge.start] + corners.sorted_by(corner => leg.meters_along(corner)) + [edge.end]
-  stops.dedup()
-  List.filled_by(stops.size - 1, i => {
-    (a, b) = (stops[i], stops[i + 1])
-    if order_of(a) < order_of(b) {
-      Edge { ..edge, start: a, end: b }
-    } else {
-      Edge { ..edge, start: b, end: a }
-    }
-  })
 }
 
 fn order_of(point: Point) -> (F64, F64) { (point.latitude, point.longitude) }
