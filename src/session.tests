@@ -180,6 +180,29 @@ test "rings may touch, and a stream may cross itself" {
   expect answer("stream S 30 -1,10 1,12 -1,12 1,10") == ""
 }
 
+test "rings may meet on a slanting edge, with corners that are rounded" {
+  first = "permit A 0,11 0.01,11.03 0.02,11.03 0.02,11"
+  track = "{fix_at(0, "0.01,11.002")}{fix_at(250, "0.01,11.008")}end"
+  second = each(
+    "0.003333,11.01 0.003667,11.011 0,11.011 0,11.01",  // a part
+    "0.003333,11.01 0.0038,11.011 0.005,11.01",         // a hole
+  )
+  expect stretches_in(answer("{first} / {second}\n{track}"))
+    == ["meters=668 land=permit:A verdict=allowed"]
+
+  // Each of these corners is 35 cm off.
+  expect answer("{first} / 0.003330,11.01 0.003670,11.011 0,11.011 0,11.01\n{track}")
+    == "error line 1: the outline crosses itself at 0.0035000,11.0105000\n"
+}
+
+test "a part with rounded corners may adjoin a large permit" {
+  replies = answer(
+    "permit A -0.452365,11.501530 -0.437296,11.534198 -0.412631,11.522971 -0.427700,11.490304"
+      + " / -0.426708,11.529379 -0.422941,11.537546 -0.418904,11.535708 -0.422672,11.527541\nend"
+  )
+  expect replies.lines().last() == "total survey meters=0 fixes=0 skipped=0 gaps=0"
+}
+
 // A fix that's `seconds` after 08:00.
 fn fix_at(seconds: Int, point: Str, accuracy: Int = 5) -> Text {
   "fix {Moment.from_seconds(1_799_308_800 + seconds)} {point} {accuracy}\n"
