@@ -132,6 +132,52 @@ test "an outline has to have some land" {
 
 expect verdict(each("0,0 9,0 9,0.02 0,0.02", "0,0 4,2 8,4 / 20,0 28,0 28,8")) == "sound"
 
+type Meeting = part | hole | own_edge
+
+// A row of corners runs along an edge of up to 20 km, and the deepest is `depth` meters through it.
+fn meeting_along_edge(meeting: Meeting, depth: F64, edit rng: random.Rng) -> List<Corners> {
+  size = 200.0 * 100.0.pow(rng.float())
+  count = 1 + rng.below(5)
+  stride = 20.0 * (size / 200.0).pow(rng.float())
+  (first, deepest) = (stride + (size - 7.0 * stride) * rng.float(), rng.below(count))
+  row = List.filled_by(count, i => {
+    (
+      first + stride * F64(i),
+      if i == deepest { -depth } else { 0.5 * rng.float() - min(depth, 0.2) },
+    )
+  })
+
+  (west, east) = (first - 10.0, row[count - 1].0 + 10.0)
+  land: Corners = [(0.0, 0.0), (size, 0.0), (size, 99.0), (0.0, 99.0)]
+  match meeting {
+    :part => [land, (row + [(east, 50.0), (west, 50.0)]).map(((x, y)) => (x, -y))]
+    :hole => [land, row + [(east, 50.0), (west, 50.0)]]
+    :own_edge => [land[..3] + [(east, 99.0)] + row.reversed() + [(west, 99.0), land[3]]]
+  }
+}
+
+test "an outline is refused as crossing just when that's by over 20 cm, at any angle" (seed: u32) {
+  var rng = random.new(seed)
+  (depth, expected) = each(
+    (0.2 * rng.float(), "sound"),
+    (0.2, "sound"),
+    (0.21 + 0.3 * rng.float().powi(2), "crossing"),
+  )
+  angle = 7.0 * rng.float()
+  rings = meeting_along_edge(each(Meeting.all), depth, edit rng).map(ring => {
+    turned =
+      ring.map(((x, y)) => (x * angle.cos() - y * angle.sin(), x * angle.sin() + y * angle.cos()))
+    divided(restarted(turned, rng.below(9), rng.below(2) == 0), [1, 1, 2, 13][rng.below(4)])
+  })
+
+  expect verdict_on(if rng.below(2) == 0 { rings } else { rings.reversed() }) == expected
+}
+
+test "a spike that's too thin to probe is found, though it has corners by the edge that it crosses" {
+  spike = each("70,1 52,0.1 48,-0.1 30,-1 47,-0.1 51,0.1 69,1", "70,1 52,0.1 30,-1 51,0.1 69,1")
+  expect verdict_on(read_rings("0,0 99,0 99,9 {spike} 0,9")) == "crossing"
+}
+
 // A plain model, for corners on a grid that's so coarse that most edges meet at corners or overlap.
 // Its numbers are whole, so it has no tolerances.
 data Node { x: Int, y: Int }
