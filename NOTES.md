@@ -40,6 +40,7 @@
 17. `limit bridge` changes no skip, and `gaps` and `bridged` add up to the `gaps` without it.
 18. Road that's deeper in one stream's buffer than its accuracy is always a violation, and no other
     road is in breach of that buffer.
+19. An outline is never refused as crossing itself for a crossing of 20 cm or less.
 
 ## Other rules that a user would notice
 
@@ -101,6 +102,8 @@
   along a shared edge, if two rings never part by more than that, or if it has no land. Rings may
   touch and share edges. Land is in the outline if it's inside an odd number of its rings. So a ring
   that's repeated with one corner moved inward leaves only a sliver.
+- A crossing is measured by how far one edge goes through the other, and not along it. A spike that's
+  under 20 cm wide may cross its own ring unnoticed, if it has a corner by the edge that it crosses.
 - Stretches are rounded by their distance from the survey's start, so each is within a meter of its
   true length. A very short one is still listed, with 0 or 1 meters.
 - A skip is reported when it's known, which may be before the stretch that it fell in.

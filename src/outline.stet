@@ -9,8 +9,8 @@ import ./shape { Edge, Shape }
 import ./spans { Span }
 
 // A corner that was rounded to six decimal places can poke about this many meters through an edge
-// that it's meant to touch.
-const touching = 0.2
+// that it's meant to touch. The last digit keeps a tie on the accepted side.
+const touching = 0.2002
 
 // Land is probed only where no edge is within this many meters, so a sliver that's narrower than
 // `touching` is passed over.
@@ -18,6 +18,9 @@ const clearance = touching / 2.0
 
 // An edge that's farther than this from a leg can't get in the way of its probes.
 const contact_radius = 1.1 * touching
+
+// Edges go on in one straight line if their corners are within this many meters of it.
+const straightness = 0.001
 
 pub type Damage = crossing(Point) | repeated_ring(Point) | no_land
 
@@ -79,11 +82,11 @@ fn walk_around(outline: Shape, rings: [Ring], ring: Ring) -> Map<Int, Sides> {
 
     for number, group in nearby.group_by(other => outline.edges[other].line) {
       strangers = group.filter(other => not ring.are_neighbors(at, other))
-      contact = first_contact(leg, strangers.map(other => outline.edges[other])) else continue
+      contact = first_contact(outline, ring, at, leg, strangers) else continue
       edges = group.map(other => outline.edges[other])
       if number == ring.number {
         // A sound ring winds once around its land, and the same way around all of it.
-        for spot in spots_beside(leg, edges, clearance) {
+        for spot in spots_beside(leg, edges, clearance, 1.02 * clearance) {
           turns = winding(outline, ring, spot)
           if direction == 0 { direction = turns.sign() }
           if turns != 0 and turns != direction { fail Damage.crossing(contact) }
@@ -107,19 +110,46 @@ fn walk_around(outline: Shape, rings: [Ring], ring: Ring) -> Map<Int, Sides> {
 fn has_land_beside(outline: Shape, edge: Edge) -> Bool {
   leg = geo.leg_between(edge.start, edge.end) else return false
   nearby = outline.index.find(bounds => leg.may_reach(bounds, contact_radius))
-  spots_beside(leg, nearby.map(other => outline.edges[other]), 0.001).any(spot => {
+  spots_beside(leg, nearby.map(other => outline.edges[other]), 0.001, 0.0011).any(spot => {
     in_line = outline.index.find(bounds => bounds.meets_parallel(spot, F64.infinity()))
     in_line.count(other => passing(outline.edges[other], spot) != 0) % 2 == 1
   })
 }
 
-// Returns a point of the leg that one of the edges comes close to. Fails if one plainly crosses it.
-fn first_contact(leg: Leg, edges: [Edge]) -> Point? {
-  for edge in edges {
-    if clean_crossing(leg, edge) is some(point) { fail Damage.crossing(point) }
+// Returns a point of the leg, which is the ring's edge `at`, that one of the other edges comes
+// close to. Fails if they cross, and all four ends are well clear. Any other crossing may be just
+// rounding, however far along the two edges it is, so it's left to the probes.
+fn first_contact(outline: Shape, ring: Ring, at: Int, leg: Leg, others: [Int]) -> Point? {
+  var contact: Point? = none
+  for other in others {
+    edge = outline.edges[other]
+    point = clean_crossing(leg, edge) else continue
+    crossed = geo.leg_between(edge.start, edge.end) else panic("its ends are on two sides")
+    if [-1, 1].all(step => gets_clear(outline, ring, at, step, leg, crossed)) {
+      fail Damage.crossing(point)
+    }
+
+    contact = contact else point
   }
 
-  edges.filter_map(edge => contact_point(leg, edge)).first()
+  contact else others.filter_map(other => contact_point(leg, outline.edges[other])).first()
+}
+
+// Follows the ring from the leg, backward or forward by `step`, for as long as it goes straight on.
+// Returns true if that takes it well away from the line of the edge that it crossed.
+fn gets_clear(outline: Shape, ring: Ring, at: Int, step: Int, leg: Leg, crossed: Leg) -> Bool {
+  size = ring.last - ring.first + 1
+  var progress = -F64.infinity()
+  for count in 0..size {
+    edge = outline.edges[ring.first + (at - ring.first + step * count).floor_mod(size)]
+    corner = if step > 0 { edge.end } else { edge.start }
+    onward = F64(step) * leg.meters_along(corner)
+    if leg.meters_aside(corner) > straightness or onward < progress { break }
+    if crossed.meters_aside(corner) > touching { return true }
+    progress = onward
+  }
+
+  false
 }
 
 // Returns the point of the leg around which the edge comes close to it, if it does.
@@ -130,7 +160,8 @@ fn contact_point(leg: Leg, edge: Edge) -> Point? {
   leg.point_at(((span.from + span.to) / 2).clamp(0, length))
 }
 
-// Returns where the edge passes through the leg, if that's well away from the ends of both.
+// Returns where the edge passes through the leg, if its ends are well to each side, and that's well
+// away from the leg's ends.
 fn clean_crossing(leg: Leg, edge: Edge) -> Point? {
   if min(leg.meters_aside(edge.start), leg.meters_aside(edge.end)) <= touching { return none }
   at = try leg.crossing(edge.start, edge.end)
@@ -144,9 +175,10 @@ fn clear_spots(leg: Leg, edges: [Edge], margin: F64) -> List<Point> {
   spans.without([whole], blocked).map(span => leg.point_at((span.from + span.to) / 2))
 }
 
-// Returns spots on both sides of the leg, that are just over `margin` meters from it.
-fn spots_beside(leg: Leg, edges: [Edge], margin: F64) -> List<Point> {
-  [1.1, -1.1].flat_map(side => clear_spots(leg.shifted(side * margin), edges, margin))
+// Returns spots that are `aside` meters to either side of the leg, and over `margin` from the
+// edges.
+fn spots_beside(leg: Leg, edges: [Edge], margin: F64, aside: F64) -> List<Point> {
+  [aside, -aside].flat_map(side => clear_spots(leg.shifted(side), edges, margin))
 }
 
 // Returns how many times the ring goes around the spot counterclockwise, from the edges due east.
