@@ -1,6 +1,6 @@
 // These tests run the real main on a simulated network and clock.
 import tasks
-import server/scenarios { checkpoint, send_sigterm, wait, write_bytes }
+import server/scenarios { checkpoint, send_sigterm, wait, write_bytes, write_bytes_until }
 
 fn with_server(scenario: fn()) {
   scenarios.run(main, settings: ["--listen", "127.0.0.1:8090"], scenario)
@@ -79,6 +79,25 @@ test "a silent client is told why it's dropped" with scenarios {
     expect send("a", "\n") == ""
     wait(15m)
     expect send("a", "") == "error: the connection was silent for too long\n"
+  })
+}
+
+// So many fixes that are too poor to use. Each gets a reply of about 30 bytes.
+fn poor_fixes(count: Int) -> Text { "fix 2027-01-07T08:00:00Z 0,11 500\n".repeat(count) }
+
+// Sends the text, waits, and only then reads. Returns all that comes, up to the connection's end.
+fn read_late(text: Str, pause: Duration, last_lines: Str) -> Text {
+  first = write_bytes("a", text, 0s)
+  wait(pause)
+  rest = write_bytes_until("a", last_lines, 1m, reply => reply.contains("total survey"))
+  concat([first.bytes(), rest.bytes()]).utf8_lossy()
+}
+
+test "a client may send a long track, and wait over a minute before it reads" with scenarios {
+  with_server(() => {
+    lines = read_late(permit + poor_fixes(9000), 70s, "end\n").lines()
+    expect lines.size == 9004
+    expect lines.last() == "total survey meters=0 fixes=9000 skipped=9000 gaps=0"
   })
 }
 
