@@ -101,6 +101,26 @@ test "a client may send a long track, and wait over a minute before it reads" wi
   })
 }
 
+type Fixes = Int where 0 <= it <= 9000
+type Seconds = Int where 0 <= it < 900
+
+test "replies may go unread for as long as a client may be silent" (fixes: Fixes, seconds: Seconds)
+    with scenarios {
+  limit = each("", "limit repeat 20\n")
+  (before, after) = each(("", "end\n"), ("end\n", ""))
+  pause = Duration.from_seconds(each(seconds, 899))
+  with_server(() => {
+    lines = read_late(permit + limit + poor_fixes(fixes) + before, pause, after).lines()
+    expect lines.size == fixes + 4 and lines[fixes + 3].contains(" fixes={fixes} ")
+  })
+}
+
+test "a client that leaves them unread for longer is dropped" with scenarios {
+  with_server(() => {
+    expect not read_late(permit + poor_fixes(9000) + "end\n", 16m, "").contains("total")
+  })
+}
+
 test "a shutdown doesn't wait for an idle client" with scenarios {
   with_server(() => {
     expect send("a", "\n") == ""
