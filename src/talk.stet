@@ -10,8 +10,12 @@ const max_line_size = 16 << 20
 // How much a client may send ahead while it isn't reading its replies.
 const max_unread_input = 64 << 20
 
+// How long a client may be silent, or leave its replies unread.
+const patience = 15m
+
 pub const options: listener.Options = listener.Options {
-  idle_timeout: 15m,
+  idle_timeout: patience,
+  write_timeout: patience,
   shutdown_timeout: 4s,
   limits: tasks.Limits { cpu: :between_waits(60s), memory: session.max_memory },
   files_per_connection: 0,
@@ -19,6 +23,12 @@ pub const options: listener.Options = listener.Options {
 }
 
 pub fn handle_connection(edit connection: listener.Connection) {
+  inspect(edit connection)
+  connection.flush()
+  wait_for_delivery(connection.socket)
+}
+
+fn inspect(edit connection: listener.Connection) {
   var inspection = session.new(), lines = List<List<u8>>()
   while not inspection.is_over {
     if lines.is_empty() and not inspection.is_replaying {
@@ -49,6 +59,27 @@ fn read_lines(edit connection: listener.Connection) -> List<List<u8>> {
   }
 
   lines
+}
+
+// Once a socket is closed, the system gives up on what's still in it after a few minutes. So this
+// ends the replies, and keeps the socket open until the client's system has them all.
+fn wait_for_delivery(socket: net.ConnId) {
+  Net.shutdown(socket)
+  var unsent = Net.unacked_bytes(socket), progress_at = Clock.monotonic(), pause = 1ms
+  while unsent > 0 and Clock.monotonic() - progress_at < patience and not listener.is_draining() {
+    // After an error, the client may have more to send before it reads.
+    var ignored = List<u8>()
+    ignored.reserve(1 << 16)
+    if Net.peek(socket) is :broken or Net.read_some(socket, edit ignored, 1 << 16) is :broken {
+      return
+    }
+
+    pause = if ignored.is_empty() { min(pause * 2, 250ms) } else { 100us }
+    if tasks.sleep(pause) is not :woke { return }
+
+    left = Net.unacked_bytes(socket)
+    if replace(edit unsent, left) > left { progress_at = Clock.monotonic() }
+  }
 }
 
 // The listener calls this whenever a connection ends, unless handle_connection returned normally.

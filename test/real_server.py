@@ -1,10 +1,11 @@
 #!/usr/bin/env python3
 """Drives the built server over real sockets, with the largest map and a long track."""
 import math
+import socket
 import time
 from concurrent.futures import ThreadPoolExecutor
 
-from harness import SQUARE, fix, inspect, point, run, totals
+from harness import PORT, SQUARE, fix, inspect, point, run, totals
 
 
 def largest_map():
@@ -69,6 +70,20 @@ def check_unread_replies():
     track = track.replace(",11.000179663", ",11.000179663056824").replace(",10.999820337", ",10.999820336943176")
     land, verdict, _, survey = totals(inspect(SQUARE + track + "end\n"))
     assert (land["permit"], verdict["violation"]) == (4_000_000, 3_000_000), (land, verdict)
+
+
+def check_undelivered_replies():
+    """The inspection is over, but the end of its report is still in the server's socket."""
+    skips = SQUARE + fix(0, 0, 0, 500) * 6000
+    report = inspect(skips + "oops\n" + fix(0, 0, 0, 500) * 1_000_000)
+    assert len(report) == 6001 and report[-1] == "error line 6002: unknown command", report[-1]
+
+    # Clients that leave without reading don't keep their places.
+    for _ in range(300):
+        with socket.create_connection(("127.0.0.1", PORT)) as client:
+            client.sendall(f"{skips}end\n".encode())
+            time.sleep(0.03)
+    assert totals(inspect(skips + "end\n"))[3]["skipped"] == 6000
 
 
 def check_long_replies():
@@ -150,6 +165,7 @@ run(
     check_largest,
     check_touching_rings,
     check_unread_replies,
+    check_undelivered_replies,
     check_long_replies,
     check_long_stand,
     check_dense_glitch,
