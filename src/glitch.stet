@@ -19,6 +19,10 @@ pub type Glitches {
   other_end: Fix? = none,                // where the road ends, if it had come back after all
 }
 
+pub spec fn are_none(known: Glitches) -> Bool {
+  known.current is none and known.stopped.size == 0 and known.other_end is none
+}
+
 pub fn new() -> Glitches { Glitches {} }
 
 pub fn Glitch.is_brief_at(self, time: Moment) -> Bool { time - @since < min_stay }

@@ -224,6 +224,13 @@ pub fn Track.add(edit self, fix: Fix) -> List<Step> {
     result.last() is some(:walk(_, _))
   }
 
+  // There's no glitch until a fix jumps off the road, and none is left once the road goes on.
+  claim if result.last() is some(:walk(_, _)) { glitch.are_none(@glitches) }
+  claim if glitch.are_none(old @glitches) {
+    glitch.are_none(@glitches)
+      or (is_off_road(old self, fix) and @glitches.current?.since == fix.time)
+  }
+
   // A run that goes on keeps its glitch, and gains none.
   claim if follows(old self, (old @held).last(), fix) and not @held.is_empty() {
     @glitches.current?.since == (old @glitches.current)?.since
@@ -372,7 +379,7 @@ pub fn Track.finish(edit self) -> List<Step> {
   claim every i, step in result { identical(fix_of(step), (old @held)[i].fix) }
 
   // So no bridge crosses a `break`.
-  claim @road_end is none
+  claim @road_end is none and glitch.are_none(@glitches)
 
   skips = @held_as_skips()
   @held.clear()
