@@ -5,6 +5,8 @@
 - When fixes resume after poor ones, within reach of both the road's end and a glitch, which are
   they? If three of the glitch's fixes were seen, they may be the rest of it, so rule 9 makes them
   wait until the glitch's minute is over. Real road that stops again before then is skipped.
+- Is the tip of a long, tapering sliver in one outline a boundary? Its sides run within a millimeter
+  there, but rules 11 and 12 keep such a sliver real right to its tip, so it still is.
 
 ## Rules that must always hold
 
@@ -63,12 +65,12 @@
   three agree, and if the first is a jump from the road's end, once they've also lasted 60 seconds.
 - A run that stops sooner, also at `break` or `end`, is skipped. Each fix is a `jump` if it's out of
   reach of the road's end by its own time, and otherwise `isolated`.
-- Three poor fixes stop a run, but not a glitch's minute. The next run waits for just the rest of it,
-  if it's within reach of the glitch's last fix. Where the glitch had under three fixes, that run
-  only waits if it's nearer to them than to the road's end, or is out of the road's reach.
-- After a wild or late fix, or a pause with no skipped fix in it, a run that begins with a jump needs
-  a minute of its own. Any other waits for the rest of a glitch's minute, if it's within reach of
-  that glitch and nearer to it than to the road's end.
+- Three poor fixes stop a run, but not a glitch's minute. The next run waits for just the rest of
+  it, if it's within reach of the glitch's last fix. Where the glitch had under three fixes, that
+  run only waits if it's nearer to them than to the road's end, or is out of the road's reach.
+- After a wild or late fix, or a pause with no skipped fix in it, a run that begins with a jump
+  needs a minute of its own. Any other waits for the rest of a glitch's minute, if it's within reach
+  of that glitch and nearer to it than to the road's end.
 - If a waiting run that was nearer to the road's end is skipped, a jump from it needs a minute too.
 - The road is joined across one or two skipped fixes. More than that leave a gap, unless it's
   bridged.
@@ -102,8 +104,8 @@
   along a shared edge, if two rings never part by more than that, or if it has no land. Rings may
   touch and share edges. Land is in the outline if it's inside an odd number of its rings. So a ring
   that's repeated with one corner moved inward leaves only a sliver.
-- A crossing is measured by how far one edge goes through the other, and not along it. A spike that's
-  under 20 cm wide may cross its own ring unnoticed, if it has a corner by the edge that it crosses.
+- A crossing is measured by how far one edge goes through the other, and not along it. A spike under
+  20 cm wide may cross its own ring unnoticed, if it has a corner by the edge that it crosses.
 - Stretches are rounded by their distance from the survey's start, so each is within a meter of its
   true length. A very short one is still listed, with 0 or 1 meters.
 - A skip is reported when it's known, which may be before the stretch that it fell in.

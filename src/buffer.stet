@@ -13,6 +13,7 @@ import ./verge { Form, Verge }
 // own, or leave land between two parts that just touch.
 const hair = 1e-6
 
+// So many edges are remembered for having covered a verge.
 const max_blockers = 8
 
 type Buffer { course: read Shape, width: F64, leg: Leg }

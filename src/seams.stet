@@ -4,11 +4,11 @@ import vectors { Vec2 }
 import ./geo { Leg, Point }
 import ./shape { Edge, Shape }
 
-// Corners that are within this many meters of each other are one, and so are edges.
+// A corner that's within this many meters of an edge touches it.
 const tolerance = 0.001
 
-// Where that happens this close to a corner, all the corners there are one. Merging just some of
-// them could part edges that ran together.
+// Where an edge is touched this close to its end, all the corners that close become one. Merging
+// just some of them could part edges that ran together.
 const cluster_radius = 0.004
 
 // Where each corner goes that's too close to another.
