@@ -226,9 +226,12 @@ pub fn Track.add(edit self, fix: Fix) -> List<Step> {
 
   // There's no glitch until a fix jumps off the road, and none is left once the road goes on.
   claim if result.last() is some(:walk(_, _)) { glitch.are_none(@glitches) }
-  claim if glitch.are_none(old @glitches) {
+  claim if glitch.are_none(old @glitches) and not is_off_road(old self, fix) {
     glitch.are_none(@glitches)
-      or (is_off_road(old self, fix) and @glitches.current?.since == fix.time)
+  }
+
+  claim if glitch.are_none(old @glitches) and @glitches.current is some(doubted) {
+    doubted.since == fix.time
   }
 
   // A run that goes on keeps its glitch, and gains none.
