@@ -105,7 +105,7 @@
   touch and share edges. Land is in the outline if it's inside an odd number of its rings. So a ring
   that's repeated with one corner moved inward leaves only a sliver.
 - A crossing is measured by how far one edge goes through the other, and not along it. A spike under
-  20 cm wide may cross its own ring unnoticed, if it has a corner by the edge that it crosses.
+  20 cm wide may cross its own ring unnoticed, if either bends there or both have corners.
 - Stretches are rounded by their distance from the survey's start, so each is within a meter of its
   true length. A very short one is still listed, with 0 or 1 meters.
 - A skip is reported when it's known, which may be before the stretch that it fell in.

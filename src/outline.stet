@@ -86,7 +86,9 @@ fn walk_around(outline: Shape, rings: [Ring], ring: Ring) -> Map<Int, Sides> {
       edges = group.map(other => outline.edges[other])
       if number == ring.number {
         // A sound ring winds once around its land, and the same way around all of it.
-        for spot in spots_beside(leg, edges, clearance, 1.02 * clearance) {
+        tips =
+          strangers.flat_map(other => spots_in_tip(outline, ring, at, leg, outline.edges[other]))
+        for spot in spots_beside(leg, edges, clearance, 1.02 * clearance) + tips {
           turns = winding(outline, ring, spot)
           if direction == 0 { direction = turns.sign() }
           if turns != 0 and turns != direction { fail Damage.crossing(contact) }
@@ -125,14 +127,32 @@ fn first_contact(outline: Shape, ring: Ring, at: Int, leg: Leg, others: [Int]) -
     edge = outline.edges[other]
     point = clean_crossing(leg, edge) else continue
     crossed = geo.leg_between(edge.start, edge.end) else panic("its ends are on two sides")
-    if [-1, 1].all(step => gets_clear(outline, ring, at, step, leg, crossed)) {
-      fail Damage.crossing(point)
-    }
-
+    if goes_through(outline, ring, at, leg, crossed) { fail Damage.crossing(point) }
     contact = contact else point
   }
 
   contact else others.filter_map(other => contact_point(leg, outline.edges[other])).first()
+}
+
+// A tip that pokes through by a corner may be too sharp for the probes beside the leg. If the edge
+// could be a side of one, returns spots right by it, as far from the leg as a tip may go.
+fn spots_in_tip(outline: Shape, ring: Ring, at: Int, leg: Leg, edge: Edge) -> List<Point> {
+  (from, to) = (leg.locate(edge.start).y, leg.locate(edge.end).y)
+  if min(from.abs(), to.abs()) <= touching { return [] }
+  meters = leg.crossing(edge.start, edge.end) else return []
+  if not (-straightness <= meters <= leg.meters + straightness) { return [] }
+
+  crossed = geo.leg_between(edge.start, edge.end) else panic("its ends are on two sides")
+  if not goes_through(outline, ring, at, leg, crossed) { return [] }
+  [touching, -touching].flat_map(aside => {
+    [1e-6, -1e-6].map(
+      hair => crossed.shifted(hair).point_after(crossed.meters * (from - aside) / (from - to))
+    )
+  })
+}
+
+fn goes_through(outline: Shape, ring: Ring, at: Int, leg: Leg, crossed: Leg) -> Bool {
+  [-1, 1].all(step => gets_clear(outline, ring, at, step, leg, crossed))
 }
 
 // Follows the ring from the leg, backward or forward by `step`, for as long as it goes straight on.

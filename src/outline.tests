@@ -178,6 +178,14 @@ test "a spike that's too thin to probe is found, though it has corners by the ed
   expect verdict_on(read_rings("0,0 99,0 99,9 {spike} 0,9")) == "crossing"
 }
 
+test "so is a sharp tip that goes through its own ring at a corner, or just beside one" {
+  corner = each("50,0", "50.07,0")
+  expect verdict_on(read_rings("0,0 {corner} 99,0 99,99 60,99 50,-0.21 40,99 0,99")) == "crossing"
+}
+
+// Three lobes meet at one spot, and two of the straight lines through it have a corner there.
+expect verdict_on(read_rings("0,50 50,50 100,50 100,100 50,50 0,0 50,0 50,100 0,100")) == "sound"
+
 // A plain model, for corners on a grid that's so coarse that most edges meet at corners or overlap.
 // Its numbers are whole, so it has no tolerances.
 data Node { x: Int, y: Int }
