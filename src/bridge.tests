@@ -1,27 +1,24 @@
 // Whole inspections with `limit bridge`.
 import random
+import ./client { answer, fix_at, permit, report_on, road_in, starting, summary_of }
 import ./geo { Point }
 import ./model
-import ./replay { answer, fix_at, outline_of, permit }
 
 // The point on the equator that's this many ten-thousandths of a degree, or 11.13 m, east of 11° E.
 fn east(steps: Int) -> Text { "0,11.{steps.zero_pad(4)}" }
 
 // Ten fixes, 10 seconds and one step apart. The poor ones leave a gap of 44.5 m.
 fn walk(from: Int = 20, accuracies: [Int] = [5, 5, 5, 150, 150, 150, 5, 5, 5, 5]) -> List<Text> {
-  List.filled_by(accuracies.size, i => fix_at(10 * i, "{east(from + i)} {accuracies[i]}"))
+  List.filled_by(accuracies.size, i => fix_at(10 * i, east(from + i), accuracies[i]))
 }
 
-fn report_on(lines: [Text], bridge: Str = "50") -> List<Text> {
-  answer(["{permit}", "limit bridge {bridge}"] + lines + ["end"])
-}
-
-fn road_in(replies: [Text]) -> List<Text> {
-  outline_of(replies).filter(line => not line.starts_with("skip"))
+// The lines begin at line 3.
+fn bridged_report(lines: [Text], bridge: Str = "50") -> List<Text> {
+  report_on(["limit bridge {bridge}"] + lines)
 }
 
 test "a bridged gap has no line and ends no stretch, and its fixes are still skipped" {
-  expect report_on(walk()) == [
+  expect bridged_report(walk()) == [
     "skip line=6 reason=inaccurate",
     "skip line=7 reason=inaccurate",
     "skip line=8 reason=inaccurate",
@@ -34,7 +31,7 @@ test "a bridged gap has no line and ends no stretch, and its fixes are still ski
 }
 
 test "a gap that's longer than the limit stays" {
-  replies = report_on(walk(), bridge: "44")
+  replies = bridged_report(walk(), bridge: "44")
   expect replies[3..6] == [
     "stretch start=0 meters=22 entry=0.0000000,11.0020000 land=permit:A verdict=allowed",
     "gap from=0.0000000,11.0022000 to=0.0000000,11.0026000",
@@ -44,7 +41,7 @@ test "a gap that's longer than the limit stays" {
 }
 
 test "a bridge is cut at the permit's edge" {
-  expect report_on(walk(96, [5, 5, 5, 150, 150, 150, 6, 5, 5, 5]))[3..7] == [
+  expect bridged_report(walk(96, [5, 5, 5, 150, 150, 150, 6, 5, 5, 5]))[3..7] == [
     "stretch start=0 meters=45 entry=0.0000000,11.0096000 land=permit:A verdict=allowed",
     "stretch start=45 meters=6 entry=0.0000000,11.0100000 land=outside verdict=uncertain",
     "stretch start=51 meters=49 entry=0.0000000,11.0100539 land=outside verdict=violation"
@@ -55,7 +52,7 @@ test "a bridge is cut at the permit's edge" {
 
 test "a patch that's all in the gap is found" {
   patch: Text = "protected P -0.001,11.0023 -0.001,11.0025 0.001,11.0025 0.001,11.0023"
-  expect road_in(report_on([patch] + walk())) == [
+  expect summary_of(road_in(bridged_report([patch] + walk()))) == [
     "stretch start=0 meters=33 land=permit:A verdict=allowed",
     "stretch start=33 meters=5 land=protected:P verdict=uncertain",
     "stretch start=38 meters=13 land=protected:P verdict=violation breach=protected:P",
@@ -65,29 +62,31 @@ test "a patch that's all in the gap is found" {
 }
 
 test "a long pause is bridged, but a `break` isn't" {
-  var lines = List.filled_by(6, i => fix_at(10 * i + 600 * (i / 3), "{east(20 + i)} 5"))
-  expect road_in(report_on(lines)) == ["stretch start=0 meters=56 land=permit:A verdict=allowed"]
-  expect report_on(lines).last() == "total survey meters=56 fixes=6 skipped=0 gaps=0 bridged=1"
+  var lines = List.filled_by(6, i => fix_at(10 * i + 600 * (i / 3), east(20 + i)))
+  expect summary_of(road_in(bridged_report(lines)))
+    == ["stretch start=0 meters=56 land=permit:A verdict=allowed"]
+  expect bridged_report(lines).last() == "total survey meters=56 fixes=6 skipped=0 gaps=0 bridged=1"
 
   lines.insert(3, "break")
-  expect report_on(lines).last() == "total survey meters=45 fixes=6 skipped=0 gaps=1 bridged=0"
+  expect bridged_report(lines).last() == "total survey meters=45 fixes=6 skipped=0 gaps=1 bridged=0"
 }
 
 test "a `break` anywhere among the skipped fixes keeps the gap" {
   var lines = walk()
   lines.insert(each(3..7), "break")
-  expect report_on(lines).last() == "total survey meters=56 fixes=10 skipped=3 gaps=1 bridged=0"
+  expect bridged_report(lines).last()
+    == "total survey meters=56 fixes=10 skipped=3 gaps=1 bridged=0"
 }
 
 test "fixes that are too few to resume the road get no bridge" {
-  replies = report_on(walk()[..8])
+  replies = bridged_report(walk()[..8])
   expect replies[3..5] == ["skip line=9 reason=isolated", "skip line=10 reason=isolated"]
   expect replies.last() == "total survey meters=22 fixes=8 skipped=5 gaps=0 bridged=0"
 }
 
 test "bridged road is counted once" {
-  replies = report_on(["limit repeat 20"] + walk() + [fix_at(190, "0,11.002 5")])
-  expect road_in(replies) == [
+  replies = bridged_report(["limit repeat 20"] + walk() + [fix_at(190, "0,11.002")])
+  expect summary_of(road_in(replies)) == [
     "stretch start=0 meters=110 land=permit:A verdict=allowed",
     "repeat start=110 meters=90 land=permit:A verdict=allowed",
   ]
@@ -96,22 +95,22 @@ test "bridged road is counted once" {
 
 test "a jump that's shorter than the limit stays a gap" {
   // That's 33 m in a second, and the track stays there for a minute.
-  lines = walk()[..3] + [21, 22, 23, 81].map(seconds => fix_at(seconds, "{east(25)} 5"))
-  expect report_on(lines).last() == "total survey meters=22 fixes=7 skipped=0 gaps=1 bridged=0"
+  lines = walk()[..3] + [21, 22, 23, 81].map(seconds => fix_at(seconds, east(25)))
+  expect bridged_report(lines).last() == "total survey meters=22 fixes=7 skipped=0 gaps=1 bridged=0"
 }
 
 test "a road under canopy comes back whole" {
   // It's 1000 steps of 2 m, and the last three fixes of every thirty are poor.
   lines = List.filled_by(1001, i => {
-    fix_at(i, "0,{11.0 + F64(2 * i) / 111_319.491} {if i % 30 < 27 { 5 } else { 150 }}")
+    fix_at(i, "0,{11.0 + F64(2 * i) / 111_319.491}", if i % 30 < 27 { 5 } else { 150 })
   })
 
-  expect report_on(lines).last()
+  expect bridged_report(lines).last()
     == "total survey meters=2000 fixes=1001 skipped=99 gaps=0 bridged=33"
 }
 
 test "a bridge that isn't a number above 0 and at most 200 is refused" {
-  expect report_on(walk(), bridge: each("0", "201", "far", "-5", "nan", "200.001"))
+  expect bridged_report(walk(), bridge: each("0", "201", "far", "-5", "nan", "200.001"))
     == ["error line 2: the bridge must be above 0 and at most 200 meters"]
 }
 
@@ -121,13 +120,14 @@ test "a limit that's unknown or badly formed gets all their names" {
 }
 
 test "the last bridge counts, and it has to come before the track" {
-  expect report_on(["limit bridge 200"] + walk(), bridge: "0.1").last() == report_on(walk()).last()
-  expect report_on(walk()[..1] + ["limit bridge 50"])
+  expect bridged_report(["limit bridge 200"] + walk(), bridge: "0.1").last()
+    == bridged_report(walk()).last()
+  expect bridged_report(walk()[..1] + ["limit bridge 50"])
     == ["error line 4: limits must come before the track"]
 }
 
 test "an empty track has nothing bridged" {
-  expect report_on([]).last() == "total survey meters=0 fixes=0 skipped=0 gaps=0 bridged=0"
+  expect bridged_report([]).last() == "total survey meters=0 fixes=0 skipped=0 gaps=0 bridged=0"
 }
 
 data Sent { seconds: Int, point: Point, accuracy: Int, is_after_break: Bool }
@@ -137,7 +137,7 @@ fn Sent.place(self) -> Text {
 }
 
 fn Sent.lines(self) -> List<Text> {
-  fix = fix_at(@seconds, "{@point.latitude},{@point.longitude} {@accuracy}")
+  fix = fix_at(@seconds, "{@point.latitude},{@point.longitude}", @accuracy)
   if @is_after_break { ["break", fix] } else { [fix] }
 }
 
@@ -193,10 +193,6 @@ fn mended(track: [Sent], first_line: Int, plain: [Text], bridge: F64) -> List<Se
   kept
 }
 
-fn starting(replies: [Text], word: Str) -> List<Text> {
-  replies.filter(line => line.starts_with(word))
-}
-
 type Bridge = Int where 1 <= it <= 200
 
 test "bridged road is like any other, and only the count of gaps is split" (
@@ -211,12 +207,12 @@ test "bridged road is like any other, and only the count of gaps is split" (
     each("# Every pass is counted.", "limit repeat 15"),
   ]
   sent = map + track.flat_map(fix => fix.lines())
-  plain = answer(["{permit}", "# No gap is bridged."] + sent + ["end"])
-  bridged = report_on(sent, "{bridge}")
+  plain = report_on(["# No gap is bridged."] + sent)
+  bridged = bridged_report(sent, "{bridge}")
   expect starting(bridged, "skip") == starting(plain, "skip")
 
   same_road = mended(track, map.size + 3, plain, F64(bridge)).flat_map(fix => fix.lines())
-  expected = answer(["{permit}"] + map + same_road + ["end"])
+  expected = report_on(map + same_road)
   expect bridged[..bridged.size - 1].filter(line => not line.starts_with("skip"))
     == expected[..expected.size - 1]
 

@@ -1,13 +1,8 @@
 // Whole inspections of road in the bends of a stream, and between its branches.
+import ./client { one_leg, permit }
 import ./geo { Point }
 import ./model
-import ./replay { answer, fix_at, outline_of, permit }
 import ./shape
-
-fn one_leg(streams: [Text], from: Str, to: Str, accuracy: Int = 5) -> List<Text> {
-  fixes: List<Text> = [fix_at(0, "{from} {accuracy}"), fix_at(250, "{to} {accuracy}")]
-  outline_of(answer(["{permit}"] + streams + fixes + ["end"]))
-}
 
 // These are 26.5 m to each side of the equator.
 const north_arm = "0.00024,11.001 0.00024,11.009"
@@ -18,22 +13,28 @@ const all_uncertain: List<Text> = ["stretch start=0 meters=668 land=buffer:S ver
 
 test "road in a bend or between branches is as deep as the buffer's boundary is far" {
   stream: Text = "stream S 30 {north_arm} {each("", "/")} {south_arm}"
-  expect one_leg([stream], "0,11.002", "0,11.008", each(5, 56))
+  expect one_leg([permit, stream], "0,11.002", "0,11.008", each(5, 56))
     == ["stretch start=0 meters=668 land=buffer:S verdict=violation breach=buffer:S"]
-  expect one_leg([stream], "0,11.002", "0,11.008", 57) == all_uncertain
+  expect one_leg([permit, stream], "0,11.002", "0,11.008", 57) == all_uncertain
 }
 
 test "separate streams are judged each by itself" {
-  streams: List<Text> = ["stream S 30 {north_arm}", "stream T 30 {south_arm}"]
+  streams: List<Text> = [permit, "stream S 30 {north_arm}", "stream T 30 {south_arm}"]
   expect one_leg(streams, "0,11.002", "0,11.008") == all_uncertain
 }
 
 test "a strip between a bend's arms is outside the buffer" {
-  expect one_leg(["stream S 26 {bend}"], "0.00003,11.002", "0.00003,11.008") == all_uncertain
+  expect one_leg([permit, "stream S 26 {bend}"], "0.00003,11.002", "0.00003,11.008")
+    == all_uncertain
 }
 
 test "road that leaves by a buffer's inner corner is judged by its distance from that corner" {
-  expect one_leg(["stream S 30 0.002,11.005 0,11.005 0,11.007"], "0,11.005", "0.001,11.006", 20)
+  expect one_leg(
+    [permit, "stream S 30 0.002,11.005 0,11.005 0,11.007"],
+    "0,11.005",
+    "0.001,11.006",
+    20,
+  )
     == [
       "stretch start=0 meters=22 land=buffer:S verdict=violation breach=buffer:S",
       "stretch start=22 meters=21 land=buffer:S verdict=uncertain",
@@ -42,7 +43,7 @@ test "road that leaves by a buffer's inner corner is judged by its distance from
 }
 
 test "a breach of protected land still comes first" {
-  zones: List<Text> = ["stream S 30 {bend}", "protected P -1,10 -1,12 1,12 1,10"]
+  zones: List<Text> = [permit, "stream S 30 {bend}", "protected P -1,10 -1,12 1,12 1,10"]
   expect one_leg(zones, "0,11.002", "0,11.008")
     == ["stretch start=0 meters=668 land=protected:P verdict=violation breach=protected:P"]
 }
@@ -53,14 +54,14 @@ test "arms whose buffers just touch leave no land between them, but a millimeter
     Point { latitude: 0.00024, longitude: 11.0 },
   )
   road = ("0.00001,11.002", "0.00001,11.008")
-  expect one_leg(["stream S {to_arm} {bend}"], road.0, road.1)
+  expect one_leg([permit, "stream S {to_arm} {bend}"], road.0, road.1)
     == ["stretch start=0 meters=668 land=buffer:S verdict=violation breach=buffer:S"]
-  expect one_leg(["stream S {to_arm - 0.0005} {bend}"], road.0, road.1) == all_uncertain
+  expect one_leg([permit, "stream S {to_arm - 0.0005} {bend}"], road.0, road.1) == all_uncertain
 }
 
 test "a part of a stream that's given twice still has its boundary" {
   twice: Text = "stream S 30 {north_arm} {each("/ {north_arm}", "0.00024,11.009 0.00024,11.001")}"
-  expect one_leg([twice], "0,11.002", "0,11.008") == all_uncertain
+  expect one_leg([permit, twice], "0,11.002", "0,11.008") == all_uncertain
 }
 
 type Extreme = Int where 0 <= it < 6

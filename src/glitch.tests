@@ -1,42 +1,32 @@
 // Whole inspections of tracks that jump off the road, and have skipped fixes after the jump.
 import random
+import ./client { fix_at, number_in, report_on, road_in, starting }
 import ./geo { Point }
 import ./model
-import ./replay { answer, fix_at, permit }
 
 // Fixes 0 to 300 of a walk east, a second apart and 44 m inside the permit. Those that are off are
 // 100 m to the north.
 fn walk(is_off: fn(Int) -> Bool, is_poor: fn(Int) -> Bool) -> List<Text> {
   List.filled_by(301, i => {
     latitude = if is_off(i) { "0.0105" } else { "0.0096" }
-    fix_at(i, "{latitude},11.{(500 + i).zero_pad(5)} {if is_poor(i) { 150 } else { 5 }}")
+    fix_at(i, "{latitude},11.{(500 + i).zero_pad(5)}", if is_poor(i) { 150 } else { 5 })
   })
 }
 
-const no_bridge = "# No gap is bridged."
+const no_bridge: Text = "# No gap is bridged."
 
-fn report_on(fixes: [Text], limit: Str = no_bridge) -> List<Text> {
-  answer(["{permit}", "{limit}"] + fixes + ["end"])
-}
-
-fn road_in(replies: [Text]) -> List<Text> {
-  replies.filter(line => line.starts_with("stretch") or line.starts_with("gap"))
-}
-
-// Returns the numbers of the skipped fixes, in order.
+// Returns the numbers of the skipped fixes, in order. Line 2 is a bridge or `no_bridge`, so fix 0
+// is on line 3.
 fn skipped_in(replies: [Text]) -> List<Int> {
-  lines = replies.filter_map(reply => (try reply.strip_prefix("skip line=")).cut(' ').0.to_int())
-  lines.map(line => line - 3).sorted()
+  starting(replies, "skip").map(reply => number_in(reply, "line") - 3).sorted()
 }
 
-fn violation_in(replies: [Text]) -> Int {
-  replies[replies.size - 3].cut_last('=').1?.to_int() else panic("it has totals")
-}
+fn violation_in(replies: [Text]) -> Int { number_in(replies[replies.size - 3], "violation") }
 
 test "all of a short glitch is skipped, though poor fixes fall in it" {
   (first_poor, last_poor) = each((120, 122), (110, 139))
   fixes = walk(i => 100 <= i <= 149, i => first_poor <= i <= last_poor)
-  replies = report_on(fixes)
+  replies = report_on([no_bridge] + fixes)
   expect skipped_in(replies) == List.filled_by(50, i => 100 + i)
   expect road_in(replies) == [
     "stretch start=0 meters=110 entry=0.0096000,11.0050000 land=permit:A verdict=allowed",
@@ -45,19 +35,20 @@ test "all of a short glitch is skipped, though poor fixes fall in it" {
   ]
   expect replies.last() == "total survey meters=277 fixes=301 skipped=50 gaps=1"
 
-  bridged = report_on(fixes, "limit bridge 200")
+  bridged = report_on(["limit bridge 200"] + fixes)
   expect road_in(bridged)
     == ["stretch start=0 meters=334 entry=0.0096000,11.0050000 land=permit:A verdict=allowed"]
   expect bridged.last() == "total survey meters=334 fixes=301 skipped=50 gaps=0 bridged=1"
 }
 
 test "fixes that stay in the new place are road, though poor ones fall among them" {
-  expect violation_in(report_on(walk(i => i >= 100, i => i >= 117 and i % 30 >= 27))) >= 133
+  fixes = walk(i => i >= 100, i => i >= 117 and i % 30 >= 27)
+  expect violation_in(report_on([no_bridge] + fixes)) >= 133
 }
 
 test "a glitch isn't joined to the road that comes back after poor fixes" {
   fixes = walk(i => 100 <= i <= 109, i => 110 <= i <= 134)
-  replies = report_on(fixes, each(no_bridge, "limit bridge 200"))
+  replies = report_on([each(no_bridge, "limit bridge 200")] + fixes)
   expect violation_in(replies) == 0
   expect skipped_in(replies) == List.filled_by(35, i => 100 + i)
 }
@@ -70,7 +61,7 @@ const start: Point = Point { latitude: 0.009_955, longitude: 11.002 }
 fn lines_of(track: [Sent]) -> List<Text> {
   track.map(fix => {
     Point { latitude, longitude } = model.moved(start, fix.east, fix.north)
-    fix_at(fix.seconds, "{latitude},{longitude} {if fix.is_poor { 150 } else { 5 }}")
+    fix_at(fix.seconds, "{latitude},{longitude}", if fix.is_poor { 150 } else { 5 })
   })
 }
 
@@ -105,7 +96,7 @@ fn add_poor_spells(edit fixes: [Sent], edit rng: random.Rng) {
 
 // Checks that just those fixes are skipped.
 fn expect_skipped(track: [Sent], from: Int, to: Int) {
-  replies = report_on(lines_of(track), each(no_bridge, "limit bridge 200"))
+  replies = report_on([each(no_bridge, "limit bridge 200")] + lines_of(track))
   expect skipped_in(replies) == List.filled_by(to - from, i => from + i)
   expect violation_in(replies) == 0
 }
@@ -154,7 +145,7 @@ test "nor is a second glitch, soon after the road has come back from the first" 
   displace(edit track[again..end], 60.0 + 100.0 * rng.float())
   if rng.below(2) == 0 { track[again].north = 9000.0 }
 
-  replies = report_on(lines_of(track))
+  replies = report_on([no_bridge] + lines_of(track))
   expect violation_in(replies) == 0 and skipped_in(replies).last() == end - 1
 }
 
@@ -171,5 +162,6 @@ test "fixes that stay in a new place lose at most their first minute, however fa
     next += size + 3 + rng.below(30)
   }
 
-  expect skipped_in(report_on(lines_of(track))).all(i => track[i].is_poor or 5 <= i < 65)
+  expect skipped_in(report_on([no_bridge] + lines_of(track)))
+    .all(i => track[i].is_poor or 5 <= i < 65)
 }

@@ -3,10 +3,10 @@ import math { tau }
 import random
 import vectors { Vec2, vec2 }
 import ./atlas { Kind }
+import ./client { fix_at, one_leg, report_on }
 import ./geo { Point }
 import ./label { Place }
 import ./model { Drawing }
-import ./replay { answer, fix_at, outline_of, permit }
 
 // The hole's east edge is at this longitude, and the permit's is at 11.01.
 fn holed_permit(east: Str) -> Text {
@@ -15,12 +15,7 @@ fn holed_permit(east: Str) -> Text {
 }
 
 fn walk_north(zone: Text, longitude: Str) -> List<Text> {
-  outline_of(answer([
-    zone,
-    fix_at(0, "-0.003,{longitude} 5"),
-    fix_at(250, "0.003,{longitude} 5"),
-    "end",
-  ]))
+  one_leg([zone], "-0.003,{longitude}", "0.003,{longitude}")
 }
 
 test "a hairline between a hole and its permit's edge is no land, but a strip is" {
@@ -57,8 +52,8 @@ test "a hole of 3 mm is real, though its corners are under a millimeter apart" {
     "{1.4e-8 * angle.sin()},{11.005 + 1.4e-8 * angle.cos()}"
   })
 
-  zones: List<Text> = [permit, "protected P -1,10 -1,12 1,12 1,10 / {hole.join(" ")}"]
-  replies = answer(zones + [fix_at(0, "0,11.002 5"), fix_at(250, "0,11.008 5"), "end"])
+  patch = "protected P -1,10 -1,12 1,12 1,10 / {hole.join(" ")}"
+  replies = report_on([patch, fix_at(0, "0,11.002"), fix_at(250, "0,11.008")])
   expect replies.has("total verdict allowed=0 uncertain=10 violation=658")
 }
 

@@ -1,38 +1,23 @@
 // Whole inspections with a repeat width.
 import random
-import time
-import ./session
-
-pub fn answer(lines: [Text], memory: Size = session.max_memory) -> List<Text> {
-  var inspection = session.new(memory)
-  var replies = inspection.answer(lines.map(line => copy line.bytes))
-  while inspection.is_replaying { replies += inspection.answer([]) }
-  replies.lines().map(line => "{line}")
-}
-
-pub const permit = "permit A -0.01,11 -0.01,11.01 0.01,11.01 0.01,11"
-
-pub fn fix_at(seconds: Int, rest: Str) -> Text {
-  "fix {time.format(Moment.from_seconds(seconds))} {rest}"
-}
+import ./client { answer, fix_at, number_in, permit, report_on, starting, summary_of }
 
 // A point is a fix, 250 seconds after the one before, with an accuracy of 5 unless it has another.
 fn lines_of(steps: [Str]) -> List<Text> {
   var lines: List<Text> = [permit, "limit repeat 20"]
   for index, step in steps {
-    rest = if step.has(' ') { "{step}" } else { "{step} 5" }
-    lines.push(if step[0].is_letter() { "{step}" } else { fix_at(250 * index, rest) })
+    if step[0].is_letter() {
+      lines.push(step)
+      continue
+    }
+
+    (point, stated) = step.cut(' ')
+    accuracy = (stated else "5").to_int() else panic("it's a number")
+    lines.push(fix_at(250 * index, point, accuracy))
   }
 
   lines.push("end")
   lines
-}
-
-// Leaves out the totals and the points.
-pub fn outline_of(replies: [Text]) -> List<Text> {
-  replies
-    .filter(line => not line.starts_with("total"))
-    .map(line => line.words().filter(word => not word.has(',')).join(" "))
 }
 
 fn spur() -> List<Text> { lines_of(["0,11.005", "0,11.015", "0,11.005"]) }
@@ -62,7 +47,7 @@ test "a spur that's walked there and back is counted once" {
 test "a repeat never makes another road a repeat" {
   passes = ["0", "0.00015", "0.0003"].map(north => "{north},11.002 {north},11.008").join(" break ")
   replies = answer(lines_of(passes.words().list()))
-  expect outline_of(replies) == [
+  expect summary_of(replies) == [
     "stretch start=0 meters=668 land=permit:A verdict=allowed",
     "gap",
     "repeat start=668 meters=668 land=permit:A verdict=allowed",
@@ -88,7 +73,7 @@ test "a violation takes the place of uncertain road, whichever was walked first"
   replies = answer(lines_of(passes.split(';').list()))
   expect replies.size == 7
   for i, meters in accuracies {
-    expect outline_of(replies)[2 * i]
+    expect summary_of(replies)[2 * i]
       == if meters == 30 {
         "repeat start={553 * i} meters=553 land=outside verdict=uncertain"
       } else {
@@ -110,7 +95,7 @@ test "a breach repeats one of its kind, whatever the zones' names" {
     "-0.00005,11.002",
     "-0.00005,11.008",
   ]))
-  expect outline_of(replies) == [
+  expect summary_of(replies) == [
     "stretch start=0 meters=668 land=protected:N verdict=violation breach=protected:N",
     "gap",
     "repeat start=668 meters=668 land=protected:S verdict=violation breach=protected:S",
@@ -120,7 +105,7 @@ test "a breach repeats one of its kind, whatever the zones' names" {
 
 test "a road that goes straight on after a break has no repeats" {
   replies = answer(lines_of(["0,11.002", "0,11.005", "break", "0,11.005", "0,11.008"]))
-  expect outline_of(replies) == [
+  expect summary_of(replies) == [
     "stretch start=0 meters=334 land=permit:A verdict=allowed",
     "gap",
     "stretch start=334 meters=334 land=permit:A verdict=allowed",
@@ -178,19 +163,13 @@ fn rough_walk(edit rng: random.Rng) -> List<Text> {
     east += 0.1 * (11.01 - east) + 0.0003 * (rng.float() - 0.5)
     lines.push(match rng.below(25) {
       0 => "break"
-      1 => fix_at(seconds, "1,11 5")
-      2 => fix_at(seconds, "{north},{east} 500")
-      else => fix_at(seconds, "{north},{east} {1 + rng.below(6)}")
+      1 => fix_at(seconds, "1,11")
+      2 => fix_at(seconds, "{north},{east}", 500)
+      else => fix_at(seconds, "{north},{east}", 1 + rng.below(6))
     })
   }
 
   lines
-}
-
-fn number_in(line: Str, name: Str) -> Int {
-  word =
-    line.words().first_where(each => each.starts_with("{name}=")) else panic("it has the field")
-  word[name.size + 1..].to_int() else panic("it's a number")
 }
 
 // Returns the label of each meter of road, with the gaps in their places.
@@ -209,22 +188,15 @@ type Width = Int where 1 <= it <= 200
 
 test "a width changes no road's label, and no skip or gap" (seed: u32, width: Width) {
   var rng = random.new(seed)
-  map: List<Text> = [
-    permit,
-    "protected P 0.0002,11 0.0002,12 1,11",
-    "stream S 15 -0.0003,11 -0.0003,12",
-  ]
-  track = rough_walk(edit rng) + ["end"]
-  plain = answer(map + ["# Every pass is counted."] + track)
-  once = answer(map + ["limit repeat {width}"] + track)
+  map: List<Text> = ["protected P 0.0002,11 0.0002,12 1,11", "stream S 15 -0.0003,11 -0.0003,12"]
+  track = rough_walk(edit rng)
+  plain = report_on(map + ["# Every pass is counted."] + track)
+  once = report_on(map + ["limit repeat {width}"] + track)
   expect meter_by_meter(once) == meter_by_meter(plain)
-  expect once.filter(line => line.starts_with("skip"))
-    == plain.filter(line => line.starts_with("skip"))
+  expect starting(once, "skip") == starting(plain, "skip")
 
-  sums = ["stretch", "repeat"].map(word => {
-    once.filter(line => line.starts_with(word)).sum(line => number_in(line, "meters"))
-  })
-
+  sums =
+    ["stretch", "repeat"].map(word => starting(once, word).sum(line => number_in(line, "meters")))
   whole = plain[plain.size - 1]
   expect sums.sum() == number_in(whole, "meters")
   expect once.last()
