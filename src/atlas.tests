@@ -3,8 +3,7 @@ import random
 import ./geo { Point }
 import ./label { Place }
 import ./model { Drawing, atlas_of }
-
-const on_equator: Point = Point { latitude: 0.0, longitude: 11.0 }
+import ./places { near_origin, origin }
 
 // Spots are `step` apart in a square of 200, in units of `zoom` meters. A coarse grid makes legs
 // run along edges and through corners, and makes distances tie.
@@ -36,13 +35,13 @@ fn Grid.random_drawings(self, edit rng: random.Rng) -> List<Drawing> {
 
 test "every piece has the label that the model gives along it" {
   var rng = random.new(each(0..150))
-  grid = Grid { center: on_equator, step: each(1, 40) }
+  grid = Grid { center: origin, step: each(1, 40) }
   compare_with_model(grid, grid.random_drawings(edit rng), edit rng)
 }
 
 test "so does every piece among many patches, which overlap and adjoin" {
   var rng = random.new(each(0..150))
-  grid = Grid { center: on_equator, step: each(1, 40) }
+  grid = Grid { center: origin, step: each(1, 40) }
   patches = List.filled_by(3 + rng.below(7), i => {
     ring = List.filled_by(3 + rng.below(2), _ => grid.random_spot(edit rng))
     Drawing { name: "P{i}", kind: :protected, lines: [ring] }
@@ -53,7 +52,7 @@ test "so does every piece among many patches, which overlap and adjoin" {
 
 test "so does every piece by one stream that winds and branches, whatever its width" {
   var rng = random.new(each(0..150))
-  grid = Grid { center: on_equator, step: each(1, 40) }
+  grid = Grid { center: origin, step: each(1, 40) }
   lines = List.filled_by(1 + rng.below(5), _ => {
     List.filled_by(2 + rng.below(4), _ => grid.random_spot(edit rng))
   })
@@ -160,8 +159,6 @@ test "anywhere in Gabon, a leg of up to 200 km has the model's labels and length
     }
   }
 }
-
-fn near_origin(east: F64, north: F64) -> Point { model.moved(on_equator, east, north) }
 
 test "a zone counts even if the leg never enters its bounds" {
   // The leg is beside the zones, or stops short of them.

@@ -1,8 +1,9 @@
 // Whole inspections with `limit bridge`.
 import random
-import ./client { answer, fix_at, permit, report_on, road_in, starting, summary_of }
+import ./client { answer, fix_at, permit, report_on, road_in, starting, summary_of, text_of }
 import ./geo { Point }
 import ./model
+import ./places { near_origin }
 
 // The point on the equator that's this many ten-thousandths of a degree, or 11.13 m, east of 11° E.
 fn east(steps: Int) -> Text { "0,11.{steps.zero_pad(4)}" }
@@ -102,7 +103,7 @@ test "a jump that's shorter than the limit stays a gap" {
 test "a road under canopy comes back whole" {
   // It's 1000 steps of 2 m, and the last three fixes of every thirty are poor.
   lines = List.filled_by(1001, i => {
-    fix_at(i, "0,{11.0 + F64(2 * i) / 111_319.491}", if i % 30 < 27 { 5 } else { 150 })
+    fix_at(i, text_of(near_origin(F64(2 * i), 0.0)), if i % 30 < 27 { 5 } else { 150 })
   })
 
   expect bridged_report(lines).last()
@@ -137,7 +138,7 @@ fn Sent.place(self) -> Text {
 }
 
 fn Sent.lines(self) -> List<Text> {
-  fix = fix_at(@seconds, "{@point.latitude},{@point.longitude}", @accuracy)
+  fix = fix_at(@seconds, text_of(@point), @accuracy)
   if @is_after_break { ["break", fix] } else { [fix] }
 }
 

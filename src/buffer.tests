@@ -2,6 +2,7 @@
 import ./client { one_leg, permit }
 import ./geo { Point }
 import ./model
+import ./places { Extreme, ShareIndex, extreme_share, origin }
 import ./shape
 
 // These are 26.5 m to each side of the equator.
@@ -49,10 +50,7 @@ test "a breach of protected land still comes first" {
 }
 
 test "arms whose buffers just touch leave no land between them, but a millimeter more does" {
-  to_arm = model.distance(
-    Point { latitude: 0.0, longitude: 11.0 },
-    Point { latitude: 0.00024, longitude: 11.0 },
-  )
+  to_arm = model.distance(origin, Point { ..origin, latitude: 0.00024 })
   road = ("0.00001,11.002", "0.00001,11.008")
   expect one_leg([permit, "stream S {to_arm} {bend}"], road.0, road.1)
     == ["stretch start=0 meters=668 land=buffer:S verdict=violation breach=buffer:S"]
@@ -64,21 +62,15 @@ test "a part of a stream that's given twice still has its boundary" {
   expect one_leg([permit, twice], "0,11.002", "0,11.008") == all_uncertain
 }
 
-type Extreme = Int where 0 <= it < 6
-
 test "a buffer anywhere on Earth is traced without a panic" (
-  course: List<(Extreme, Extreme)>,
-  from: (Extreme, Extreme),
-  heading: Extreme,
+  course: List<Extreme>,
+  from: Extreme,
+  heading: ShareIndex,
 ) {
-  shares = [-1.0, -0.999_999_99, 0.0, 1e-300, 1e-9, 1.0]
-  points = ([from, from] + course).map(((a, b)) => {
-    Point { latitude: 90.0 * shares[a], longitude: 180.0 * shares[b] }
-  })
-
+  points = ([from, from] + course).map(place => place.point())
   to = Point {
     latitude: points[0].latitude * 0.999,
-    longitude: points[0].longitude + shares[heading],
+    longitude: points[0].longitude + extreme_share(heading),
   }
 
   leg = geo.leg_between(points[0], to) else return

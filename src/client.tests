@@ -1,8 +1,11 @@
 // Helpers for tests of whole inspections. They write a client's lines, and read the replies.
+import ./geo { Point }
 import ./session
 
 // It's 1113 m from west to east, and reaches 1106 m to each side of the equator.
 pub const permit: Text = "permit A -0.01,11 -0.01,11.01 0.01,11.01 0.01,11"
+
+pub fn text_of(point: Point) -> Text { "{point.latitude},{point.longitude}" }
 
 // A fix that's `seconds` after 2027-01-07T08:00:00Z.
 pub fn fix_at(seconds: Int, point: Str, accuracy: Int = 5) -> Text {

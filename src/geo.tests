@@ -1,3 +1,5 @@
+import ./places { near_origin }
+
 fn at(latitude: F64, longitude: F64) -> Point { Point { latitude, longitude } }
 
 test "a degree has its published length" {
@@ -7,38 +9,39 @@ test "a degree has its published length" {
   expect meters_between(at(44.5, 11.0), at(45.5, 11.0)).is_near(111_132.0, 1.0)
 }
 
-// Returns the point that's so many meters east and north of where the equator meets 11° E.
-fn near_origin(east: Int, north: Int) -> Point {
-  at(F64(north) / 110_574.276, 11.0 + F64(east) / 111_319.491)
-}
-
 fn eastward() -> Leg {
-  leg_between(near_origin(0, 0), near_origin(100, 0)) else panic("a leg")
+  leg_between(near_origin(0.0, 0.0), near_origin(100.0, 0.0)) else panic("a leg")
 }
 
 test "a leg is near an edge along its side and around its ends" {
   leg = eastward()
-  expect leg.span_near(near_origin(50, -90), near_origin(50, 90), 10.0) == span_between(40.0, 60.0)
-  expect leg.span_near(near_origin(50, 3), near_origin(50, 90), 5.0) == span_between(46.0, 54.0)
-  expect leg.span_near(near_origin(20, 3), near_origin(70, 3), 5.0) == span_between(16.0, 74.0)
-  expect leg.span_near(near_origin(50, 3), near_origin(50, 3), 5.0) == span_between(46.0, 54.0)
-  expect leg.span_near(near_origin(20, 6), near_origin(70, 6), 5.0) is none
+  expect leg.span_near(near_origin(50.0, -90.0), near_origin(50.0, 90.0), 10.0)
+    == span_between(40.0, 60.0)
+  expect leg.span_near(near_origin(50.0, 3.0), near_origin(50.0, 90.0), 5.0)
+    == span_between(46.0, 54.0)
+  expect leg.span_near(near_origin(20.0, 3.0), near_origin(70.0, 3.0), 5.0)
+    == span_between(16.0, 74.0)
+  expect leg.span_near(near_origin(50.0, 3.0), near_origin(50.0, 3.0), 5.0)
+    == span_between(46.0, 54.0)
+  expect leg.span_near(near_origin(20.0, 6.0), near_origin(70.0, 6.0), 5.0) is none
 }
 
 test "an edge crosses a leg's line, even behind the leg" {
   leg = eastward()
-  expect leg.crossing(near_origin(-40, -10), near_origin(0, 30)).map(to_millimeters) == -30_000
-  expect leg.crossing(near_origin(0, 1), near_origin(100, 30)) is none
-  expect meters_between(leg.point_at(25_000), near_origin(25, 0)) < 0.001
+  expect leg.crossing(near_origin(-40.0, -10.0), near_origin(0.0, 30.0)).map(to_millimeters)
+    == -30_000
+  expect leg.crossing(near_origin(0.0, 1.0), near_origin(100.0, 30.0)) is none
+  expect meters_between(leg.point_at(25_000), near_origin(25.0, 0.0)) < 0.001
 }
 
 expect leg_between(at(1.0, 11.0), at(1.0, 11.0)) is none
 
 test "an edge is clipped to the rectangle around a leg" {
   leg = eastward()
-  (from, to) = leg.clip(near_origin(75, -30), near_origin(135, 30), 10.0) else panic("it's inside")
-  expect meters_between(from, near_origin(95, -10)) < 0.001
-  expect meters_between(to, near_origin(110, 5)) < 0.001
-  expect leg.clip(near_origin(0, 11), near_origin(100, 11), 10.0) is none
-  expect leg.clip(near_origin(-30, 0), near_origin(0, 30), 10.0) is none
+  (from, to) =
+    leg.clip(near_origin(75.0, -30.0), near_origin(135.0, 30.0), 10.0) else panic("it's inside")
+  expect meters_between(from, near_origin(95.0, -10.0)) < 0.001
+  expect meters_between(to, near_origin(110.0, 5.0)) < 0.001
+  expect leg.clip(near_origin(0.0, 11.0), near_origin(100.0, 11.0), 10.0) is none
+  expect leg.clip(near_origin(-30.0, 0.0), near_origin(0.0, 30.0), 10.0) is none
 }

@@ -1,6 +1,6 @@
 // Whole inspections of tracks that jump off the road, and have skipped fixes after the jump.
 import random
-import ./client { fix_at, number_in, report_on, road_in, starting }
+import ./client { fix_at, number_in, report_on, road_in, starting, text_of }
 import ./geo { Point }
 import ./model
 
@@ -60,8 +60,8 @@ const start: Point = Point { latitude: 0.009_955, longitude: 11.002 }
 
 fn lines_of(track: [Sent]) -> List<Text> {
   track.map(fix => {
-    Point { latitude, longitude } = model.moved(start, fix.east, fix.north)
-    fix_at(fix.seconds, "{latitude},{longitude}", if fix.is_poor { 150 } else { 5 })
+    point = model.moved(start, fix.east, fix.north)
+    fix_at(fix.seconds, text_of(point), if fix.is_poor { 150 } else { 5 })
   })
 }
 

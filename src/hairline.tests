@@ -7,6 +7,7 @@ import ./client { fix_at, one_leg, report_on }
 import ./geo { Point }
 import ./label { Place }
 import ./model { Drawing }
+import ./places { camp }
 
 // The hole's east edge is at this longitude, and the permit's is at 11.01.
 fn holed_permit(east: Str) -> Text {
@@ -122,7 +123,6 @@ test "edges that run within a millimeter are no boundary, wherever their corners
 
   // The map may be turned any way, and the road is on the seam or beside it, away from its ends.
   angle = if rng.below(2) == 0 { tau * rng.float() } else { tau * F64(rng.below(8)) / 8.0 }
-  camp = Point { latitude: -3.9, longitude: 11.1 }
   lines = (rings.map(ring => copy ring) + [seam]).map(line => line.map(spot => {
     turned = spot.rotate(vec2(angle.cos(), angle.sin()))
     model.moved(camp, turned.x, turned.y)

@@ -1,12 +1,12 @@
 import random
+import ./model
+import ./places { Extreme, camp }
 
-// Each corner is its meters east and north of a spot in the south of Gabon, roughly.
+// Each corner is its meters east and north of the camp.
 type Corners = List<(F64, F64)>
 
 fn outline_of(rings: [Corners]) -> Shape {
-  shape.of_rings(rings.map(ring => ring.map(((east, north)) => {
-    Point { latitude: -3.9 + north / 110_579.0, longitude: 11.0 + east / 111_063.0 }
-  })))
+  shape.of_rings(rings.map(ring => ring.map(((east, north)) => model.moved(camp, east, north))))
 }
 
 // Reads rings such as "0,0 9,0 9,9 / 5,1 8,1 8,4".
@@ -269,11 +269,8 @@ test "a drawn outline is refused just when a plain model finds it damaged" (seed
   }
 }
 
-type Extreme = Int where 0 <= it < 6
-
-test "an outline anywhere on Earth is judged without a panic" (corners: List<(Extreme, Extreme)>) {
-  shares = [-1.0, -0.999_999_99, 0.0, 1e-300, 1e-9, 1.0]
-  ring = corners.map(((a, b)) => Point { latitude: 90.0 * shares[a], longitude: 180.0 * shares[b] })
+test "an outline anywhere on Earth is judged without a panic" (corners: List<Extreme>) {
+  ring = corners.map(corner => corner.point())
   if ring.size >= 3 {
     inspect(shape.of_rings([ring, ring[1..]])) catch _ {}
   }

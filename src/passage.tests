@@ -1,11 +1,10 @@
 import random
 import ./model
+import ./places { origin }
 
-const camp: Point = Point { latitude: 0.0, longitude: 11.0 }
-
-// Its ends are in meters east and north of the camp, and it begins `start` meters into the survey.
+// Its ends are meters east and north of the origin, and it begins `start` meters into the survey.
 fn road(from: (F64, F64), to: (F64, F64), start: F64) -> Section {
-  leg = geo.leg_between(model.moved(camp, from.0, from.1), model.moved(camp, to.0, to.1))
+  leg = geo.leg_between(model.moved(origin, from.0, from.1), model.moved(origin, to.0, to.1))
     else panic("its ends differ")
   Section { leg, start: geo.to_millimeters(start), span: geo.span_between(0.0, leg.meters) }
 }

@@ -1,11 +1,11 @@
-// Judges random walks one spot at a time, by the ticket's words and the model's distances.
+// Judges random walks one spot at a time, by README.md's rule for a repeat and the model's
+// distances.
 import math { tau }
 import random
 import ./geo { Point }
 import ./label { Label, Land }
 import ./model
-
-const camp: Point = Point { latitude: -3.9, longitude: 11.1 }
+import ./places { camp }
 
 // Distances are right to this many meters.
 const slack = 0.004

@@ -1,8 +1,7 @@
 import random
 import ./model
+import ./places { Extreme, camp }
 import ./seams
-
-const camp: Point = Point { latitude: -3.9, longitude: 11.1 }
 
 // A node of a coarse grid. Some are up to 2 mm out, which leaves slivers between patches.
 fn random_corner(edit rng: random.Rng) -> Point {
@@ -33,11 +32,7 @@ test "tracing around each leg finds the same road as tracing the whole border" {
   expect tangled.deep_parts(leg, road, doubt) == traced.deep_parts(leg, road, doubt)
 }
 
-type Extreme = Int where 0 <= it < 6
-
-test "patches anywhere on Earth are traced without a panic" (corners: List<(Extreme, Extreme)>) {
-  shares = [-1.0, -0.999_999_99, 0.0, 1e-300, 1e-9, 1.0]
-  points =
-    corners.map(((a, b)) => Point { latitude: 90.0 * shares[a], longitude: 180.0 * shares[b] })
+test "patches anywhere on Earth are traced without a panic" (corners: List<Extreme>) {
+  points = corners.map(corner => corner.point())
   _ = new(points.first_items(12).chunks(3).map(ring => Frozen.of(shape.of_rings([copy ring]))))
 }

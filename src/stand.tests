@@ -1,16 +1,15 @@
 import random
+import ./places { near_origin }
 
-// Meters east and north of where the equator meets 11° E.
-fn fix_at(east: F64, north: F64, accuracy: F64) -> Fix {
-  point = Point { latitude: north / 110_574.276, longitude: 11.0 + east / 111_319.491 }
-  Fix { line: 1, time: Moment.epoch(), point, accuracy }
+fn fix_near(east: F64, north: F64, accuracy: F64) -> Fix {
+  Fix { line: 1, time: Moment.epoch(), point: near_origin(east, north), accuracy }
 }
 
 // No two of these fixes are the same, and each is as far from the origin as its 5 m allow.
 fn long_stand() -> Stand {
-  var ring = new(fix_at(5.0, 0.0, 5.0))
+  var ring = new(fix_near(5.0, 0.0, 5.0))
   for i in 1..5000 {
-    fix = fix_at(5.0 * F64(i).cos(), 5.0 * F64(i).sin(), 5.0)
+    fix = fix_near(5.0 * F64(i).cos(), 5.0 * F64(i).sin(), 5.0)
     expect ring.admits(fix)
     ring.add(fix)
     expect ring.discs.size < max_kept
@@ -23,17 +22,17 @@ test "a long stand keeps few fixes, and still notices a step away in any directi
   ring = long_stand()
   for degrees in 0..360 {
     angle = F64(degrees).to_radians()
-    expect not ring.admits(fix_at(5.1 * angle.cos(), 5.1 * angle.sin(), 5.0))
+    expect not ring.admits(fix_near(5.1 * angle.cos(), 5.1 * angle.sin(), 5.0))
   }
 }
 
 test "an old poor fix neither hides the good ones nor stops speaking for the road" {
-  var lunch = new(fix_at(0.0, 0.0, 5.0))
-  lunch.add(fix_at(0.0, 60.0, 90.0))
-  for _ in 0..1000 { lunch.add(fix_at(0.0, 1.0, 5.0)) }
-  expect not lunch.admits(fix_at(0.0, -9.5, 5.0))
+  var lunch = new(fix_near(0.0, 0.0, 5.0))
+  lunch.add(fix_near(0.0, 60.0, 90.0))
+  for _ in 0..1000 { lunch.add(fix_near(0.0, 1.0, 5.0)) }
+  expect not lunch.admits(fix_near(0.0, -9.5, 5.0))
 
-  leg = geo.leg_between(lunch.first.point, fix_at(9.0, 0.0, 5.0).point) else panic("they differ")
+  leg = geo.leg_between(lunch.first.point, fix_near(9.0, 0.0, 5.0).point) else panic("they differ")
   expect lunch.worst_accuracy == 90.0 and lunch.stray_from(leg).round() == 60.0
 }
 
@@ -46,12 +45,12 @@ test "however many fixes a stand has, it knows the farthest to the side of any l
   for i in 0..count {
     angle = heading + bend * F64(i) / F64(count)
     here = here + vec2(angle.cos(), angle.sin()).scale(drift / F64(count))
-    fixes.push(fix_at(here.x + scatter * rng.float(), here.y + scatter * rng.float(), 1500.0))
+    fixes.push(fix_near(here.x + scatter * rng.float(), here.y + scatter * rng.float(), 1500.0))
   }
 
   var whole = new(fixes[0])
   for fix in fixes[1..] { whole.add(fix) }
-  for end in [whole.last, fixes[rng.below(count)], fix_at(rng.float(), rng.float(), 5.0)] {
+  for end in [whole.last, fixes[rng.below(count)], fix_near(rng.float(), rng.float(), 5.0)] {
     leg = geo.leg_between(whole.first.point, end.point) else continue
     farthest = fixes.map(fix => leg.meters_aside(fix.point)).max() else panic("it has a fix")
     expect farthest <= whole.stray_from(leg) <= farthest + 0.002

@@ -1,15 +1,13 @@
 import vectors { Vec2, vec2 }
 import ./atlas { Zone }
+import ./model
+import ./places { near_origin, origin }
 import ./shape
-
-// Meters east and north of where the equator meets 11° E.
-fn spot(east: Int, north: Int) -> Point {
-  Point { latitude: F64(north) / 110_574.276, longitude: 11.0 + F64(east) / 111_319.491 }
-}
 
 // The permit is the square within 100 m of the origin.
 fn new_survey(bridge: F64? = none) -> Survey {
-  square = shape.of_rings([[spot(-100, -100), spot(100, -100), spot(100, 100), spot(-100, 100)]])
+  corners = [(-100.0, -100.0), (100.0, -100.0), (100.0, 100.0), (-100.0, 100.0)]
+  square = shape.of_rings([corners.map(((east, north)) => near_origin(east, north))])
   new(atlas.new([Frozen.of(Zone { name: "A", kind: :permit, shape: Frozen.of(square) })]), Limits {
     bridge,
   })
@@ -23,7 +21,7 @@ fn story(fixes: [(Int, Int, Int, Int)], bridge: F64? = none) -> List<Text> {
     events += walk.add(Fix {
       line: index + 1,
       time,
-      point: spot(east, north),
+      point: near_origin(F64(east), F64(north)),
       accuracy: F64(accuracy),
     })
   }
@@ -118,13 +116,8 @@ fn toward(degrees: Int, meters: F64) -> Vec2<F64> {
 
 fn Outing.step(edit self, stride: Vec2<F64>, accuracy: Int) {
   @here = @here + stride
-  from = @fixes.last()?.point else spot(0, 0)
-  point = Point {
-    latitude: from.latitude + stride.y / 110_574.276,
-    longitude: from.longitude + stride.x / 111_319.491 / from.latitude.to_radians().cos(),
-  }
-
-  @record(100, point, accuracy)
+  from = @fixes.last()?.point else origin
+  @record(100, places.stepped(from, stride.x, stride.y), accuracy)
 }
 
 fn Outing.record(edit self, interval: Int, point: Point, accuracy: Int) {
@@ -145,7 +138,11 @@ fn Outing.drop_out(edit self, dropout: Dropout) {
 
   point = @fixes.last()?.point else panic("the road has begun")
   for _ in 0..3 {
-    if dropout == :glitch { @record(1, spot(0, 900_000), 5) } else { @record(1, point, 150) }
+    if dropout == :glitch {
+      @record(1, near_origin(0.0, 900_000.0), 5)
+    } else {
+      @record(1, point, 150)
+    }
   }
 
   // The next step is taken from the last fix.
@@ -331,10 +328,12 @@ test "the survey is right to a millimeter, however many legs and roads it has" (
   stride: Micrometers,
   roads: List<Repeats>,
 ) {
+  // Longitudes are most exact near 0.
+  start = Point { latitude: 0.0, longitude: 0.0 }
   var walk = new_survey(), steps = 0
   for size in roads {
     for i in 0..=size {
-      point = Point { latitude: 0.0, longitude: F64(stride * (steps + i)) / 111_319.490_793e6 }
+      point = model.moved(start, F64(stride * (steps + i)) / 1e6, 0.0)
       _ = walk.add(Fix { line: 1, time: Moment.from_seconds(i), point, accuracy: 1e-7 })
     }
 

@@ -1,8 +1,10 @@
+import ./places { near_origin }
+
 // Each fix is its time in seconds, its meters east along the equator, and its accuracy.
 fn steps_for(fixes: [(Int, Int, Int)], bridge: F64? = none) -> List<Step> {
   var track = new(Limits { bridge }), steps = List<Step>()
   for index, (seconds, east, accuracy) in fixes {
-    point = Point { latitude: 0.0, longitude: 11.0 + F64(east) / 111_319.49 }
+    point = near_origin(F64(east), 0.0)
     time = Moment.from_seconds(seconds)
     steps += track.add(Fix { line: index + 1, time, point, accuracy: F64(accuracy) })
   }

@@ -6,10 +6,9 @@ import ./geo { Point }
 import ./ledger { Stretch }
 import ./model { Drawing }
 import ./pen
+import ./places { camp }
 import ./survey
 import ./track { Fix, Limits }
-
-const camp: Point = Point { latitude: -3.9, longitude: 11.1 }
 
 // How a track moves. Its strides are up to so many times its typical accuracy, and it turns by up
 // to so much of a circle at each fix. A crawl puts hundreds of fixes in each stand.
@@ -28,7 +27,7 @@ table Receiver | spread: F64 {
   erratic      | 9.0
 }
 
-fn fix_at(index: Int, point: Point, accuracy: F64) -> Fix {
+fn nth_fix(index: Int, point: Point, accuracy: F64) -> Fix {
   // They're far enough apart in time that no step is a jump.
   Fix { line: index + 1, time: Moment.from_seconds(200 * index), point, accuracy }
 }
@@ -37,7 +36,7 @@ fn wander(edit rng: random.Rng, gait: Gait, receiver: Receiver) -> List<Fix> {
   typical = 1.0 + 9.0 * rng.float()
   var fixes = List<Fix>(), here = camp, heading = tau * rng.float()
   for index in 0..2 + rng.below(gait.fixes) {
-    fixes.push(fix_at(index, here, typical * (1.0 + receiver.spread * rng.float().powi(8))))
+    fixes.push(nth_fix(index, here, typical * (1.0 + receiver.spread * rng.float().powi(8))))
     heading += tau * gait.turn * (2.0 * rng.float() - 1.0)
     stride = typical * gait.stride * (0.1 + 0.9 * rng.float())
     here = model.moved(here, stride * heading.cos(), stride * heading.sin())
@@ -177,11 +176,11 @@ fn passes(zone: Drawing, side: F64, from: Point, to: Point, depth: F64) -> Bool 
 
 test "in long steps, each stretch has the model's label for that part of the track" (seed: u32) {
   var rng = random.new(seed)
-  var fixes: List<Fix> = [fix_at(0, camp, 5.0)]
+  var fixes: List<Fix> = [nth_fix(0, camp, 5.0)]
   while fixes.size < 6 {
     point = model.moved(camp, 200.0 * rng.float() - 100.0, 200.0 * rng.float() - 100.0)
     if model.distance(point, fixes[fixes.size - 1].point) < 21.0 { continue }
-    fixes.push(fix_at(fixes.size, point, 1.0 + 9.0 * rng.float()))
+    fixes.push(nth_fix(fixes.size, point, 1.0 + 9.0 * rng.float()))
   }
 
   map = crowded_map()
@@ -256,7 +255,7 @@ test "straight out and back, a turn that's beyond by three accuracies makes a vi
   // A walk that's shorter than this is one stand.
   if stride * F64(steps) <= 2.01 * F64(accuracy) { return }
   fixes = List.filled_by(2 * steps + 1, i => {
-    fix_at(i, model.moved(camp, 0.0, -stride * F64((i - steps).abs())), F64(accuracy))
+    nth_fix(i, model.moved(camp, 0.0, -stride * F64((i - steps).abs())), F64(accuracy))
   })
 
   expect accuses(forbidden_from(-3.01 * F64(accuracy), boundary), fixes)
@@ -264,7 +263,7 @@ test "straight out and back, a turn that's beyond by three accuracies makes a vi
 
 // Each fix is its meters east and north of the camp, and its accuracy.
 fn track_of(fixes: [(F64, F64, F64)]) -> List<Fix> {
-  List.filled_by(fixes.size, i => fix_at(i, model.moved(camp, fixes[i].0, fixes[i].1), fixes[i].2))
+  List.filled_by(fixes.size, i => nth_fix(i, model.moved(camp, fixes[i].0, fixes[i].1), fixes[i].2))
 }
 
 test "those limits can't be any lower" {
