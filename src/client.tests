@@ -7,6 +7,9 @@ pub const permit: Text = "permit A -0.01,11 -0.01,11.01 0.01,11.01 0.01,11"
 
 pub fn text_of(point: Point) -> Text { "{point.latitude},{point.longitude}" }
 
+// The longitude that's this many hundred-thousandths of a degree, or 1.113 m, east of 11° E.
+pub fn longitude_at(steps: Int) -> Text { "11.{steps.zero_pad(5)}" }
+
 // A fix that's `seconds` after 2027-01-07T08:00:00Z.
 pub fn fix_at(seconds: Int, point: Str, accuracy: Int = 5) -> Text {
   "fix {Moment.from_seconds(1_799_308_800 + seconds)} {point} {accuracy}"
@@ -30,6 +33,9 @@ pub fn report_on(lines: [Text]) -> List<Text> { answer([permit] + lines + ["end"
 pub fn one_leg(map: [Text], from: Str, to: Str, accuracy: Int = 5) -> List<Text> {
   summary_of(answer(map + [fix_at(0, from, accuracy), fix_at(250, to, accuracy), "end"]))
 }
+
+// The same, for 1113 m east along the equator, from one side of the usual permit to the other.
+pub fn along_equator(map: [Text]) -> List<Text> { one_leg(map, "0,11", "0,11.01") }
 
 // Leaves out the totals and the points.
 pub fn summary_of(replies: [Text]) -> List<Text> {

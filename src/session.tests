@@ -1,5 +1,3 @@
-import random
-
 // It doesn't use `lines`, which would drop a byte order mark.
 fn answer(text: Str) -> Text {
   var inspection = new()
@@ -52,24 +50,6 @@ test "a ring inside a permit is a hole in it" {
 test "nothing lies between two permits that share a boundary" {
   expect crossing("permit B -1,10 -1,11 1,11.01 1,10\npermit A -1,11 -1,12 1,12 1,11.01")
     == ["meters=557 land=permit:B verdict=allowed", "meters=556 land=permit:A verdict=allowed"]
-}
-
-test "the seam between two parts of one patch isn't a boundary" {
-  (south, north) = ("-1,10 -1,12 0.00002,12 0.00002,10", "0.00002,10 0.00002,12 1,12 1,10")
-  expect crossing(permit + "protected P {south} / {north}")
-    == ["meters=1113 land=protected:P verdict=violation breach=protected:P"]
-}
-
-test "a seam on the equator is one, even if a part has it at -0" {
-  expect crossing(permit + "protected P -1,10 -1,12 -0,12 -0,10 / 0,10 0,11 0,12 1,12 1,10")
-    == ["meters=1113 land=protected:P verdict=violation breach=protected:P"]
-}
-
-test "an edge that a hole shares with its permit isn't permit land" {
-  // What's left of the permit is over 100 km to the east.
-  south = each("0", "0.00002")
-  expect crossing("permit A {south},10 {south},13 1,13 1,10 / {south},10 {south},12 1,12 1,10")
-    == ["meters=1113 land=outside verdict=violation breach=outside"]
 }
 
 test "grazing a patch far from the permit is written with its own land and breach" {
@@ -387,47 +367,6 @@ test "a `break` at the turn has the road drawn right up to it" {
   expect lines.has("total breach outside=59 buffer=0 protected=0")
 }
 
-// A corner of a slanted grid, whose cells are about 20 m across.
-fn node(column: Int, row: Int) -> Text {
-  "0.{(20 * row + 3 * column).zero_pad(5)},{longitude(20 * column + 7 * row)}"
-}
-
-// The ring around the cells from `from` up to `to`, in each of the rows from `low` up to `high`.
-fn block(from: Int, to: Int, low: Int, high: Int) -> Text {
-  [node(from, low), node(to, low), node(to, high), node(from, high)].join(" ")
-}
-
-// The track goes through corners and along edges, and also strays from them.
-fn track_over_grid(edit rng: random.Rng) -> Text {
-  fixes = List.filled_by(12, i => {
-    anywhere = "0.{rng.below(100).zero_pad(5)},{longitude(rng.below(130))}"
-    fix_at(100 * i, if rng.below(3) == 0 { anywhere } else { node(rng.below(6), rng.below(5)) })
-  })
-
-  "{fixes.join("")}end"
-}
-
-test "a report depends on where the land is, and not on how it's divided into rings" {
-  var rng = random.new(each(0..100))
-  kind = each("permit", "protected")
-
-  // Each row of the grid has land from its west end, for so many of its five cells.
-  widths = List.filled_by(4, _ => 1 + rng.below(4))
-  rows = List.filled_by(4, row => row)
-  one_ring = [node(0, 4), node(0, 0)]
-    + rows.flat_map(row => [node(widths[row], row), node(widths[row], row + 1)])
-  divided = each(
-    rows.flat_map(row => List.filled_by(widths[row], i => block(i, i + 1, row, row + 1))),
-    rows.map(row => block(0, widths[row], row, row + 1)),
-    [block(0, 5, 0, 4)] + rows.map(row => block(widths[row], 5, row, row + 1)),
-  )
-
-  track = track_over_grid(edit rng)
-  around = if kind == "permit" { "" } else { permit }
-  expect answer("{around}{kind} Z {divided.join(" / ")}\n{track}")
-    == answer("{around}{kind} Z {one_ring.join(" ")}\n{track}")
-}
-
 const byte_order_mark = "\u{feff}"
 
 test "files that were saved with a byte order mark are read" {
@@ -522,120 +461,4 @@ test "a row is three or more backdated fixes, each later than the one before" {
 
   ending = if first_line == 0 { "total survey" } else { time_goes_back(first_line) }
   expect report_on(sent).last() is some(line) and line.starts_with(ending)
-}
-
-// Patches S and N, which reach toward the equator as far as these latitudes.
-fn two_patches(south: Str, north: Str) -> Text {
-  "protected S -0.005,11.001 -0.005,11.009 {south},11.009 {south},11.001\n"
-    + "protected N {north},11.001 {north},11.009 0.005,11.009 0.005,11.001\n"
-}
-
-fn one_leg(zones: Str, from: Str, to: Str) -> List<Text> {
-  stretches_in(answer("{permit}{zones}{fix_at(0, from)}{fix_at(250, to)}end"))
-}
-
-test "road between two patches is a violation, whether they adjoin or overlap" {
-  patches = each(two_patches("0", "0"), two_patches("0.00002", "-0.00002"))
-  expect one_leg(patches, "0,11.002", "0,11.008")
-    == ["meters=668 land=protected:N verdict=violation breach=protected:N"]
-}
-
-test "nothing is uncertain where road crosses from one patch to the next" {
-  expect one_leg(two_patches("0", "0"), "-0.002,11.005", "0.002,11.005") == [
-    "meters=221 land=protected:S verdict=violation breach=protected:S",
-    "meters=221 land=protected:N verdict=violation breach=protected:N",
-  ]
-}
-
-test "road between two patches is uncertain near where they end" {
-  expect one_leg(two_patches("0", "0"), "0,11.008", "0,11.0095") == [
-    "meters=106 land=protected:N verdict=violation breach=protected:N",
-    "meters=5 land=protected:N verdict=uncertain",
-    "meters=56 land=permit:A verdict=allowed",
-  ]
-}
-
-test "a strip between two patches is unprotected land" {
-  expect one_leg(two_patches("0", "0.00001"), "-0.00002,11.002", "-0.00002,11.008")
-    == ["meters=668 land=protected:S verdict=uncertain"]
-}
-
-test "a report depends on where protected land is, and not on how it's divided into patches" {
-  var rng = random.new(each(0..100))
-
-  // The land is that of some blocks of the grid, which may overlap, adjoin or enclose a hole.
-  var blocks = List<Text>(), cells = Set<(Int, Int)>()
-  for _ in 0..2 + rng.below(10) {
-    (from, low) = (rng.below(5), rng.below(4))
-    (to, high) = (min(from + 1 + rng.below(3), 5), min(low + 1 + rng.below(3), 4))
-    blocks.push(block(from, to, low, high))
-    for column in from..to {
-      for row in low..high { cells.add((column, row)) }
-    }
-  }
-
-  squares = cells.map(((x, y)) => block(x, x + 1, y, y + 1))
-  triangles = cells.keys().flat_map(((x, y)) => {
-    [node(x + 1, y), node(x, y + 1)].map(corner => "{node(x, y)} {corner} {node(x + 1, y + 1)}")
-  })
-
-  divided = each(blocks, squares, triangles, blocks + triangles, squares + squares)
-  track = track_over_grid(edit rng)
-  expect answer(permit + divided.map(ring => "protected Z {ring}\n").join("") + track)
-    == answer("{permit}protected Z {squares.join(" / ")}\n{track}")
-}
-
-// The same rings, as a patch each or as one patch.
-fn as_patches(rings: [Str]) -> Text { "protected P {rings.join(each("\nprotected P ", " / "))}\n" }
-
-// Walks east, 2 m south of the equator, and returns each stretch's length and verdict.
-fn beside_equator(zones: Str) -> List<Text> {
-  one_leg(zones, "-0.00002,11.002", "-0.00002,11.008").map(stretch => {
-    stretch.replace("land=protected:P verdict=", "").replace(" breach=protected:P", "")
-  })
-}
-
-const southern_ring = "-0.005,11.001 -0.005,11.009 0,11.009 0,11.001"
-
-test "a strip counts just when it's over a millimeter wide" {
-  (width, verdict) = each(("0.000000009", "violation"), ("0.0000000091", "uncertain"))
-  north = "{width},11.001 {width},11.009 0.005,11.009 0.005,11.001"
-  expect beside_equator(as_patches([southern_ring, north])) == ["meters=668 {verdict}"]
-}
-
-test "so does one that ends at a third patch, and a hole where a fourth covers the rest of it" {
-  (east, count) = each(("11.005000008", 1), ("11.00500001", 3))
-  rings: List<Text> = [
-    southern_ring,
-    "0,11.001 0,11.005 0.005,11.005 0.005,11.001",
-    "0,{east} 0,11.009 0.005,11.009 0.005,{east}",
-    "0.00000001,11.001 0.00000001,11.009 0.005,11.005",
-  ]
-  patches = rings[..each(3, 4)].map(ring => "protected P {ring}\n")
-  expect beside_equator(patches.join("")).size == count
-}
-
-test "a sliver counts right to its tips, however the land beside it is divided" {
-  // It's 2.2 mm wide in the middle, and under a millimeter for 100 m at each end.
-  whole: List<Str> = [
-    southern_ring,
-    "0,11.001 0,11.003 0.00000002,11.005 0,11.007 0,11.009 0.005,11.009 0.005,11.001",
-  ]
-  cut_near_tip = """
-    protected P -0.005,11.001 -0.005,11.0035 0,11.0035 0,11.001
-    protected P -0.005,11.0035 -0.005,11.009 0,11.009 0,11.0035
-    protected P 0,11.001 0,11.003 0.000000005,11.0035 0.005,11.0035 0.005,11.001
-    protected P 0.000000005,11.0035 0.00000002,11.005 0,11.007 0,11.009 0.005,11.009 0.005,11.0035
-
-    """
-  expect beside_equator(each(as_patches(whole), cut_near_tip))
-    == ["meters=107 violation", "meters=454 uncertain", "meters=107 violation"]
-}
-
-test "a breach names the patch that the road is deep in by itself, or else its land" {
-  // The road is on the seam, and deep in a buffer and outside the permit too.
-  (third, breach) = each(("", "N"), ("protected Z -1,10 -1,12 1,12 1,10\n", "Z"))
-  map = "permit A 1,11 1,12 2,12\nstream B 30 0,11 0,12\n{two_patches("0", "0")}{third}"
-  expect stretches_in(answer("{map}{fix_at(0, "0,11.002")}{fix_at(250, "0,11.008")}end"))
-    == ["meters=668 land=protected:N verdict=violation breach=protected:{breach}"]
 }

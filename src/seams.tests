@@ -1,13 +1,54 @@
-// Whole inspections of outlines whose edges run together, but not exactly.
+// Whole inspections of outlines whose edges run together, exactly or with a hairline between them.
 import math { tau }
 import random
 import vectors { Vec2, vec2 }
 import ./atlas { Kind }
-import ./client { fix_at, one_leg, report_on }
+import ./client { along_equator, answer, fix_at, one_leg, permit, report_on }
 import ./geo { Point }
+import ./grid { block, node, track_over_grid }
 import ./label { Place }
 import ./model { Drawing }
 import ./places { camp }
+
+test "the seam between two parts of one patch isn't a boundary" {
+  (south, north) = ("-1,10 -1,12 0.00002,12 0.00002,10", "0.00002,10 0.00002,12 1,12 1,10")
+  expect along_equator([permit, "protected P {south} / {north}"])
+    == ["stretch start=0 meters=1113 land=protected:P verdict=violation breach=protected:P"]
+}
+
+test "a seam on the equator is one, even if a part has it at -0" {
+  expect along_equator([permit, "protected P -1,10 -1,12 -0,12 -0,10 / 0,10 0,11 0,12 1,12 1,10"])
+    == ["stretch start=0 meters=1113 land=protected:P verdict=violation breach=protected:P"]
+}
+
+test "an edge that a hole shares with its permit isn't permit land" {
+  // What's left of the permit is over 100 km to the east.
+  south = each("0", "0.00002")
+  expect along_equator([
+    "permit A {south},10 {south},13 1,13 1,10 / {south},10 {south},12 1,12 1,10",
+  ]) == ["stretch start=0 meters=1113 land=outside verdict=violation breach=outside"]
+}
+
+test "a report depends on where the land is, and not on how it's divided into rings" {
+  var rng = random.new(each(0..100))
+  kind = each("permit", "protected")
+
+  // Each row of the grid has land from its west end, for so many of its five cells.
+  widths = List.filled_by(4, _ => 1 + rng.below(4))
+  rows = List.filled_by(4, row => row)
+  one_ring = [node(0, 4), node(0, 0)]
+    + rows.flat_map(row => [node(widths[row], row), node(widths[row], row + 1)])
+  divided = each(
+    rows.flat_map(row => List.filled_by(widths[row], i => block(i, i + 1, row, row + 1))),
+    rows.map(row => block(0, widths[row], row, row + 1)),
+    [block(0, 5, 0, 4)] + rows.map(row => block(widths[row], 5, row, row + 1)),
+  )
+
+  track = track_over_grid(edit rng) + ["end"]
+  around: List<Text> = if kind == "permit" { [] } else { [permit] }
+  expect answer(around + ["{kind} Z {divided.join(" / ")}"] + track)
+    == answer(around + ["{kind} Z {one_ring.join(" ")}"] + track)
+}
 
 // The hole's east edge is at this longitude, and the permit's is at 11.01.
 fn holed_permit(east: Str) -> Text {
