@@ -1,9 +1,54 @@
-// Compares the cuts with the plain model in model.tests.
+// How a leg is cut and labeled: a few whole inspections, and then random maps that are compared
+// with the plain model in model.tests.
 import random
+import ./client { along_equator, permit }
 import ./geo { Point }
 import ./label { Place }
 import ./model { Drawing, atlas_of }
 import ./places { near_origin, origin }
+
+test "protected land comes before a permit, in whichever order they're loaded" {
+  map: List<Text> = [permit, "protected P -1,11.005 -1,12 1,12 1,11.005"]
+  expect along_equator(each(map, map.reversed())) == [
+    "stretch start=0 meters=557 land=permit:A verdict=allowed",
+    "stretch start=557 meters=5 land=protected:P verdict=uncertain",
+    "stretch start=562 meters=551 land=protected:P verdict=violation breach=protected:P",
+  ]
+}
+
+test "a buffer reaches its width to each side of the stream" {
+  expect along_equator([permit, "stream Offoué 30 -1,11.005 1,11.005"]) == [
+    "stretch start=0 meters=527 land=permit:A verdict=allowed",
+    "stretch start=527 meters=5 land=buffer:Offoué verdict=uncertain",
+    "stretch start=532 meters=50 land=buffer:Offoué verdict=violation breach=buffer:Offoué",
+    "stretch start=582 meters=5 land=buffer:Offoué verdict=uncertain",
+    "stretch start=587 meters=526 land=permit:A verdict=allowed",
+  ]
+}
+
+test "a ring inside a permit is a hole in it" {
+  expect along_equator(["permit A -2,10 -2,13 2,13 2,10 / -1,11.005 -1,12 1,12 1,11.005 -1,11.005"])
+    == [
+      "stretch start=0 meters=557 land=permit:A verdict=allowed",
+      "stretch start=557 meters=5 land=outside verdict=uncertain",
+      "stretch start=562 meters=551 land=outside verdict=violation breach=outside",
+    ]
+}
+
+test "nothing lies between two permits that share a boundary" {
+  expect along_equator(["permit B -1,10 -1,11 1,11.01 1,10", "permit A -1,11 -1,12 1,12 1,11.01"])
+    == [
+      "stretch start=0 meters=557 land=permit:B verdict=allowed",
+      "stretch start=557 meters=556 land=permit:A verdict=allowed",
+    ]
+}
+
+test "grazing a patch far from the permit is written with its own land and breach" {
+  expect along_equator([
+    "permit A 1,11 1,12 2,12",
+    "protected P -0.00001,10 -0.00001,12 0.00001,12 0.00001,10",
+  ]) == ["stretch start=0 meters=1113 land=protected:P verdict=violation breach=outside"]
+}
 
 // Spots are `step` apart in a square of 200, in units of `zoom` meters. A coarse grid makes legs
 // run along edges and through corners, and makes distances tie.
@@ -171,8 +216,8 @@ test "a zone counts even if the leg never enters its bounds" {
   stream = atlas_of([Drawing { name: "S", kind: :stream(30.0), lines: [line] }])
   expect stream.cut(leg, geo.to_millimeters(leg.meters), 1.0).map(piece => piece.label.verdict)
     == [:violation(Place { land: :buffer, name: "S" })]
-  permit = atlas_of([Drawing { name: "A", kind: :permit, lines: [line] }])
-  expect permit.cut(leg, geo.to_millimeters(leg.meters), 10.0).map(piece => piece.label.verdict)
+  triangle = atlas_of([Drawing { name: "A", kind: :permit, lines: [line] }])
+  expect triangle.cut(leg, geo.to_millimeters(leg.meters), 10.0).map(piece => piece.label.verdict)
     == [:uncertain]
 }
 

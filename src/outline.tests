@@ -1,6 +1,58 @@
+// Which outlines are refused as damaged, and what the client is told.
 import random
+import ./client { answer, fix_at, one_leg }
 import ./model
 import ./places { Extreme, camp }
+
+test "an outline that crosses itself is refused" {
+  expect answer(["{each("permit", "protected")} A -1,10 -1,12 1,10 1,12", "end"])
+    == ["error line 1: the outline crosses itself at 0.0000000,11.0000000"]
+  expect answer(["permit A -1,10 -1,12 1,12 1,10 / 0,11 0,13 0.5,11"])[0]
+    .starts_with("error line 1")
+}
+
+test "an outline that crosses itself at a corner is refused" {
+  corners = each("-1,10 -1,12 0,11 1,10 1,12", "-1,10 -1,12 0,11 1,10 1,12 0,11")
+  expect answer(["{each("permit", "protected")} A {corners}", "end"])
+    == ["error line 1: the outline crosses itself at 0.0000000,11.0000000"]
+}
+
+test "a ring that's given twice is refused" {
+  ring = "-1,10 -1,12 1,12 1,10"
+  expect answer(["{each("permit", "protected")} A {ring} / {ring}", fix_at(0, "0,11"), "end"])
+    == ["error line 1: the outline has the same ring twice, at -1.0000000,12.0000000"]
+}
+
+test "an outline with no land in it is refused" {
+  expect answer(["permit A -1,10 -1,12 1,12 -1,10 1,12 -1,12", fix_at(0, "0,11"), "end"])
+    == ["error line 1: the outline has no land in it"]
+}
+
+test "rings may touch, and a stream may cross itself" {
+  expect answer(["permit A -1,10 -1,12 1,12 1,10 / 0,11 0,12.000001 0.5,11"]) == []
+  expect answer(["stream S 30 -1,10 1,12 -1,12 1,10"]) == []
+}
+
+test "rings may meet on a slanting edge, with corners that are rounded" {
+  first = "permit A 0,11 0.01,11.03 0.02,11.03 0.02,11"
+  second = each(
+    "0.003333,11.01 0.003667,11.011 0,11.011 0,11.01",  // a part
+    "0.003333,11.01 0.0038,11.011 0.005,11.01",         // a hole
+  )
+  expect one_leg(["{first} / {second}"], "0.01,11.002", "0.01,11.008")
+    == ["stretch start=0 meters=668 land=permit:A verdict=allowed"]
+
+  // Each of these corners is 35 cm off.
+  too_far = "0.003330,11.01 0.003670,11.011 0,11.011 0,11.01"
+  expect answer(["{first} / {too_far}", "end"])
+    == ["error line 1: the outline crosses itself at 0.0035000,11.0105000"]
+}
+
+test "a part with rounded corners may adjoin a large permit" {
+  zone = "permit A -0.452365,11.501530 -0.437296,11.534198 -0.412631,11.522971 -0.427700,11.490304"
+    + " / -0.426708,11.529379 -0.422941,11.537546 -0.418904,11.535708 -0.422672,11.527541"
+  expect answer([zone, "end"]).last() == "total survey meters=0 fixes=0 skipped=0 gaps=0"
+}
 
 // Each corner is its meters east and north of the camp.
 type Corners = List<(F64, F64)>

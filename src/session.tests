@@ -20,44 +20,6 @@ fn stretches_in(replies: Str) -> List<Text> {
   })
 }
 
-test "protected land comes before a permit, in whichever order they're loaded" {
-  patch = "protected P -1,11.005 -1,12 1,12 1,11.005\n"
-  expect crossing(each(permit + patch, patch + permit)) == [
-    "meters=557 land=permit:A verdict=allowed",
-    "meters=5 land=protected:P verdict=uncertain",
-    "meters=551 land=protected:P verdict=violation breach=protected:P",
-  ]
-}
-
-test "a buffer reaches its width to each side of the stream" {
-  expect crossing(permit + "stream Offoué 30 -1,11.005 1,11.005") == [
-    "meters=527 land=permit:A verdict=allowed",
-    "meters=5 land=buffer:Offoué verdict=uncertain",
-    "meters=50 land=buffer:Offoué verdict=violation breach=buffer:Offoué",
-    "meters=5 land=buffer:Offoué verdict=uncertain",
-    "meters=526 land=permit:A verdict=allowed",
-  ]
-}
-
-test "a ring inside a permit is a hole in it" {
-  expect crossing("permit A -2,10 -2,13 2,13 2,10 / -1,11.005 -1,12 1,12 1,11.005 -1,11.005") == [
-    "meters=557 land=permit:A verdict=allowed",
-    "meters=5 land=outside verdict=uncertain",
-    "meters=551 land=outside verdict=violation breach=outside",
-  ]
-}
-
-test "nothing lies between two permits that share a boundary" {
-  expect crossing("permit B -1,10 -1,11 1,11.01 1,10\npermit A -1,11 -1,12 1,12 1,11.01")
-    == ["meters=557 land=permit:B verdict=allowed", "meters=556 land=permit:A verdict=allowed"]
-}
-
-test "grazing a patch far from the permit is written with its own land and breach" {
-  expect crossing(
-    "permit A 1,11 1,12 2,12\nprotected P -0.00001,10 -0.00001,12 0.00001,12 0.00001,10"
-  ) == ["meters=1113 land=protected:P verdict=violation breach=outside"]
-}
-
 test "every zone counts, however many there are" {
   count = each(254, 255, 256, 257, 600)
   streams = List.filled_by(count, i => "stream S{i} 0.1 -1,{longitude(i + 1)} 1,{longitude(i + 1)}")
@@ -130,57 +92,6 @@ test "a break leaves a gap, and the next road may be from an earlier day" {
     "stretch start=111 meters=112 entry=0.0000000,11.0020000 land=permit:A verdict=allowed",
   ]
   expect replies.last() == "total survey meters=223 fixes=5 skipped=1 gaps=1"
-}
-
-test "an outline that crosses itself is refused" {
-  expect answer(each("permit", "protected") + " A -1,10 -1,12 1,10 1,12\nend")
-    == "error line 1: the outline crosses itself at 0.0000000,11.0000000\n"
-  expect answer("permit A -1,10 -1,12 1,12 1,10 / 0,11 0,13 0.5,11").starts_with("error line 1")
-}
-
-test "an outline that crosses itself at a corner is refused" {
-  corners = each("-1,10 -1,12 0,11 1,10 1,12", "-1,10 -1,12 0,11 1,10 1,12 0,11")
-  expect answer(each("permit", "protected") + " A {corners}\nend")
-    == "error line 1: the outline crosses itself at 0.0000000,11.0000000\n"
-}
-
-test "a ring that's given twice is refused" {
-  ring = "-1,10 -1,12 1,12 1,10"
-  expect answer("{each("permit", "protected")} A {ring} / {ring}\n{fix}end")
-    == "error line 1: the outline has the same ring twice, at -1.0000000,12.0000000\n"
-}
-
-test "an outline with no land in it is refused" {
-  expect answer("permit A -1,10 -1,12 1,12 -1,10 1,12 -1,12\n{fix}end")
-    == "error line 1: the outline has no land in it\n"
-}
-
-test "rings may touch, and a stream may cross itself" {
-  expect answer("permit A -1,10 -1,12 1,12 1,10 / 0,11 0,12.000001 0.5,11") == ""
-  expect answer("stream S 30 -1,10 1,12 -1,12 1,10") == ""
-}
-
-test "rings may meet on a slanting edge, with corners that are rounded" {
-  first = "permit A 0,11 0.01,11.03 0.02,11.03 0.02,11"
-  track = "{fix_at(0, "0.01,11.002")}{fix_at(250, "0.01,11.008")}end"
-  second = each(
-    "0.003333,11.01 0.003667,11.011 0,11.011 0,11.01",  // a part
-    "0.003333,11.01 0.0038,11.011 0.005,11.01",         // a hole
-  )
-  expect stretches_in(answer("{first} / {second}\n{track}"))
-    == ["meters=668 land=permit:A verdict=allowed"]
-
-  // Each of these corners is 35 cm off.
-  expect answer("{first} / 0.003330,11.01 0.003670,11.011 0,11.011 0,11.01\n{track}")
-    == "error line 1: the outline crosses itself at 0.0035000,11.0105000\n"
-}
-
-test "a part with rounded corners may adjoin a large permit" {
-  replies = answer(
-    "permit A -0.452365,11.501530 -0.437296,11.534198 -0.412631,11.522971 -0.427700,11.490304"
-      + " / -0.426708,11.529379 -0.422941,11.537546 -0.418904,11.535708 -0.422672,11.527541\nend"
-  )
-  expect replies.lines().last() == "total survey meters=0 fixes=0 skipped=0 gaps=0"
 }
 
 // A fix that's `seconds` after 08:00.
