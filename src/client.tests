@@ -15,6 +15,11 @@ pub fn fix_at(seconds: Int, point: Str, accuracy: Int = 5) -> Text {
   "fix {Moment.from_seconds(1_799_308_800 + seconds)} {point} {accuracy}"
 }
 
+// Fixes 0 to `last` of a walk east from the middle of the permit, a second and a step apart.
+pub fn walk_east(last: Int) -> List<Text> {
+  List.filled_by(last + 1, i => fix_at(i, "0,{longitude_at(500 + i)}"))
+}
+
 // Returns every reply to these lines, having checked that the last one is whole.
 pub fn answer(lines: [Text], memory: Size = session.max_memory) -> List<Text> {
   var inspection = session.new(memory)
@@ -57,4 +62,9 @@ pub fn number_in(line: Str, name: Str) -> Int {
   word =
     line.words().first_where(each => each.starts_with("{name}=")) else panic("it has the field")
   word[name.size + 1..].to_int() else panic("it's a number")
+}
+
+// The replies that skip each of these lines.
+pub fn skip_lines(first: Int, last: Int, reason: Str) -> List<Text> {
+  List.filled_by(last - first + 1, i => "skip line={first + i} reason={reason}")
 }

@@ -1,102 +1,70 @@
 import vectors { Vec2, vec2 }
-import ./atlas { Zone }
 import ./model
 import ./places { near_origin, origin }
-import ./shape
-
-// The permit is the square within 100 m of the origin.
-fn new_survey(bridge: F64? = none) -> Survey {
-  corners = [(-100.0, -100.0), (100.0, -100.0), (100.0, 100.0), (-100.0, 100.0)]
-  square = shape.of_rings([corners.map(((east, north)) => near_origin(east, north))])
-  new(atlas.new([Frozen.of(Zone { name: "A", kind: :permit, shape: Frozen.of(square) })]), Limits {
-    bridge,
-  })
-}
-
-// Each fix is its time in seconds, its meters east and north, and its accuracy.
-fn story(fixes: [(Int, Int, Int, Int)], bridge: F64? = none) -> List<Text> {
-  var walk = new_survey(bridge), events = List<Event>()
-  for index, (seconds, east, north, accuracy) in fixes {
-    time = Moment.from_seconds(seconds)
-    events += walk.add(Fix {
-      line: index + 1,
-      time,
-      point: near_origin(F64(east), F64(north)),
-      accuracy: F64(accuracy),
-    })
-  }
-
-  (events + walk.finish()).map(event => match event {
-    :stretch(stretch) => {
-      verdict = match stretch.label.verdict {
-        :allowed => "allowed"
-        :uncertain => "uncertain"
-        :violation(_) => "violation"
-      }
-
-      "{verdict} {stretch.meters}"
-    }
-    :skip(line, _) => "skip {line}"
-    :gap(_, _) => "gap"
-  })
-}
+import ./stories { new_survey, survey_story }
 
 test "a leg is judged by the worse of its two fixes" {
   (first, second) = each((3, 20), (20, 3))
-  expect story([(0, 0, 0, first), (100, 150, 0, second)])
+  expect survey_story([(0, 0, 0, first), (100, 150, 0, second)])
     == ["allowed 100", "uncertain 20", "violation 30"]
 }
 
 test "road that's beyond by exactly its accuracy isn't a violation" {
-  expect story([(0, 110, -50, 10), (100, 110, 50, 10)]) == ["uncertain 100"]
-  expect story([(0, 111, -50, 10), (100, 111, 50, 10)]) == ["violation 100"]
+  expect survey_story([(0, 110, -50, 10), (100, 110, 50, 10)]) == ["uncertain 100"]
+  expect survey_story([(0, 111, -50, 10), (100, 111, 50, 10)]) == ["violation 100"]
 }
 
 test "road along the permit's line is allowed" {
-  expect story([(0, 100, -100, 5), (100, 100, 100, 5), (200, -100, 100, 5)]) == ["allowed 400"]
+  expect survey_story([(0, 100, -100, 5), (100, 100, 100, 5), (200, -100, 100, 5)])
+    == ["allowed 400"]
 }
 
 test "a jump out of the permit accuses nobody" {
-  expect story([(0, 0, 0, 5), (10, 10, 0, 5), (20, 5000, 0, 5), (30, 30, 0, 5)])
+  expect survey_story([(0, 0, 0, 5), (10, 10, 0, 5), (20, 5000, 0, 5), (30, 30, 0, 5)])
     == ["skip 3", "allowed 30"]
 }
 
 test "a gap ends a stretch, and has no length" {
-  expect story([(0, 0, 0, 5), (10, 10, 0, 5), (900, 50, 0, 5), (910, 60, 0, 5), (920, 70, 0, 5)])
-    == ["allowed 10", "gap", "allowed 20"]
+  expect survey_story([
+    (0, 0, 0, 5),
+    (10, 10, 0, 5),
+    (900, 50, 0, 5),
+    (910, 60, 0, 5),
+    (920, 70, 0, 5),
+  ]) == ["allowed 10", "gap", "allowed 20"]
 }
 
 test "a bridge has its length, and doesn't end a stretch" {
   fixes = [(0, 0, 0, 5), (10, 10, 0, 5), (900, 50, 0, 5), (910, 60, 0, 5), (920, 70, 0, 5)]
-  expect story(fixes, bridge: 41.0) == ["allowed 70"]
-  expect story(fixes, bridge: 39.0) == story(fixes)
+  expect survey_story(fixes, bridge: 41.0) == ["allowed 70"]
+  expect survey_story(fixes, bridge: 39.0) == survey_story(fixes)
 }
 
 test "a bridge is judged by the worse of its two ends" {
   (first, second) = each((3, 20), (20, 3))
   run = List.filled_by(3, i => (900 + i, 150, 0, second))
-  expect story([(0, 0, 0, first), (1, 0, 0, first)] + run, bridge: 200.0)
+  expect survey_story([(0, 0, 0, first), (1, 0, 0, first)] + run, bridge: 200.0)
     == ["allowed 100", "uncertain 20", "violation 30"]
 }
 
-expect story([]) == []
-expect story([(0, 0, 0, 5), (10, 0, 0, 5)]) == []
+expect survey_story([]) == []
+expect survey_story([(0, 0, 0, 5), (10, 0, 0, 5)]) == []
 
 test "an hour of standing still outside the permit isn't kilometers of road" {
   wander = [(200, 0), (202, 1), (199, 2), (200, -2), (198, 0), (201, 1), (200, 1)]
   fixes = List.filled_by(3600, i => (i, wander[i % 7].0, wander[i % 7].1, 5))
-  expect story(fixes) == ["violation 2"]
+  expect survey_story(fixes) == ["violation 2"]
 }
 
 test "a walk in steps shorter than the accuracy keeps its whole length" {
-  expect story(List.filled_by(134, i => (i, i, 0, 10)))
+  expect survey_story(List.filled_by(134, i => (i, i, 0, 10)))
     == ["allowed 100", "uncertain 10", "violation 23"]
 }
 
 test "a fix that's passed over still speaks for the road" {
   // The middle fix is too close to move the pen, but it's within its accuracy of the permit.
   middle = each((10, 103, 0, 10), (10, 111, 5, 12))
-  expect story([(0, 111, 0, 10), middle, (20, 111, 11, 10)]) == ["uncertain 11"]
+  expect survey_story([(0, 111, 0, 10), middle, (20, 111, 11, 10)]) == ["uncertain 11"]
 }
 
 // A made-up track, with a fix every 100 s so that no step is a jump.
@@ -399,8 +367,9 @@ test "no glitch of less than a minute is taken for road" (
   norths += List.filled(good_at_end, 0)
 
   // The inspector paces inside the permit.
-  lines =
-    story(List.filled_by(norths.size, i => (i * interval, (i % 100 - 50).abs(), norths[i], 5)))
+  lines = survey_story(
+    List.filled_by(norths.size, i => (i * interval, (i % 100 - 50).abs(), norths[i], 5))
+  )
   expect lines.all(line => line.starts_with("allowed") or line.starts_with("skip") or line == "gap")
   for index, north in norths {
     if north != 0 { expect lines.has("skip {index + 1}") }
@@ -414,7 +383,7 @@ type Drift = Int where -5 <= it <= 5  // in meters a second
 // the north. Returns the report, with `after` good fixes at its end.
 fn stand_with_glitch(interval: Int, offsets: [Int], after: Int) -> List<Text> {
   norths = [0, 0] + offsets + List.filled(after, 0)
-  story(List.filled_by(norths.size, i => (i * interval, 0, 95 + norths[i], 5)))
+  survey_story(List.filled_by(norths.size, i => (i * interval, 0, 95 + norths[i], 5)))
 }
 
 // 20 km/h is 50 m in 9 s, and each fix is good to 5 m.
@@ -478,5 +447,5 @@ test "a pause puts a far glitch within reach" {
   (north, outcome) =
     each((3300, "allowed 1, gap, violation 20"), (3400, "skip 3, skip 4, skip 5, allowed 1"))
   glitch = List.filled_by(3, i => (601 + i, 10 * i, north, 5))
-  expect story([(0, 0, 0, 5), (1, 1, 0, 5)] + glitch).join(", ") == outcome
+  expect survey_story([(0, 0, 0, 5), (1, 1, 0, 5)] + glitch).join(", ") == outcome
 }

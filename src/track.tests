@@ -1,88 +1,71 @@
-import ./places { near_origin }
-
-// Each fix is its time in seconds, its meters east along the equator, and its accuracy.
-fn steps_for(fixes: [(Int, Int, Int)], bridge: F64? = none) -> List<Step> {
-  var track = new(Limits { bridge }), steps = List<Step>()
-  for index, (seconds, east, accuracy) in fixes {
-    point = near_origin(F64(east), 0.0)
-    time = Moment.from_seconds(seconds)
-    steps += track.add(Fix { line: index + 1, time, point, accuracy: F64(accuracy) })
-  }
-
-  steps + track.finish()
-}
-
-fn story(fixes: [(Int, Int, Int)], bridge: F64? = none) -> Text {
-  steps_for(fixes, bridge)
-    .map(step => match step {
-      :skip(fix, reason) => "{reason.name} {fix.line}"
-      :start(fix) => "start {fix.line}"
-      :bridge(from, to) => "bridge {from.line}-{to.line}"
-      :walk(from, to) => "{from.line}-{to.line}"
-    })
-    .join(", ")
-}
+import ./stories { steps_for, track_story }
 
 test "a glitch of one or two fixes is skipped, and the road is joined across it" {
-  expect story([(0, 0, 5), (1, 1, 5), (2, 900, 5), (3, 3, 5)]) == "start 1, 1-2, jump 3, 2-4"
-  expect story([(0, 0, 5), (1, 1, 5), (2, 900, 5), (3, 901, 5), (4, 4, 5)])
+  expect track_story([(0, 0, 5), (1, 1, 5), (2, 900, 5), (3, 3, 5)]) == "start 1, 1-2, jump 3, 2-4"
+  expect track_story([(0, 0, 5), (1, 1, 5), (2, 900, 5), (3, 901, 5), (4, 4, 5)])
     == "start 1, 1-2, jump 3, jump 4, 2-5"
 }
 
 test "a wild first or last fix is skipped" {
-  expect story([(0, 900, 5), (1, 1, 5), (2, 2, 5), (3, 900, 5)])
+  expect track_story([(0, 900, 5), (1, 1, 5), (2, 2, 5), (3, 900, 5)])
     == "isolated 1, start 2, 2-3, jump 4"
 }
 
 test "the road resumes where three fixes agree for a minute, and the jump isn't road" {
-  expect story([(0, 0, 5), (1, 1, 5), (2, 900, 5), (3, 901, 5), (62, 902, 5), (63, 903, 5)])
+  expect track_story([(0, 0, 5), (1, 1, 5), (2, 900, 5), (3, 901, 5), (62, 902, 5), (63, 903, 5)])
     == "start 1, 1-2, start 3, 3-4, 4-5, 5-6"
-  expect story([(0, 0, 5), (1, 1, 5), (2, 900, 5), (3, 901, 5), (4, 902, 5), (61, 903, 5)])
+  expect track_story([(0, 0, 5), (1, 1, 5), (2, 900, 5), (3, 901, 5), (4, 902, 5), (61, 903, 5)])
     == "start 1, 1-2, jump 3, jump 4, jump 5, jump 6"
-  expect story([(0, 0, 5), (1, 1, 5), (2, 900, 5), (99, 901, 5)]) == "start 1, 1-2, jump 3, jump 4"
+  expect track_story([(0, 0, 5), (1, 1, 5), (2, 900, 5), (99, 901, 5)])
+    == "start 1, 1-2, jump 3, jump 4"
 }
 
 test "a short run's fixes are jumps only while they're out of reach of the road" {
-  expect story([(0, 0, 5), (1, 1, 5), (2, 90, 5), (3, 90, 5), (4, 90, 5), (30, 90, 5)])
+  expect track_story([(0, 0, 5), (1, 1, 5), (2, 90, 5), (3, 90, 5), (4, 90, 5), (30, 90, 5)])
     == "start 1, 1-2, jump 3, jump 4, jump 5, isolated 6"
 }
 
 test "a jump after a pause has to last a minute too" {
-  expect story([(0, 0, 5), (1, 1, 5), (400, 9000, 5), (401, 9000, 5), (402, 9000, 5)])
+  expect track_story([(0, 0, 5), (1, 1, 5), (400, 9000, 5), (401, 9000, 5), (402, 9000, 5)])
     == "start 1, 1-2, jump 3, jump 4, jump 5"
 }
 
 test "a run goes on across an inaccurate fix, and starts again after a wild one" {
   run = [(0, 0, 5), (1, 1, 5), (2, 900, 5), (30, 901, 5)]
-  expect story(run + [(31, 901, 200), (62, 902, 5)])
+  expect track_story(run + [(31, 901, 200), (62, 902, 5)])
     == "start 1, 1-2, inaccurate 5, start 3, 3-4, 4-6"
-  expect story(run + [(31, 5000, 5), (62, 902, 5)])
+  expect track_story(run + [(31, 5000, 5), (62, 902, 5)])
     == "start 1, 1-2, jump 3, jump 4, jump 5, jump 6"
 }
 
 test "both accuracies count toward what's possible" {
   // 20 km/h is 50 m in 9 s.
-  expect story([(0, 0, 3), (9, 59, 7)]) == "start 1, 1-2"
-  expect story([(0, 0, 3), (9, 61, 7)]) == "isolated 1, isolated 2"
+  expect track_story([(0, 0, 3), (9, 59, 7)]) == "start 1, 1-2"
+  expect track_story([(0, 0, 3), (9, 61, 7)]) == "isolated 1, isolated 2"
 }
 
 test "a long pause isn't road" {
-  expect story([(0, 0, 5), (300, 50, 5), (601, 99, 5), (602, 99, 5), (603, 99, 5)])
+  expect track_story([(0, 0, 5), (300, 50, 5), (601, 99, 5), (602, 99, 5), (603, 99, 5)])
     == "start 1, 1-2, start 3, 3-4, 4-5"
 }
 
 test "the road isn't guessed across three skipped fixes" {
-  expect story([(0, 0, 5), (1, 1, 100), (2, 2, 101), (3, 3, 101), (4, 4, 101), (5, 5, 5)])
+  expect track_story([(0, 0, 5), (1, 1, 100), (2, 2, 101), (3, 3, 101), (4, 4, 101), (5, 5, 5)])
     == "start 1, 1-2, inaccurate 3, inaccurate 4, inaccurate 5, isolated 6"
 }
 
 test "a date far in the future doesn't block the fixes after it" {
-  expect story([(9_000_000_000, 0, 5), (0, 0, 5), (1, 1, 5), (9_000_000_000, 2, 5), (3, 3, 5)])
-    == "isolated 1, start 2, 2-3, isolated 4, 3-5"
+  expect track_story([
+    (9_000_000_000, 0, 5),
+    (0, 0, 5),
+    (1, 1, 5),
+    (9_000_000_000, 2, 5),
+    (3, 3, 5),
+  ]) == "isolated 1, start 2, 2-3, isolated 4, 3-5"
 }
 
 test "repeated and late fixes are skipped" {
-  expect story([(5, 0, 5), (5, 0, 5), (6, 1, 5), (2, 2, 5), (7, 3, 5)])
+  expect track_story([(5, 0, 5), (5, 0, 5), (6, 1, 5), (2, 2, 5), (7, 3, 5)])
     == "out_of_order 2, start 1, 1-3, out_of_order 4, 3-5"
 }
 
@@ -91,29 +74,30 @@ test "a gap is bridged if it's short enough, after a pause of any length" {
     each((1, "bridge 2-3"), (50, "bridge 2-3"), (-48, "bridge 2-3"), (52, "start 3"))
   later = each(302, 9_000_000_000)
   run = List.filled_by(3, i => (later + i, east, 5))
-  expect story([(0, 0, 5), (1, 1, 5)] + run, bridge: 50.0) == "start 1, 1-2, {resumes}, 3-4, 4-5"
+  expect track_story([(0, 0, 5), (1, 1, 5)] + run, bridge: 50.0)
+    == "start 1, 1-2, {resumes}, 3-4, 4-5"
 }
 
 test "a gap of exactly the limit is bridged" {
   fixes = [(0, 0, 5), (1, 1, 5), (400, 44, 5), (401, 44, 5), (402, 44, 5)]
   :bridge(from, to) = steps_for(fixes, bridge: 50.0)[2] else panic("it's a short gap")
   meters = geo.meters_between(from.point, to.point)
-  expect story(fixes, bridge: meters).contains("bridge 2-3")
-  expect story(fixes, bridge: meters - 1e-9) == story(fixes)
+  expect track_story(fixes, bridge: meters).contains("bridge 2-3")
+  expect track_story(fixes, bridge: meters - 1e-9) == track_story(fixes)
 }
 
 test "a glitch that's skipped is bridged, once the road resumes" {
   fixes = [(0, 0, 5), (1, 1, 5), (2, 900, 5), (3, 900, 5), (4, 900, 5), (5, 5, 5), (6, 6, 5)]
   before = "start 1, 1-2, jump 3, jump 4, jump 5"
-  expect story(fixes, bridge: 50.0) == "{before}, isolated 6, isolated 7"
-  expect story(fixes + [(7, 7, 5)], bridge: 50.0) == "{before}, bridge 2-6, 6-7, 7-8"
+  expect track_story(fixes, bridge: 50.0) == "{before}, isolated 6, isolated 7"
+  expect track_story(fixes + [(7, 7, 5)], bridge: 50.0) == "{before}, bridge 2-6, 6-7, 7-8"
 }
 
 test "a jump is never bridged, though the road resumes after it" {
   // Nine seconds reach 60 m with both accuracies.
   poor = [(0, 0, 5), (1, 0, 5), (2, 0, 150), (3, 0, 150), (4, 0, 150)]
   (east, resumes) = each((59, "bridge 2-6"), (61, "start 6"))
-  expect story(poor + [(10, east, 5), (11, east, 5), (70, east, 5)], bridge: 200.0)
+  expect track_story(poor + [(10, east, 5), (11, east, 5), (70, east, 5)], bridge: 200.0)
     == "start 1, 1-2, inaccurate 3, inaccurate 4, inaccurate 5, {resumes}, 6-7, 7-8"
 }
 
