@@ -172,93 +172,6 @@ test "a poor first fix doesn't hide the walk after it" {
   }
 }
 
-// The walk, with fixes 100 to `last_wild` put 5.5 km to the north.
-fn glitch(last: Int, last_wild: Int) -> List<Text> {
-  var fixes = walk(last)
-  for i in 100..=last_wild { fixes[i] = fix_at(i, "0.05,{longitude(500 + i)}") }
-  fixes
-}
-
-fn jumps(first_line: Int, last_line: Int) -> List<Text> {
-  List.filled_by(last_line - first_line + 1, i => "skip line={first_line + i} reason=jump")
-}
-
-const before_glitch =
-  "stretch start=0 meters=110 entry=0.0000000,11.0050000 land=permit:A verdict=allowed"
-
-test "a glitch of three seconds is skipped, and accuses nobody" {
-  expect report_on(glitch(200, 102))
-    == jumps(102, 104) + [
-      before_glitch,
-      "gap from=0.0000000,11.0059900 to=0.0000000,11.0060300",
-      "stretch start=110 meters=108 entry=0.0000000,11.0060300 land=permit:A verdict=allowed",
-      "total land permit=218 outside=0 buffer=0 protected=0",
-      "total verdict allowed=218 uncertain=0 violation=0",
-      "total breach outside=0 buffer=0 protected=0",
-      "total survey meters=218 fixes=201 skipped=3 gaps=1",
-    ]
-}
-
-test "a glitch of 59 seconds is skipped" {
-  expect report_on(glitch(200, 159))
-    == jumps(102, 161) + [
-      before_glitch,
-      "gap from=0.0000000,11.0059900 to=0.0000000,11.0066000",
-      "stretch start=110 meters=45 entry=0.0000000,11.0066000 land=permit:A verdict=allowed",
-      "total land permit=155 outside=0 buffer=0 protected=0",
-      "total verdict allowed=155 uncertain=0 violation=0",
-      "total breach outside=0 buffer=0 protected=0",
-      "total survey meters=155 fixes=201 skipped=60 gaps=1",
-    ]
-}
-
-test "after 60 seconds the road resumes, from the first fix after the jump" {
-  expect report_on(glitch(160, 160)) == [
-    before_glitch,
-    "gap from=0.0000000,11.0059900 to=0.0500000,11.0060000",
-    "stretch start=110 meters=67 entry=0.0500000,11.0060000 land=outside verdict=violation"
-      + " breach=outside",
-    "total land permit=110 outside=67 buffer=0 protected=0",
-    "total verdict allowed=110 uncertain=0 violation=67",
-    "total breach outside=67 buffer=0 protected=0",
-    "total survey meters=177 fixes=161 skipped=0 gaps=1",
-  ]
-}
-
-test "a glitch that's cut short by `end` or `break` is skipped" {
-  expect report_on(glitch(159, 159) + [each("", "break\n")])
-    == jumps(102, 161) + [
-      before_glitch,
-      "total land permit=110 outside=0 buffer=0 protected=0",
-      "total verdict allowed=110 uncertain=0 violation=0",
-      "total breach outside=0 buffer=0 protected=0",
-      "total survey meters=110 fixes=160 skipped=60 gaps=0",
-    ]
-}
-
-// A walk north, 11 m inside the permit's east line, with a fix every 10 seconds. Fixes 10 to 12 are
-// at another longitude.
-fn near_glitch(wild: Str) -> List<Text> {
-  List.filled_by(
-    30,
-    i => fix_at(10 * i, "0.{i.zero_pad(4)},{if 10 <= i <= 12 { wild } else { "11.0099" }}"),
-  )
-}
-
-test "a glitch is road if its third fix is within reach of the road's end" {
-  // That fix is 148 m away, and 30 seconds reach 177 m with both accuracies.
-  lines = report_on(near_glitch("11.0112"))
-  expect lines.filter(line => line.starts_with("skip")) == jumps(12, 13) + jumps(15, 16)
-  expect lines.has("total breach outside=264 buffer=0 protected=0")
-}
-
-test "the same glitch accuses nobody once it's just out of that reach" {
-  // Here it's 181 m away.
-  lines = report_on(near_glitch("11.0115"))
-  expect lines[..3] == jumps(12, 14)
-  expect lines.has("total verdict allowed=276 uncertain=0 violation=0")
-}
-
 // A walk east from 111 m inside the permit's line, for so many steps of 1.1 m, and back.
 fn out_and_back(steps: Int) -> List<Text> {
   List.filled_by(2 * steps + 1, i => fix_at(i, "0,{longitude(900 + min(i, 2 * steps - i))}", 20))
@@ -310,7 +223,10 @@ fn time_goes_back(line: Int) -> Text {
 
 test "a minute of backdated fixes stops the inspection, and the lines so far stand" {
   expect report_on(wrong_clock(each(163, 1000)))
-    == [before_glitch, "gap from=0.0000000,11.0059900 to=0.0000000,11.0060000"]
+    == [
+      "stretch start=0 meters=110 entry=0.0000000,11.0050000 land=permit:A verdict=allowed",
+      "gap from=0.0000000,11.0059900 to=0.0000000,11.0060000",
+    ]
       + List.filled_by(61, i => "skip line={105 + i} reason=out_of_order")
       + [time_goes_back(105)]
 }

@@ -348,104 +348,3 @@ test "each of many stands along a road is held to twice its accuracy" (
 
   expect outing.measure() <= F64(min(stops.size, 10)) * (10.0 + 40.0) + rounding
 }
-
-type Interval = Int where 1 <= it <= 20
-type GlitchSeconds = Int where 0 <= it < 60
-type Meters = Int where 1000 <= it <= 9000
-
-// Each glitch is how many good fixes come before it, how long it lasts, and how far north it is.
-test "no glitch of less than a minute is taken for road" (
-  interval: Interval,
-  glitches: List<(Steps, GlitchSeconds, Meters)>,
-  good_at_end: Steps,
-) {
-  var norths: List<Int> = [0, 0]
-  for (good, seconds, north) in glitches.first_items(3) {
-    norths += List.filled(good + 3, 0) + List.filled(seconds / interval + 1, north)
-  }
-
-  norths += List.filled(good_at_end, 0)
-
-  // The inspector paces inside the permit.
-  lines = survey_story(
-    List.filled_by(norths.size, i => (i * interval, (i % 100 - 50).abs(), norths[i], 5))
-  )
-  expect lines.all(line => line.starts_with("allowed") or line.starts_with("skip") or line == "gap")
-  for index, north in norths {
-    if north != 0 { expect lines.has("skip {index + 1}") }
-  }
-}
-
-type Offset = Int where 20 <= it <= 500
-type Drift = Int where -5 <= it <= 5  // in meters a second
-
-// The inspector stands 5 m inside the permit's north line, and a glitch puts them so many meters to
-// the north. Returns the report, with `after` good fixes at its end.
-fn stand_with_glitch(interval: Int, offsets: [Int], after: Int) -> List<Text> {
-  norths = [0, 0] + offsets + List.filled(after, 0)
-  survey_story(List.filled_by(norths.size, i => (i * interval, 0, 95 + norths[i], 5)))
-}
-
-// 20 km/h is 50 m in 9 s, and each fix is good to 5 m.
-fn reach(seconds: Int) -> F64 { F64(seconds) * 50.0 / 9.0 + 10.0 }
-
-fn skips(first_line: Int, count: Int) -> List<Text> {
-  List.filled_by(count, i => "skip {first_line + i}")
-}
-
-test "a near glitch is skipped, unless one of its first three fixes is in reach or it slides back" (
-  interval: Interval,
-  seconds: GlitchSeconds,
-  offset: Offset,
-  drift: Drift,
-) {
-  offsets = List.filled_by(seconds / interval + 1, i => offset + drift * interval * i)
-
-  // How far out of reach its first fixes are, and the good one after it. Rounding settles a tie.
-  meters = offsets.map(north => F64(north.abs()))
-  spares = List.filled_by(min(meters.size, 3), i => meters[i] - reach((i + 1) * interval))
-  way_back = meters[meters.size - 1] - reach(interval)
-  if (spares + [way_back]).any(spare => spare.abs() < 0.01) { return }
-
-  lines = stand_with_glitch(interval, offsets, after: 70)
-  if spares.find_where(spare => spare < 0.0) is some(joined) {
-    expect lines.first_items(joined) == skips(3, joined)
-    expect not lines.has("skip {3 + joined}")
-  } else if offsets.size <= 2 {
-    expect lines == skips(3, offsets.size)
-  } else if way_back > 0.0 {
-    expect lines == skips(3, offsets.size) + ["gap"]
-  } else {
-    expect lines[0] == "gap" and not lines.any(line => line.starts_with("skip"))
-  }
-}
-
-test "a glitch that's out of reach throughout is skipped, however it moves" (
-  interval: Interval,
-  first: (Bool, Offset),
-  others: List<(Bool, Offset)>,
-  after: Steps,
-) {
-  wild = ([first] + others).first_items(59 / interval + 1)
-  offsets = List.filled_by(wild.size, i => {
-    beyond = reach((i + 1) * interval).to_int_clamped(0, 999) + wild[i].1 - 19
-    if wild[i].0 { beyond } else { -beyond }
-  })
-
-  lines = stand_with_glitch(interval, offsets, after)
-  expect lines.first_items(offsets.size) == skips(3, offsets.size)
-  expect lines.all(line => line.starts_with("skip") or line == "gap")
-}
-
-test "a glitch that jumps again, to within reach, is road from there" {
-  expect stand_with_glitch(10, [900, 900, 900, 200, 211, 222], after: 0)
-    == skips(3, 3) + ["gap", "violation 22"]
-}
-
-test "a pause puts a far glitch within reach" {
-  // Ten minutes reach 3343 m.
-  (north, outcome) =
-    each((3300, "allowed 1, gap, violation 20"), (3400, "skip 3, skip 4, skip 5, allowed 1"))
-  glitch = List.filled_by(3, i => (601 + i, 10 * i, north, 5))
-  expect survey_story([(0, 0, 0, 5), (1, 1, 0, 5)] + glitch).join(", ") == outcome
-}

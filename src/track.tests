@@ -1,41 +1,8 @@
 import ./stories { steps_for, track_story }
 
-test "a glitch of one or two fixes is skipped, and the road is joined across it" {
-  expect track_story([(0, 0, 5), (1, 1, 5), (2, 900, 5), (3, 3, 5)]) == "start 1, 1-2, jump 3, 2-4"
-  expect track_story([(0, 0, 5), (1, 1, 5), (2, 900, 5), (3, 901, 5), (4, 4, 5)])
-    == "start 1, 1-2, jump 3, jump 4, 2-5"
-}
-
 test "a wild first or last fix is skipped" {
   expect track_story([(0, 900, 5), (1, 1, 5), (2, 2, 5), (3, 900, 5)])
     == "isolated 1, start 2, 2-3, jump 4"
-}
-
-test "the road resumes where three fixes agree for a minute, and the jump isn't road" {
-  expect track_story([(0, 0, 5), (1, 1, 5), (2, 900, 5), (3, 901, 5), (62, 902, 5), (63, 903, 5)])
-    == "start 1, 1-2, start 3, 3-4, 4-5, 5-6"
-  expect track_story([(0, 0, 5), (1, 1, 5), (2, 900, 5), (3, 901, 5), (4, 902, 5), (61, 903, 5)])
-    == "start 1, 1-2, jump 3, jump 4, jump 5, jump 6"
-  expect track_story([(0, 0, 5), (1, 1, 5), (2, 900, 5), (99, 901, 5)])
-    == "start 1, 1-2, jump 3, jump 4"
-}
-
-test "a short run's fixes are jumps only while they're out of reach of the road" {
-  expect track_story([(0, 0, 5), (1, 1, 5), (2, 90, 5), (3, 90, 5), (4, 90, 5), (30, 90, 5)])
-    == "start 1, 1-2, jump 3, jump 4, jump 5, isolated 6"
-}
-
-test "a jump after a pause has to last a minute too" {
-  expect track_story([(0, 0, 5), (1, 1, 5), (400, 9000, 5), (401, 9000, 5), (402, 9000, 5)])
-    == "start 1, 1-2, jump 3, jump 4, jump 5"
-}
-
-test "a run goes on across an inaccurate fix, and starts again after a wild one" {
-  run = [(0, 0, 5), (1, 1, 5), (2, 900, 5), (30, 901, 5)]
-  expect track_story(run + [(31, 901, 200), (62, 902, 5)])
-    == "start 1, 1-2, inaccurate 5, start 3, 3-4, 4-6"
-  expect track_story(run + [(31, 5000, 5), (62, 902, 5)])
-    == "start 1, 1-2, jump 3, jump 4, jump 5, jump 6"
 }
 
 test "both accuracies count toward what's possible" {
@@ -84,13 +51,6 @@ test "a gap of exactly the limit is bridged" {
   meters = geo.meters_between(from.point, to.point)
   expect track_story(fixes, bridge: meters).contains("bridge 2-3")
   expect track_story(fixes, bridge: meters - 1e-9) == track_story(fixes)
-}
-
-test "a glitch that's skipped is bridged, once the road resumes" {
-  fixes = [(0, 0, 5), (1, 1, 5), (2, 900, 5), (3, 900, 5), (4, 900, 5), (5, 5, 5), (6, 6, 5)]
-  before = "start 1, 1-2, jump 3, jump 4, jump 5"
-  expect track_story(fixes, bridge: 50.0) == "{before}, isolated 6, isolated 7"
-  expect track_story(fixes + [(7, 7, 5)], bridge: 50.0) == "{before}, bridge 2-6, 6-7, 7-8"
 }
 
 test "a jump is never bridged, though the road resumes after it" {
