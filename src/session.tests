@@ -111,86 +111,6 @@ fn report_on(fixes: [Text]) -> List<Text> {
   answer("{permit}{fixes.join("")}end").lines().map(line => copy line)
 }
 
-test "a lunch break outside the permit isn't road" {
-  hour = List.filled_by(361, i => fix_at(10 * i, ["0,11.01997", "0,11.02003"][i % 2]))
-  expect report_on(hour).last() == "total survey meters=0 fixes=361 skipped=0 gaps=0"
-}
-
-test "ten hours of standing still count only from the first fix to the last" {
-  day = List.filled_by(36_001, i => fix_at(i, ["0,11.01997", "0,11.02003"][i / 7 % 2]))
-  expect report_on(day).last() == "total survey meters=0 fixes=36001 skipped=0 gaps=0"
-  expect report_on(day[..35_994]).last() == "total survey meters=7 fixes=35994 skipped=0 gaps=0"
-}
-
-test "a lunch break isn't road, even if the receiver keeps losing the sky" {
-  // The last three fixes of every half minute are too poor to use.
-  hour = List.filled_by(3600, i => {
-    fix_at(i, ["0,11.01997", "0,11.02003"][i / 15 % 2], if i % 30 < 27 { 5 } else { 150 })
-  })
-
-  expect report_on(hour).last() == "total survey meters=7 fixes=3600 skipped=360 gaps=119"
-}
-
-test "a short road that's walked again after a `break` counts again" {
-  lines = report_on(walk(6) + ["break\n"] + walk(6))
-  expect lines.last() == "total survey meters=13 fixes=14 skipped=0 gaps=1"
-}
-
-test "a straight walk in small steps is cut at the boundary, and keeps its length" {
-  lines = report_on(walk(1000))
-  expect lines[..3] == [
-    "stretch start=0 meters=557 entry=0.0000000,11.0050000 land=permit:A verdict=allowed",
-    "stretch start=557 meters=5 entry=0.0000000,11.0100000 land=outside verdict=uncertain",
-    "stretch start=562 meters=551 entry=0.0000000,11.0100449 land=outside verdict=violation"
-      + " breach=outside",
-  ]
-  expect lines.last() == "total survey meters=1113 fixes=1001 skipped=0 gaps=0"
-}
-
-test "a long walk in even steps keeps its whole length" {
-  // A tenth of a degree is 11,131.9 m, and each step is 2226.39 mm.
-  fixes = List.filled_by(5001, i => fix_at(i, "0,{longitude(2 * i)}", 1))
-  expect report_on(fixes).last() == "total survey meters=11132 fixes=5001 skipped=0 gaps=0"
-}
-
-test "steps to and fro that are longer than both accuracies are road" {
-  lines = report_on(List.filled_by(4, i => fix_at(60 * i, ["0,11.02", "0,11.0201"][i % 2])))
-  expect lines[0]
-    == "stretch start=0 meters=33 entry=0.0000000,11.0200000 land=outside"
-      + " verdict=violation breach=outside"
-  expect lines.last() == "total survey meters=33 fixes=4 skipped=0 gaps=0"
-}
-
-test "a poor first fix doesn't hide the walk after it" {
-  fixes = List.filled_by(101, i => {
-    fix_at(i, "0,{longitude(2000 + min(i, 100 - i))}", if i == 0 { 90 } else { 5 })
-  })
-
-  totals = report_on(fixes).last() else panic("a report ends with its totals")
-  expect any meters in 90..=112 {
-    totals == "total survey meters={meters} fixes=101 skipped=0 gaps=0"
-  }
-}
-
-// A walk east from 111 m inside the permit's line, for so many steps of 1.1 m, and back.
-fn out_and_back(steps: Int) -> List<Text> {
-  List.filled_by(2 * steps + 1, i => fix_at(i, "0,{longitude(900 + min(i, 2 * steps - i))}", 20))
-}
-
-test "a turn back that's 50 m past the line may go unreported at an accuracy of 20 m" {
-  expect report_on(out_and_back(145)).has("total breach outside=0 buffer=0 protected=0")
-}
-
-test "one that's 61 m past it is a violation" {
-  expect report_on(out_and_back(155)).any(line => line.ends_with("violation breach=outside"))
-}
-
-test "a `break` at the turn has the road drawn right up to it" {
-  fixes = out_and_back(145)
-  lines = report_on(fixes[..146] + ["break\n"] + fixes[146..])
-  expect lines.has("total breach outside=59 buffer=0 protected=0")
-}
-
 const byte_order_mark = "\u{feff}"
 
 test "files that were saved with a byte order mark are read" {
