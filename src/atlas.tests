@@ -1,7 +1,7 @@
 // How a leg is cut and labeled: a few whole inspections, and then random maps that are compared
 // with the plain model in model.tests.
 import random
-import ./client { along_equator, permit }
+import ./client { along_equator, one_leg, permit }
 import ./geo { Point }
 import ./label { Place }
 import ./model { Drawing, atlas_of }
@@ -33,6 +33,28 @@ test "a ring inside a permit is a hole in it" {
       "stretch start=557 meters=5 land=outside verdict=uncertain",
       "stretch start=562 meters=551 land=outside verdict=violation breach=outside",
     ]
+}
+
+test "land that's in two rings is left out, if one goes around the other or they overlap by 11 cm" {
+  (first, second) = each(
+    (
+      "-0.001,11.001 -0.001,11.009 0.001,11.009 0.001,11.001",
+      "-0.005,11.0005 -0.005,11.0095 0.005,11.0095 0.005,11.0005",
+    ),
+    (
+      "-0.005,11.001 -0.005,11.009 0.0000005,11.009 0.0000005,11.001",
+      "-0.0000005,11.001 -0.0000005,11.009 0.005,11.009 0.005,11.001",
+    ),
+  )
+  expect one_leg([permit, "protected P {first} / {second}"], "0,11.002", "0,11.008")
+    == ["stretch start=0 meters=668 land=permit:A verdict=allowed"]
+}
+
+test "each boundary is judged by itself, so road can be uncertain far from any allowed land" {
+  // The patch reaches the permit's east edge, and the road is 2 m from that.
+  patch: Text = "protected P -0.005,11.005 -0.005,11.01 0.005,11.01 0.005,11.005"
+  expect one_leg([permit, patch], "-0.003,11.00998", "0.003,11.00998")
+    == ["stretch start=0 meters=663 land=protected:P verdict=uncertain"]
 }
 
 test "nothing lies between two permits that share a boundary" {

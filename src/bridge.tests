@@ -1,6 +1,8 @@
 // Whole inspections with `limit bridge`.
 import random
-import ./client { answer, fix_at, permit, report_on, road_in, starting, summary_of, text_of }
+import ./client {
+  answer, fix_at, longitude_at, permit, report_on, road_in, starting, summary_of, text_of,
+}
 import ./geo { Point }
 import ./model
 import ./places { near_origin }
@@ -108,6 +110,21 @@ test "a road under canopy comes back whole" {
 
   expect bridged_report(lines).last()
     == "total survey meters=2000 fixes=1001 skipped=99 gaps=0 bridged=33"
+}
+
+test "a bridge makes a stand of a turn with a pause in it, and so can hide its violation" {
+  // The walk goes 50 m past the permit's line, and comes back ten minutes later.
+  fixes = List.filled_by(291, i => {
+    fix_at(if i < 146 { i } else { i + 600 }, "0,{longitude_at(900 + min(i, 290 - i))}", 20)
+  })
+
+  plain = report_on(fixes)
+  expect plain.has("total verdict allowed=223 uncertain=40 violation=59")
+  expect plain.last() == "total survey meters=322 fixes=291 skipped=0 gaps=1"
+
+  bridged = bridged_report(fixes)
+  expect bridged.has("total verdict allowed=222 uncertain=23 violation=0")
+  expect bridged.last() == "total survey meters=245 fixes=291 skipped=0 gaps=0 bridged=1"
 }
 
 test "a bridge that isn't a number above 0 and at most 200 is refused" {

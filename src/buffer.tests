@@ -43,6 +43,17 @@ test "road that leaves by a buffer's inner corner is judged by its distance from
     ]
 }
 
+test "road that crosses a buffer outside the permit is in breach of it only there" {
+  expect one_leg([permit, "stream S 30 0,11.009 0,11.011"], "-0.003,11.01002", "0.003,11.01002")
+    == [
+      "stretch start=0 meters=302 land=outside verdict=uncertain",
+      "stretch start=302 meters=5 land=buffer:S verdict=uncertain",
+      "stretch start=307 meters=50 land=buffer:S verdict=violation breach=buffer:S",
+      "stretch start=357 meters=5 land=buffer:S verdict=uncertain",
+      "stretch start=362 meters=301 land=outside verdict=uncertain",
+    ]
+}
+
 test "a breach of protected land still comes first" {
   zones: List<Text> = [permit, "stream S 30 {bend}", "protected P -1,10 -1,12 1,12 1,10"]
   expect one_leg(zones, "0,11.002", "0,11.008")

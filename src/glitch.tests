@@ -288,6 +288,20 @@ test "a glitch isn't joined to the road that comes back after poor fixes" {
   expect skipped_in(replies) == List.filled_by(35, i => 100 + i)
 }
 
+test "that road waits out the glitch's minute, and is skipped if it stops sooner" {
+  fixes = walk_by_line(i => 100 <= i <= 109, i => 110 <= i <= 134)
+  too_soon = report_on([no_bridge] + fixes[..160])
+  expect starting(too_soon, "skip").last_items(25) == skip_lines(135 + 3, 159 + 3, "isolated")
+  expect too_soon.last() == "total survey meters=110 fixes=160 skipped=60 gaps=0"
+
+  in_time = report_on([no_bridge] + fixes[..161])
+  expect road_in(in_time)[1..] == [
+    "gap from=0.0096000,11.0059900 to=0.0096000,11.0063500",
+    "stretch start=110 meters=28 entry=0.0096000,11.0063500 land=permit:A verdict=allowed",
+  ]
+  expect in_time.last() == "total survey meters=138 fixes=161 skipped=35 gaps=1"
+}
+
 // Its place is in meters east and north of a spot that's 5 m inside the permit's north line.
 data Sent { seconds: Int, east: F64, north: F64, is_poor: Bool = false }
 

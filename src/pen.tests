@@ -66,6 +66,21 @@ test "a poor first fix doesn't hide the walk after it" {
   }
 }
 
+test "a few poor fixes can excuse a whole road, unless `limit accuracy` has them skipped" {
+  // The road is 77 m outside the permit.
+  fixes = List.filled_by(801, i => {
+    fix_at(i, "0.0107,{longitude_at(100 + i)}", if i % 8 == 7 { 99 } else { 5 })
+  })
+
+  lenient = report_on(fixes)
+  expect lenient.has("total verdict allowed=0 uncertain=891 violation=0")
+  expect lenient.last() == "total survey meters=891 fixes=801 skipped=0 gaps=0"
+
+  strict = report_on(["limit accuracy 30"] + fixes)
+  expect strict.has("total verdict allowed=0 uncertain=0 violation=891")
+  expect strict.last() == "total survey meters=891 fixes=801 skipped=100 gaps=0"
+}
+
 // A walk east from 111 m inside the permit's line, for so many steps of 1.1 m, and back.
 fn out_and_back(steps: Int) -> List<Text> {
   List.filled_by(2 * steps + 1, i => fix_at(i, "0,{longitude_at(900 + min(i, 2 * steps - i))}", 20))

@@ -103,6 +103,21 @@ test "a breach repeats one of its kind, whatever the zones' names" {
   expect replies[5] == "total breach outside=0 buffer=0 protected=668"
 }
 
+test "a counted violation of 0 m can stand for a longer one" {
+  replies = answer(lines_of(["0,11.009", "0,11.010046", "break", "0,11.009", "0,11.01022"]))
+  expect summary_of(replies) == [
+    "stretch start=0 meters=111 land=permit:A verdict=allowed",
+    "stretch start=111 meters=5 land=outside verdict=uncertain",
+    "stretch start=116 meters=0 land=outside verdict=violation breach=outside",
+    "gap",
+    "repeat start=116 meters=112 land=permit:A verdict=allowed",
+    "repeat start=228 meters=5 land=outside verdict=uncertain",
+    "repeat start=233 meters=19 land=outside verdict=violation breach=outside",
+  ]
+  expect replies.has("total verdict allowed=111 uncertain=5 violation=0")
+  expect replies.last() == "total survey meters=116 fixes=4 skipped=0 gaps=1 repeated=136"
+}
+
 test "a road that goes straight on after a break has no repeats" {
   replies = answer(lines_of(["0,11.002", "0,11.005", "break", "0,11.005", "0,11.008"]))
   expect summary_of(replies) == [

@@ -1,3 +1,5 @@
+// Which fixes are joined, bridged or skipped. Glitches have their own tests, in glitch.tests.
+import ./client { fix_at, longitude_at, report_on, skip_lines, summary_of, walk_east }
 import ./stories { steps_for, track_story }
 
 test "a wild first or last fix is skipped" {
@@ -34,6 +36,23 @@ test "a date far in the future doesn't block the fixes after it" {
 test "repeated and late fixes are skipped" {
   expect track_story([(5, 0, 5), (5, 0, 5), (6, 1, 5), (2, 2, 5), (7, 3, 5)])
     == "out_of_order 2, start 1, 1-3, out_of_order 4, 3-5"
+}
+
+test "a track that's sent newest first is all skipped, with no error" {
+  replies = report_on(walk_east(1000).reversed())
+  expect summary_of(replies) == skip_lines(2, 1002, "isolated")
+  expect replies.last() == "total survey meters=0 fixes=1001 skipped=1001 gaps=0"
+}
+
+test "so is one in which each fix follows an inaccurate copy of itself" {
+  replies = report_on(List.filled_by(2002, i => {
+    fix_at(i / 2, "0,{longitude_at(500 + i / 2)}", [150, 5][i % 2])
+  }))
+
+  reasons = ["inaccurate", "out_of_order"]
+  expect summary_of(replies)
+    == List.filled_by(2002, i => "skip line={i + 2} reason={reasons[i % 2]}")
+  expect replies.last() == "total survey meters=0 fixes=2002 skipped=2002 gaps=0"
 }
 
 test "a gap is bridged if it's short enough, after a pause of any length" {
