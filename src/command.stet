@@ -7,21 +7,25 @@ import ./geo { Point }
 pub const max_points = 500_000
 
 const max_name_size = 100
-const max_width = 10_000.0
 const byte_order_mark = "\u{feff}"
 
+// The numbers that a client may send for something. With no `floor`, they have to be above 0.
+pub data Range { what: Str, unit: Str, floor: F64? = none, ceiling: F64 }
+
+const buffer_widths: Range = Range { what: "width", unit: "meters", ceiling: 10_000.0 }
+
 // What `limit` can set. The ceilings keep a leg short enough to be treated as flat.
-pub table Setting | unit: Str | ceiling: F64 {
-  speed           | "km/h"    | 200.0
-  pause           | "seconds" | 3600.0
-  accuracy        | "meters"  | 10_000.0
-  bridge          | "meters"  | 200.0
+pub table Setting | range: Range {
+  speed           | Range { what: "speed", unit: "km/h", ceiling: 200.0 }
+  pause           | Range { what: "pause", unit: "seconds", ceiling: 3600.0 }
+  accuracy        | Range { what: "accuracy", unit: "meters", ceiling: 10_000.0 }
+  repeat          | Range { what: "repeat width", unit: "meters", floor: 1.0, ceiling: 200.0 }
+  bridge          | Range { what: "bridge", unit: "meters", ceiling: 200.0 }
 }
 
 pub type Command =
   | zone(name: Text, kind: Kind, lines: List<List<Point>>)
   | limit(Setting, F64)
-  | repeat_width(F64)
   | fix(time: Moment, point: Point, accuracy: F64)
   | break_road
   | end
@@ -48,18 +52,10 @@ pub fn parse(line: [u8]) -> Command {
     ["permit", name, _, ..] => :zone(parse_name(name), :permit, parse_lines(words[2..], 3))
     ["protected", name, _, ..] => :zone(parse_name(name), :protected, parse_lines(words[2..], 3))
     ["permit" | "protected", ..] => fail Refusal { reason: "write {words[0]} NAME LAT,LON ..." }
-    ["stream", name, width, _, ..] => :zone(
-      parse_name(name),
-      :stream(parse_amount(width, "width", "meters", max_width)),
-      parse_lines(words[3..], 2),
-    )
+    ["stream", name, width, _, ..] =>
+      :zone(parse_name(name), :stream(buffer_widths.parse(width)), parse_lines(words[3..], 2))
     ["stream", ..] => fail Refusal { reason: "write stream NAME WIDTH LAT,LON ..." }
-    ["limit", "repeat", ..] => :repeat_width(parse_repeat_width(words[2..]))
-    ["limit", name, value] if Setting.from_name(name) is some(setting) =>
-      :limit(setting, parse_amount(value, name, setting.unit, setting.ceiling))
-    ["limit", ..] => fail Refusal {
-      reason: "write limit speed|pause|accuracy|repeat|bridge NUMBER",
-    }
+    ["limit", ..] => parse_limit(words[1..])
     ["fix", when, point, accuracy] =>
       :fix(parse_time(when), parse_point(point), parse_accuracy(accuracy))
     ["fix", ..] => fail Refusal { reason: "write fix TIME LAT,LON ACCURACY" }
@@ -78,17 +74,27 @@ fn parse_name(word: Str) -> Text {
   word
 }
 
-fn parse_amount(word: Str, what: Str, unit: Str, ceiling: F64) -> F64 {
-  if word.to_float() is some(amount) and 0.0 < amount <= ceiling { return amount }
-  fail Refusal { reason: "the {what} must be above 0 and at most {ceiling} {unit}" }
+fn parse_limit(words: [Str]) -> Command {
+  usage = Refusal { reason: "write limit {Setting.all.map(each => each.name).join("|")} NUMBER" }
+  name = words.first() else fail usage
+  setting = Setting.from_name(name) else fail usage
+
+  // The protocol has just one error for a repeat width, whatever is wrong with it.
+  [_, value] = words else fail if setting is :repeat { setting.range.refusal() } else { usage }
+  :limit(setting, setting.range.parse(value))
 }
 
-fn parse_repeat_width(words: [Str]) -> F64 {
-  if words is [word] and word.to_float() is some(meters) and 1.0 <= meters <= 200.0 {
-    return meters
-  }
+fn Range.parse(self, word: Str) -> F64 {
+  if word.to_float() is some(amount) and @has(amount) { amount } else { fail @refusal() }
+}
 
-  fail Refusal { reason: "the repeat width must be from 1 to 200 meters" }
+fn Range.has(self, amount: F64) -> Bool {
+  amount <= @ceiling and if @floor is some(least) { amount >= least } else { amount > 0.0 }
+}
+
+fn Range.refusal(self) -> Refusal {
+  lower = if @floor is some(least) { "from {least} to" } else { "above 0 and at most" }
+  Refusal { reason: "the {@what} must be {lower} {@ceiling} {@unit}" }
 }
 
 // Reads lists of points with `/` between them.

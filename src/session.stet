@@ -101,11 +101,6 @@ fn Session.run(edit self, line: [u8]) -> Text {
       @set_limit(setting, value)
       ""
     }
-    :repeat_width(meters) => {
-      @refuse_late_limit()
-      @repeat_width = meters
-      ""
-    }
     :fix(time, point, accuracy) => {
       fix = Fix { line: @lines_read, time, point, accuracy }
       if @repeat_width is not none { @replay.keep(fix) }
@@ -162,16 +157,13 @@ fn Session.add_zone(edit self, name: Str, kind: Kind, lines: [List<Point>]) {
   @zones.push(Frozen.of(Zone { name, kind, shape: Frozen.of(drawn) }))
 }
 
-fn Session.refuse_late_limit(self) {
-  if @survey is not none { fail Refusal { reason: "limits must come before the track" } }
-}
-
 fn Session.set_limit(edit self, setting: Setting, value: F64) {
-  @refuse_late_limit()
+  if @survey is not none { fail Refusal { reason: "limits must come before the track" } }
   match setting {
     :speed => @limits.speed_kmh = value
     :pause => @limits.pause = Duration.from_float_seconds(value) else panic("it's at most an hour")
     :accuracy => @limits.accuracy = value
+    :repeat => @repeat_width = value
     :bridge => @limits.bridge = value
   }
 }
