@@ -24,7 +24,7 @@ pub fn walk_east(last: Int) -> List<Text> {
 pub fn answer(lines: [Text], memory: Size = session.max_memory) -> List<Text> {
   var inspection = session.new(memory)
   var text = inspection.answer(lines.map(line => copy line.bytes))
-  while inspection.is_replaying { text += inspection.answer([]) }
+  while not inspection.takes_lines() and not inspection.is_over() { text += inspection.answer([]) }
 
   var replies = text.split('\n').map(line => "{line}")
   expect replies.pop() == ""

@@ -2,6 +2,7 @@
 import time
 import ./atlas { Kind }
 import ./geo { Point }
+import ./track { Fix }
 
 // The most points that one inspection's map may have.
 pub const max_points = 500_000
@@ -26,19 +27,20 @@ pub table Setting | range: Range {
 pub type Command =
   | zone(name: Text, kind: Kind, lines: List<List<Point>>)
   | limit(Setting, F64)
-  | fix(time: Moment, point: Point, accuracy: F64)
-  | break_road
-  | end
+  | track(TrackLine)
   | blank
 
-// Why a line is refused, in words for the client.
-pub data Refusal { reason: Text }
+pub type TrackLine = fix(Fix) | break_road | end
+
+// Why an inspection stops, in words for the client. It's about the latest line, unless it has a
+// `line` of its own.
+pub data Refusal { reason: Text, line: Size? = none }
 
 pub fn too_many_points() -> Refusal {
   Refusal { reason: "a map may have at most {max_points} points" }
 }
 
-pub fn parse(line: [u8]) -> Command {
+pub fn parse(line: [u8], line_number: Size) -> Command {
   sent = line.utf8() else fail Refusal { reason: "a line must be UTF-8" }
 
   // Files are sent one after another, so any line may be a file's first.
@@ -56,11 +58,15 @@ pub fn parse(line: [u8]) -> Command {
       :zone(parse_name(name), :stream(buffer_widths.parse(width)), parse_lines(words[3..], 2))
     ["stream", ..] => fail Refusal { reason: "write stream NAME WIDTH LAT,LON ..." }
     ["limit", ..] => parse_limit(words[1..])
-    ["fix", when, point, accuracy] =>
-      :fix(parse_time(when), parse_point(point), parse_accuracy(accuracy))
+    ["fix", when, point, accuracy] => :track(:fix(Fix {
+      line: line_number,
+      time: parse_time(when),
+      point: parse_point(point),
+      accuracy: parse_accuracy(accuracy),
+    }))
     ["fix", ..] => fail Refusal { reason: "write fix TIME LAT,LON ACCURACY" }
-    ["break"] => :break_road
-    ["end"] => :end
+    ["break"] => :track(:break_road)
+    ["end"] => :track(:end)
     else => fail Refusal { reason: "unknown command" }
   }
 }

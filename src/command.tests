@@ -1,9 +1,10 @@
 test "a fix has a time, a point and an accuracy" {
-  expect parse("fix 1970-01-01T01:00:05+01:00  -0.5,11.25 4.5")
-    == :fix(Moment.from_seconds(5), Point { latitude: -0.5, longitude: 11.25 }, 4.5)
+  point = Point { latitude: -0.5, longitude: 11.25 }
+  expect parse("fix 1970-01-01T01:00:05+01:00  -0.5,11.25 4.5", 7)
+    == :track(:fix(Fix { line: 7, time: Moment.from_seconds(5), point, accuracy: 4.5 }))
 }
 
-expect parse(each("", "  ", "# Lopé, day 2")) == :blank
+expect parse(each("", "  ", "# Lopé, day 2"), 1) == :blank
 
 test "a damaged fix is refused" {
   rest = each(
@@ -19,11 +20,11 @@ test "a damaged fix is refused" {
     "2027-01-07T08:00:00Z 0,11 -1",
     "2027-01-07T08:00:00Z 0,11 1e999",
   )
-  expect parse("fix {rest}") fails Refusal { .. }
+  expect parse("fix {rest}", 1) fails Refusal { .. }
 }
 
 test "any bytes are read or refused" (line: List<u8>) {
-  _ = parse(line) catch _ {}
+  _ = parse(line, 1) catch _ {}
 }
 
 test "a damaged zone is refused" {
@@ -40,10 +41,10 @@ test "a damaged zone is refused" {
     "stream S 0 0,0 0,1",
     "stream S 10001 0,0 0,1",
   )
-  expect parse(line) fails Refusal { .. }
+  expect parse(line, 1) fails Refusal { .. }
 }
 
 test "a limit that's unknown or out of range is refused" {
   rest = each("", "height 5", "speed", "speed 0", "speed 201", "pause 3601", "accuracy 10001")
-  expect parse("limit {rest}") fails Refusal { .. }
+  expect parse("limit {rest}", 1) fails Refusal { .. }
 }

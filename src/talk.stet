@@ -30,8 +30,8 @@ pub fn handle_connection(edit connection: listener.Connection) {
 
 fn inspect(edit connection: listener.Connection) {
   var inspection = session.new(), lines = List<List<u8>>()
-  while not inspection.is_over {
-    if lines.is_empty() and not inspection.is_replaying {
+  while not inspection.is_over() {
+    if lines.is_empty() and inspection.takes_lines() {
       connection.mark_idle()
       lines = read_lines(edit connection) catch :closed {
         return connection.send("error: the input stopped before a whole `end` line\n")
