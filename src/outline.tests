@@ -57,8 +57,8 @@ test "a part with rounded corners may adjoin a large permit" {
 // Each corner is its meters east and north of the camp.
 type Corners = List<(F64, F64)>
 
-fn outline_of(rings: [Corners]) -> Shape {
-  shape.of_rings(rings.map(ring => ring.map(((east, north)) => model.moved(camp, east, north))))
+fn points_of(corners: Corners) -> List<Point> {
+  corners.map(((east, north)) => model.moved(camp, east, north))
 }
 
 // Reads rings such as "0,0 9,0 9,9 / 5,1 8,1 8,4".
@@ -93,7 +93,7 @@ fn verdict(text: Str) -> Text {
 }
 
 fn verdict_on(rings: [Corners]) -> Text {
-  inspect(outline_of(rings)) catch damage {
+  _ = boundary_of(rings.map(points_of)) catch damage {
     return match damage {
       :crossing(_) => "crossing"
       :repeated_ring(_) => "repeated"
@@ -183,6 +183,15 @@ test "an outline has to have some land" {
 }
 
 expect verdict(each("0,0 9,0 9,0.02 0,0.02", "0,0 4,2 8,4 / 20,0 28,0 28,8")) == "sound"
+
+test "a sliver under 2.1 mm wide is no land, and nor is a speck whose corners are merged" {
+  expect verdict_on(read_rings("0,0 9,0 9,0.002 0,0.002")) == "no land"
+  expect verdict_on(read_rings("0,0 9,0 9,0.0022 0,0.0022")) == "sound"
+
+  speck = "0,0 0.0025,0 0.0025,0.0025 0,0.0025"
+  expect verdict_on(read_rings(speck)) == "sound"
+  expect verdict_on(read_rings("{speck} 0,0.0005")) == "no land"
+}
 
 type Meeting = part | hole | own_edge
 
@@ -324,6 +333,6 @@ test "a drawn outline is refused just when a plain model finds it damaged" (seed
 test "an outline anywhere on Earth is judged without a panic" (corners: List<Extreme>) {
   ring = corners.map(corner => corner.point())
   if ring.size >= 3 {
-    inspect(shape.of_rings([ring, ring[1..]])) catch _ {}
+    _ = boundary_of([ring, ring[1..]]) catch _ {}
   }
 }
