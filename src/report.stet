@@ -4,6 +4,7 @@ import ./label { Place, Verdict }
 import ./ledger { Totals }
 import ./outline { Damage }
 import ./survey { Counts, Event }
+import ./track { SkipReason }
 
 // Seven places are about a centimeter.
 fn degrees(angle: F64) -> Text {
@@ -33,6 +34,13 @@ fn verdict_text(verdict: Verdict) -> Text {
   }
 }
 
+table reason_text(reason: SkipReason) -> Str {
+  :jump                        => "jump"
+  :isolated                    => "isolated"
+  :inaccurate                  => "inaccurate"
+  :repeated_time or :backdated => "out_of_order"
+}
+
 fn event_line(event: Event) -> Text {
   match event {
     :stretch(stretch) => {
@@ -40,7 +48,7 @@ fn event_line(event: Event) -> Text {
       "{word} start={stretch.start} meters={stretch.meters} entry={point_text(stretch.entry)}"
         + " land={place_text(stretch.label.place)} verdict={verdict_text(stretch.label.verdict)}\n"
     }
-    :skip(line, reason) => "skip line={line} reason={reason.name}\n"
+    :skip(line, reason) => "skip line={line} reason={reason_text(reason)}\n"
     :gap(from, to) => "gap from={point_text(from)} to={point_text(to)}\n"
   }
 }

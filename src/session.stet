@@ -103,7 +103,7 @@ fn track_stage(take begun: Survey, memory: Size) -> Stage {
 }
 
 fn check_time(current: Survey) {
-  line = current.track.went_back_at() else return
+  line = current.backdated.went_back_at() else return
   fail Refusal { reason: "time goes back; mend the times, or send `break` before this line", line }
 }
 

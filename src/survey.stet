@@ -1,6 +1,7 @@
 // Follows one track over a map, and reports its stretches, gaps and skipped fixes as they're
 // settled.
 import ./atlas { Atlas }
+import ./backdated { Backdated }
 import ./geo { Leg, Point }
 import ./label { Piece }
 import ./ledger { Column, Ledger, Stretch }
@@ -24,6 +25,7 @@ type Leftover = Int where -500_000 <= it < 500_000
 pub type Survey {
   atlas: Frozen<Atlas>,
   pub readonly track: Track,
+  pub readonly backdated: Backdated = backdated.new(),
   pub readonly repeats: repeats.Repeats?,  // if there's a repeat width
   pen: Pen? = none,
   stopped_at: Point? = none,  // where the next gap begins
@@ -114,6 +116,8 @@ fn Survey.follow(edit self, steps: [Step]) -> List<Event> {
   claim every column: Column {
     unreported(@ledger, result, column) == ledger.total_in(old @ledger.totals, column)
   }
+
+  @backdated.watch(steps)
 
   var events = List<Event>()
   for step in steps {

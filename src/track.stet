@@ -7,10 +7,6 @@ import ./glitch { Glitch, Glitches }
 // gap, unless the client has asked for bridges.
 const max_skipped = 2
 
-// So many backdated fixes in a row, over this long, mean that the clock went back.
-const min_backdated_fixes = 3
-const min_backdated_time = 60s
-
 // `line` is where the client sent it, and `accuracy` is in meters.
 pub data Fix { line: Size, time: Moment, point: Point, accuracy: F64 } where accuracy > 0.0
 
@@ -21,7 +17,12 @@ pub data Limits {
   bridge: F64? = none,  // the longest gap that the road is carried across, in meters
 }
 
-pub type SkipReason = jump | isolated | out_of_order | inaccurate
+pub type SkipReason =
+  | jump
+  | isolated
+  | inaccurate
+  | repeated_time  // It has the previous fix's time.
+  | backdated      // Its time isn't after the road's end.
 
 pub type Step =
   | skip(Fix, SkipReason)
@@ -32,9 +33,6 @@ pub type Step =
 // `number` counts the fixes so far, apart from those that only repeat a time.
 data Numbered { fix: Fix, number: Size }
 
-// Fixes in a row that weren't after the road's end, though each was later than the one before.
-data Backdated { first: Fix, last_time: Moment, count: Size }
-
 pub type Track {
   pub readonly limits: Limits,
   count: Size = 0,
@@ -43,7 +41,6 @@ pub type Track {
   // Fixes that follow each other but not the road. They're either a glitch or where it resumes.
   held: List<Numbered> = [],
   glitches: Glitches = glitch.new(),
-  backdated: Backdated? = none,
 }
   claim every i in 1..@held.size { is_possible(@limits, @held[i - 1].fix, @held[i].fix) }
   claim if @road_end is some(end) {
@@ -269,18 +266,14 @@ pub fn Track.add(edit self, fix: Fix) -> List<Step> {
     every step in result { step is :skip(_, _) }
   }
 
-  if @previous_time == fix.time { return [:skip(fix, :out_of_order)] }
+  if @previous_time == fix.time { return [:skip(fix, :repeated_time)] }
   @previous_time = fix.time
   @count += 1
   if fix.accuracy > @limits.accuracy { return [:skip(fix, :inaccurate)] }
 
-  row = @backdated.take()
   next = Numbered { fix, number: @count }
   if @road_end is some(end) {
-    if fix.time <= end.fix.time {
-      @backdated = row_ending_with(fix, row)
-      return [:skip(fix, :out_of_order)]
-    }
+    if fix.time <= end.fix.time { return [:skip(fix, :backdated)] }
 
     if @limits.joins(end, next) {
       skips = @held_as_skips()
@@ -292,21 +285,6 @@ pub fn Track.add(edit self, fix: Fix) -> List<Step> {
   }
 
   @hold(next)
-}
-
-fn row_ending_with(fix: Fix, so_far: Backdated?) -> Backdated {
-  if so_far is some(row) and row.last_time < fix.time {
-    Backdated { ..row, last_time: fix.time, count: row.count + 1 }
-  } else {
-    Backdated { first: fix, last_time: fix.time, count: 1 }
-  }
-}
-
-// Returns the line where time went back, if the track has run on from there for a minute.
-pub fn Track.went_back_at(self) -> Size? {
-  Backdated { first, last_time, count } = try @backdated
-  is_long = count >= min_backdated_fixes and last_time - first.time >= min_backdated_time
-  if is_long { first.line } else { none }
 }
 
 // The road moves to the held fixes once they outnumber any glitch that could be passed over, and,
@@ -389,7 +367,6 @@ pub fn Track.finish(edit self) -> List<Step> {
   @glitches = glitch.new()
   @previous_time = none
   @road_end = none
-  @backdated = none
   skips
 }
 

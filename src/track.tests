@@ -35,7 +35,7 @@ test "a date far in the future doesn't block the fixes after it" {
 
 test "repeated and late fixes are skipped" {
   expect track_story([(5, 0, 5), (5, 0, 5), (6, 1, 5), (2, 2, 5), (7, 3, 5)])
-    == "out_of_order 2, start 1, 1-3, out_of_order 4, 3-5"
+    == "repeated_time 2, start 1, 1-3, backdated 4, 3-5"
 }
 
 test "a track that's sent newest first is all skipped, with no error" {
