@@ -19,6 +19,9 @@ pub type Glitches {
   other_end: Fix? = none,                // where the road ends, if it had come back after all
 }
 
+// The first fix of a new run, and how it lies from the road's end.
+data RunStart { fix: Fix, is_jump: Bool, meters_to_road: F64, is_after_skip: Bool }
+
 pub spec fn are_none(known: Glitches) -> Bool {
   known.current is none and known.stopped.size == 0 and known.other_end is none
 }
@@ -38,8 +41,29 @@ fn Glitch.agrees_with(self, limits: Limits, fix: Fix) -> Bool {
   not is_jump and @since - fix.time < min_stay
 }
 
-fn Glitch.is_within(self, meters: F64, fix: Fix) -> Bool {
-  geo.meters_between(@last.point, fix.point) <= meters
+// A tie goes to the glitch.
+fn RunStart.is_nearer_glitch_than_road(self, glitch: Glitch) -> Bool {
+  geo.meters_between(glitch.last.point, @fix.point) <= @meters_to_road
+}
+
+// It's within the road's reach, and nearer to the road than to the glitch.
+fn RunStart.may_be_road_after(self, glitch: Glitch) -> Bool {
+  not @is_jump and not @is_nearer_glitch_than_road(glitch)
+}
+
+// Skipped fixes show that the receiver stayed off the road, but a pause doesn't.
+fn RunStart.needs_own_minute(self) -> Bool { @is_jump and not @is_after_skip }
+
+fn Glitch.goes_on_at(self, limits: Limits, start: RunStart) -> Bool {
+  @agrees_with(limits, start.fix) and (@size >= sure_size or not start.may_be_road_after(self))
+}
+
+fn Glitch.carried_on(self, start: RunStart) -> Glitch {
+  Glitch {
+    ..@extended(start.fix),
+    since: if start.needs_own_minute() { max(@since, start.fix.time) } else { @since },
+    may_be_road: @may_be_road or start.may_be_road_after(self),
+  }
 }
 
 fn Glitch.extended(self, fix: Fix) -> Glitch { Glitch { ..self, last: fix, size: @size + 1 } }
@@ -49,39 +73,28 @@ pub fn Glitches.extend_run(edit self, fix: Fix) {
   @current = @current.map(glitch => glitch.extended(fix))
 }
 
-// The fix can't be joined to the road or to the held run, so it begins another run.
+// The fix can't be joined to the road or to the held run, so it begins another run. That's part of
+// the current glitch, or else of a new one, or else of one that had stopped, or of none.
 pub fn Glitches.begin_run(edit self, limits: Limits, road_end: Fix, fix: Fix, is_after_skip: Bool) {
-  before = @current.take()
-  is_jump = limits.is_jump(road_end, fix)
-  to_road = geo.meters_between(road_end.point, fix.point)
-  if before is some(glitch) {
-    if glitch.agrees_with(limits, fix) {
-      is_near = glitch.is_within(to_road, fix)
-      if is_jump or is_near or glitch.size >= sure_size {
-        // A pause doesn't show that the receiver stayed.
-        since = if is_jump and not is_after_skip {
-          max(glitch.since, fix.time)
-        } else {
-          glitch.since
-        }
-
-        may_be_road = glitch.may_be_road or not (is_jump or is_near)
-        @current = Glitch { ..glitch.extended(fix), since, may_be_road }
-        return
-      }
-    }
-
-    @stop(glitch)
+  start = RunStart {
+    fix,
+    is_jump: limits.is_jump(road_end, fix),
+    meters_to_road: geo.meters_between(road_end.point, fix.point),
+    is_after_skip,
   }
 
-  if is_jump or (@other_end is some(end) and limits.is_jump(end, fix)) {
-    @current = Glitch { since: fix.time, last: fix }
-  } else {
-    @current = @resumed_by(limits, fix, to_road)
+  if @current is some(glitch) and glitch.goes_on_at(limits, start) {
+    @current = glitch.carried_on(start)
+    return
   }
+
+  @stop_current()
+  is_new = start.is_jump or (@other_end is some(end) and limits.is_jump(end, fix))
+  @current = if is_new { Glitch { since: fix.time, last: fix } } else { @resumed_at(limits, start) }
 }
 
-fn Glitches.stop(edit self, glitch: Glitch) {
+fn Glitches.stop_current(edit self) {
+  glitch = @current.take() else return
   if glitch.may_be_road { @other_end = glitch.last }
   while @stopped.first() is some(oldest)
       and (glitch.last.time - oldest.last.time).abs() > min_stay {
@@ -91,11 +104,11 @@ fn Glitches.stop(edit self, glitch: Glitch) {
   @stopped.push_back(glitch)
 }
 
-// Returns the earliest glitch that the fix goes back to, after wild ones.
-fn Glitches.resumed_by(self, limits: Limits, fix: Fix, to_road: F64) -> Glitch? {
+// Returns the earliest glitch that the run goes back to, after wild ones.
+fn Glitches.resumed_at(self, limits: Limits, start: RunStart) -> Glitch? {
   for glitch in @stopped {
-    if glitch.is_within(to_road, fix) and glitch.agrees_with(limits, fix) {
-      return glitch.extended(fix)
+    if start.is_nearer_glitch_than_road(glitch) and glitch.agrees_with(limits, start.fix) {
+      return glitch.extended(start.fix)
     }
   }
 
