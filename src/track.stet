@@ -277,9 +277,7 @@ pub fn Track.add(edit self, fix: Fix) -> List<Step> {
 
     if @limits.joins(end, next) {
       skips = @held_as_skips()
-      @held.clear()
-      @glitches = glitch.new()
-      @road_end = next
+      @move_road_end(next)
       return skips + [:walk(end.fix, fix)]
     }
   }
@@ -287,21 +285,40 @@ pub fn Track.add(edit self, fix: Fix) -> List<Step> {
   @hold(next)
 }
 
-// The road moves to the held fixes once they outnumber any glitch that could be passed over, and,
-// if they may be part of one, outlast it too. If there's no road to contradict them, two are
-// enough.
+// The held run and the glitches were judged from the old end, so they go with it.
+fn Track.move_road_end(edit self, to: Numbered?) {
+  @held.clear()
+  @glitches = glitch.new()
+  @road_end = to
+}
+
+// The fix can't be joined to the road. So it begins a run, adds to one, or makes one road.
 fn Track.hold(edit self, next: Numbered) -> List<Step> {
   proved require if @road_end is some(end) { end.fix.time < next.fix.time }
 
-  if not (@held.last() is some(last) and @limits.joins(last, next)) { return @begin_run(next) }
+  last = @held.last() else return @begin_run(next)
+  if not @limits.joins(last, next) { return @begin_run(next) }
 
-  @held.push(next)
-  @glitches.extend_run(next.fix)
+  if not @is_long_enough_with(next.fix) {
+    @held.push(next)
+    @glitches.extend_run(next.fix)
+    return []
+  }
+
+  steps = @held_as_road() + [:walk(last.fix, next.fix)]
+  @move_road_end(next)
+  steps
+}
+
+// The road moves to a run once its fixes outnumber any glitch that could be passed over, and, if
+// they may be part of one, outlast it too. If there's no road to contradict them, two are enough.
+fn Track.is_long_enough_with(self, fix: Fix) -> Bool {
   needed = if @road_end is none { 2 } else { max_skipped + 1 }
-  if @held.size < needed { return [] }
+  is_waiting = @glitches.current is some(doubted) and doubted.is_brief_at(fix.time)
+  @held.size + 1 >= needed and not is_waiting
+}
 
-  if @glitches.current is some(doubted) and doubted.is_brief_at(next.fix.time) { return [] }
-
+fn Track.held_as_road(self) -> List<Step> {
   first = @held[0].fix
   opening: Step = match @road_end {
     some(end) if @limits.can_bridge(end.fix, first) => :bridge(end.fix, first)
@@ -320,9 +337,6 @@ fn Track.hold(edit self, next: Numbered) -> List<Step> {
     steps.push(:walk(@held[i - 1].fix, @held[i].fix))
   }
 
-  @held.clear()
-  @glitches = glitch.new()
-  @road_end = next
   steps
 }
 
@@ -363,10 +377,8 @@ pub fn Track.finish(edit self) -> List<Step> {
   claim @road_end is none and glitch.are_none(@glitches)
 
   skips = @held_as_skips()
-  @held.clear()
-  @glitches = glitch.new()
+  @move_road_end(none)
   @previous_time = none
-  @road_end = none
   skips
 }
 
