@@ -3,8 +3,8 @@
 //
 // Each edge of the stream has a verge all around it, at the buffer's width. The buffer's boundary
 // is what no other edge covers of those verges. It's traced in the leg's frame, just near the road.
-import vectors { Vec2, vec2 }
-import ./geo { Leg }
+import vectors { vec2 }
+import ./geo { Leg, Segment }
 import ./shape { Shape }
 import ./spans { Span }
 import ./verge { Form, Verge }
@@ -29,17 +29,18 @@ pub fn deep_parts(course: Shape, width: F64, leg: Leg, shallow: [Span], doubt: F
   spans.shared_by(shallow, [whole]).flat_map(road => buffer.beyond_reach(road, doubt + 2.0 * hair))
 }
 
-fn ends_of(road: Span) -> (Vec2<F64>, Vec2<F64>) {
+fn ends_of(road: Span) -> Segment {
   (vec2(F64(road.from) / 1000.0, 0.0), vec2(F64(road.to) / 1000.0, 0.0))
 }
 
-fn Buffer.edge(self, at: Int) -> (Vec2<F64>, Vec2<F64>) {
+fn Buffer.edge(self, at: Int) -> Segment {
   (@leg.locate(@course.edges[at].start), @leg.locate(@course.edges[at].end))
 }
 
 // Returns the parts of the road that no part of the boundary is within `reach` meters of.
 fn Buffer.beyond_reach(self, road: Span, reach: F64) -> List<Span> {
-  nearby = @course.index.find(bounds => @leg.may_near(bounds, ends_of(road), @width + reach))
+  nearby =
+    @course.index.find(bounds => @leg.segment_may_reach(ends_of(road), bounds, @width + reach))
 
   // In the stream's order, each edge would settle just a little more road than the one before, so
   // they're shuffled. Caps tend to go later, since they cost more and are seldom needed.
@@ -92,7 +93,7 @@ fn Buffer.cover_by_all(self, curve: Verge, edit open: List<Span>, edit blockers:
   var search = @course.index.search()
   loop {
     (chord, bulge) = curve.chord(Span { from: open[0].from, to: open[open.size - 1].to })
-    at = search.next(bounds => @leg.may_near(bounds, chord, @width + bulge)) else return
+    at = search.next(bounds => @leg.segment_may_reach(chord, bounds, @width + bulge)) else return
     @cover(curve, edit open, at)
     if open.is_empty() {
       if blockers.size == max_blockers { _ = blockers.remove(0) }

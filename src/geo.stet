@@ -135,12 +135,19 @@ pub fn axis_near(a: Vec2<F64>, b: Vec2<F64>, radius: F64) -> (F64, F64)? {
   if low < high { (low, high) } else { none }
 }
 
-// Returns how far the spot is from the straight line between two others in its frame.
-pub fn distance_to_line(spot: Vec2<F64>, line: (Vec2<F64>, Vec2<F64>)) -> F64 {
-  (offset, way) = (spot - line.0, line.1 - line.0)
-  ahead = offset.dot(way)
-  share = if ahead <= 0.0 { 0.0 } else { min(ahead / way.length_squared(), 1.0) }
-  (offset - way.scale(share)).length()
+// The straight line between two spots in one frame.
+pub type Segment = (Vec2<F64>, Vec2<F64>)
+
+// Returns how much of the way along the segment is nearest to the spot.
+pub fn nearest_share(spot: Vec2<F64>, segment: Segment) -> F64 {
+  way = segment.1 - segment.0
+  ahead = (spot - segment.0).dot(way)
+  if ahead <= 0.0 { 0.0 } else { min(ahead / way.length_squared(), 1.0) }
+}
+
+pub fn distance_to_segment(spot: Vec2<F64>, segment: Segment) -> F64 {
+  (start, end) = segment
+  (spot - start - (end - start).scale(nearest_share(spot, segment))).length()
 }
 
 // Returns the ends of the part of an edge that's in the rectangle `margin` meters around the leg.
@@ -206,10 +213,11 @@ pub fn Leg.may_reach(self, bounds: Bounds, radius: F64) -> Bool {
   center.y.abs() <= half.y + radius and (center.x - middle).abs() <= half.x + middle + radius
 }
 
-// The same, for the straight line between any two spots in the leg's frame.
-pub fn Leg.may_near(self, bounds: Bounds, line: (Vec2<F64>, Vec2<F64>), radius: F64) -> Bool {
+// The same for any segment in the leg's frame, in place of the leg itself.
+pub fn Leg.segment_may_reach(self, segment: Segment, bounds: Bounds, radius: F64) -> Bool {
   (center, half) = @enclose(bounds)
-  apart = (center - line.0.mix(line.1, 0.5)).abs() - half - (line.1 - line.0).abs().scale(0.5)
+  (start, end) = segment
+  apart = (center - start.mix(end, 0.5)).abs() - half - (end - start).abs().scale(0.5)
   apart.max(vec2(0.0, 0.0)).length_squared() <= radius * radius
 }
 

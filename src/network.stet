@@ -204,7 +204,7 @@ fn farthest_end(passages: [Passage], from: Point, to: Point) -> (Point, F64) {
   for counted in passages {
     for end in [counted.from, counted.to] {
       spot = in_degrees(end)
-      square = (spot - a.mix(b, passage.nearest_share(a, b, spot))).length_squared()
+      square = (spot - a.mix(b, geo.nearest_share(spot, (a, b)))).length_squared()
       if square <= most { continue }
       farthest = end
       most = square

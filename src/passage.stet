@@ -35,7 +35,8 @@ pub fn Section.matching(self, other: Passage, order: Order, width: F64) -> Span?
   length = F64(other.span.to - other.span.from) / 1000.0
   var low = F64.infinity(), high = -F64.infinity()
   for end in [first, last] {
-    if order.sign * (end - apart - length * nearest_share(a, b, vec2(end, 0.0))) < 0.0 { continue }
+    nearest = geo.nearest_share(vec2(end, 0.0), (a, b))
+    if order.sign * (end - apart - length * nearest) < 0.0 { continue }
     low = min(low, end)
     high = max(high, end)
   }
@@ -89,12 +90,6 @@ fn Section.cut_at(self, meters: F64) -> Int {
   spot = geo.to_millimeters(meters)
   if spot < @span.to and spot <= @span.from + 1 { return @span.from }
   if spot >= @span.to - 1 { @span.to } else { spot }
-}
-
-// Returns how much of the way from `a` to `b` is nearest to the spot.
-pub fn nearest_share(a: Vec2<F64>, b: Vec2<F64>, spot: Vec2<F64>) -> F64 {
-  square = (b - a).length_squared()
-  if square > 0.0 { ((spot - a).dot(b - a) / square).clamp(0.0, 1.0) } else { 0.0 }
 }
 
 // Returns the part of the way from `a` to `b` that's within `radius` of the origin.

@@ -59,17 +59,17 @@ fn aligned_edges(outline: Shape) -> (List<Edge>, Bool) {
 fn gather(own: Edge, leg: Leg, nearby: [Edge], edit moves: Moves) {
   if moves.has(key_of(own.start)) { return }
 
-  line = (leg.locate(own.start), leg.locate(own.end))
+  segment = (leg.locate(own.start), leg.locate(own.end))
   var cluster = List<Point>(), is_touched = false
   for edge in nearby {
     for corner in [edge.start, edge.end] {
       spot = leg.locate(corner)
-      if corner == own.start or (spot - line.0).length() > cluster_radius { continue }
+      if corner == own.start or (spot - segment.0).length() > cluster_radius { continue }
       cluster.push(corner)
 
       // A ring that's drawn in tiny steps isn't touching itself.
       if corner == own.end or (edge.line == own.line and leg.meters <= tolerance) { continue }
-      is_touched = is_touched or geo.distance_to_line(spot, line) <= tolerance
+      is_touched = is_touched or geo.distance_to_segment(spot, segment) <= tolerance
     }
   }
 

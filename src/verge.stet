@@ -1,7 +1,7 @@
 // The curve that's a given distance from one edge of a stream: two straight sides, and half a
 // circle around each end. All of this is in a leg's frame, so the road is on the x axis.
 import vectors { Vec2, vec2 }
-import ./geo
+import ./geo { Segment }
 import ./spans { Span }
 
 // A place on a verge is from -1 at one end to 1 at the other, and a span of it is in these steps.
@@ -14,7 +14,7 @@ pub type Form = side | cap
 pub type Verge { form: Form, center: Vec2<F64>, heading: Vec2<F64>, size: F64 }
 
 // Returns the two verges of this form that are `radius` meters from an edge. A point has no sides.
-pub fn around(edge: (Vec2<F64>, Vec2<F64>), radius: F64, form: Form) -> List<Verge> {
+pub fn around(edge: Segment, radius: F64, form: Form) -> List<Verge> {
   (start, end) = edge
   heading = (end - start).normalize() else vec2(1.0, 0.0)
   if form is :cap {
@@ -65,16 +65,16 @@ fn part_between(from: F64, to: F64) -> Span {
 }
 
 // Returns the part's ends, and how far it strays from the straight line between them.
-pub fn Verge.chord(self, part: Span) -> ((Vec2<F64>, Vec2<F64>), F64) {
+pub fn Verge.chord(self, part: Span) -> (Segment, F64) {
   (from, to) = places_of(part)
   (start, end) = (@point_at(from), @point_at(to))
   bulge = if @form is :cap { @size - (start.mix(end, 0.5) - @center).length() } else { 0.0 }
   ((start, end), bulge)
 }
 
-// Returns the parts of the verge that are within `radius` meters of the line between two points.
-pub fn Verge.parts_near(self, line: (Vec2<F64>, Vec2<F64>), radius: F64) -> List<Span> {
-  (a, b) = (@locate(line.0), @locate(line.1))
+// Returns the parts of the verge that are within `radius` meters of the segment.
+pub fn Verge.parts_near(self, segment: Segment, radius: F64) -> List<Span> {
+  (a, b) = (@locate(segment.0), @locate(segment.1))
   if @form is :side {
     (from, to) = geo.axis_near(a, b, radius) else return []
     return spans.merged([part_between(from / @size, to / @size)])
@@ -84,7 +84,7 @@ pub fn Verge.parts_near(self, line: (Vec2<F64>, Vec2<F64>), radius: F64) -> List
   var parts = List<Span>()
   for i in 1..stops.size {
     middle = @point_at((stops[i - 1] + stops[i]) / 2.0)
-    if geo.distance_to_line(middle, line) <= radius {
+    if geo.distance_to_segment(middle, segment) <= radius {
       parts.push(part_between(stops[i - 1], stops[i]))
     }
   }
