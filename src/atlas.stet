@@ -7,9 +7,11 @@ import ./reserve { Reserve }
 import ./shape { Shape }
 import ./spans { Span }
 
-// Road within a millimeter of an outline is on it, and counts as inside. The same is added to each
-// accuracy, so that rounding can't turn a tie into a violation.
-const tolerance = 0.001
+// Road within this many meters of an outline is on it, and counts as inside.
+const outline_margin = 0.001
+
+// This many meters are added to each accuracy, so that rounding can't turn a tie into a violation.
+const accuracy_margin = 0.001
 
 // A stream's buffer reaches `width` meters to each side of it.
 pub type Kind = permit | protected | stream(width: F64)
@@ -36,11 +38,11 @@ pub fn new(take zones: List<Frozen<Zone>>) -> Atlas {
   Atlas { zones, layers, reserve: reserve.new(patches) }
 }
 
-// Whether a zone has this fact at a spot of the leg. It takes the geometry of `inside` and `near`
-// as given.
+// Whether a zone has this fact at a spot of the leg. It takes the geometry of `inside`, `near` and
+// `buffer.deep_parts` as given.
 spec fn has_fact(zone: Zone, fact: Fact, leg: Leg, doubt: F64, spot: Int) -> Bool {
   is_inside = spans.covers(zone.shape.inside(leg), spot)
-  is_on_edge = spans.covers(zone.shape.near(leg, tolerance), spot)
+  is_on_edge = spans.covers(zone.shape.near(leg, outline_margin), spot)
   is_near_edge = spans.covers(zone.shape.near(leg, doubt), spot)
   match fact {
     :in_permit => zone.kind is :permit and (is_inside or is_on_edge)
@@ -115,7 +117,7 @@ pub fn Atlas.cut(self, leg: Leg, length: Size, accuracy: F64) -> List<Piece> {
     }
   }
 
-  doubt = accuracy + tolerance
+  doubt = accuracy + accuracy_margin
   marks = @marks(@zones_near(leg, doubt), leg, doubt)
   joint = @deep_together(marks, leg, length, doubt)
   label.cut(length, with_reserve(marks, joint))
@@ -180,12 +182,12 @@ fn Zone.marks(self, leg: Leg, doubt: F64) -> List<Mark> {
   match @kind {
     :permit => {
       inside = @shape.inside(leg)
-      @mark(:in_permit, inside + @shape.near(leg, tolerance))
+      @mark(:in_permit, inside + @shape.near(leg, outline_margin))
         + @mark(:near_permit, inside + @shape.near(leg, doubt))
     }
     :protected => {
       inside = @shape.inside(leg)
-      @mark(:in_protected, inside + @shape.near(leg, tolerance))
+      @mark(:in_protected, inside + @shape.near(leg, outline_margin))
         + @mark(:deep_in_protected, spans.without(inside, @shape.near(leg, doubt)))
     }
     :stream(width) => {

@@ -10,7 +10,7 @@ import ./spans { Span }
 const narrowest = 0.001
 
 // The land beside an edge is looked for this many meters from it, which is well clear of rounding.
-const hair = 1e-7
+const probe_offset = 1e-7
 
 // Places on a line that are this many meters apart are taken for the same.
 const rounding = 1e-5
@@ -24,11 +24,13 @@ const leeway = 1.0
 
 pub type Patches { pub readonly shapes: List<Frozen<Shape>>, index: BoundsTree }
 
-// The left side of an edge: how much of it was probed, and where that's in no patch. Millimeters
-// are too coarse for this, so these spans are in nanometers.
-data Side { edge: Leg, probed: Span, open: List<Span> }
+// Part of an edge, in nanometers from its start. Millimeters are too coarse for slivers.
+type FineSpan = Span
 
-fn fine_span(from: F64, to: F64) -> Span { geo.span_between(from * 1e6, to * 1e6) }
+// The left side of an edge: how much of it was probed, and where that's in no patch.
+data Side { edge: Leg, probed: FineSpan, open: List<FineSpan> }
+
+fn fine_span(from: F64, to: F64) -> FineSpan { geo.span_between(from * 1e6, to * 1e6) }
 
 // There has to be at least one.
 pub fn Patches.new(take shapes: List<Frozen<Shape>>) -> Patches {
@@ -64,7 +66,7 @@ fn Patches.open_to_left(
 
   // The edge's line is followed a little farther, to find the disk for a corner at either end.
   (from, to) = (edge.meters_along(part.0) - tip, edge.meters_along(part.1) + tip)
-  beside = edge.shifted(hair)
+  beside = edge.shifted(probe_offset)
   (start, end) = (beside.point_after(from), beside.point_after(to))
   _ = scout.move_to(start)
   shares = scout.move_to(end)
@@ -77,8 +79,11 @@ fn Patches.open_to_left(
   walls = scout.walls_near(way, narrowest).map(i => scout.walls[i])
   roomy = @roomy_parts(Side { edge, probed: fine_span(from, to), open }, walls, edit scout.work)
   (slack, length) = (geo.to_nanometers(tip), geo.to_nanometers(edge.meters))
-  reached =
-    roomy.map(span => Span { from: max(span.from - slack, 0), to: min(span.to + slack, length) })
+  reached = roomy.map(span => FineSpan {
+    from: max(span.from - slack, 0),
+    to: min(span.to + slack, length),
+  })
+
   exposed = spans.shared_by(open, reached).filter(span => spans.meets([span], body))
   exposed.map(span => Edge {
     start: edge.point_after(F64(span.from) / 1e9),
@@ -88,8 +93,8 @@ fn Patches.open_to_left(
 }
 
 // Rolls the disk along the side. Returns its open spans, less where a wall is in the way.
-fn Patches.roomy_parts(self, side: Side, walls: [Wall], edit work: Size) -> List<Span> {
-  centers = side.edge.shifted((narrowest + hair) / 2.0)
+fn Patches.roomy_parts(self, side: Side, walls: [Wall], edit work: Size) -> List<FineSpan> {
+  centers = side.edge.shifted((narrowest + probe_offset) / 2.0)
   obstacles = walls.filter_map(wall => {
     (from, to) = try centers.meters_near(wall.start, wall.end, narrowest / 2.0)
     (wall, fine_span(from, to))
@@ -112,10 +117,10 @@ fn Patches.is_sharp_corner(self, side: Side, wall: Wall, edit work: Size) -> Boo
   edge = side.edge
   (near, far) = (edge.locate(wall.start), edge.locate(wall.end))
   slope = (far.y - near.y) / (far.x - near.x)
-  if not ((far.y - near.y).abs() > hair and slope.abs() < sharp_slope) { return false }
+  if not ((far.y - near.y).abs() > probe_offset and slope.abs() < sharp_slope) { return false }
 
   // Both lines have to be edges where they're that far apart.
-  width = narrowest + hair
+  width = narrowest + probe_offset
   at = near.x + (width - near.y) / slope
   across =
     geo.leg_between(edge.point_after(at), edge.shifted(width).point_after(at)) else return false
@@ -130,5 +135,5 @@ fn Patches.is_sharp_corner(self, side: Side, wall: Wall, edit work: Size) -> Boo
   // The side has to be in no patch there.
   spot = fine_span(at, at).from
   if side.probed.has(spot) { return side.open.any(span => span.has(spot)) }
-  not patches.any(patch => probe.encloses(patch.value, edge.shifted(hair).point_after(at)))
+  not patches.any(patch => probe.encloses(patch.value, edge.shifted(probe_offset).point_after(at)))
 }

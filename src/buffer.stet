@@ -7,11 +7,11 @@ import vectors { vec2 }
 import ./geo { Leg, Segment }
 import ./shape { Shape }
 import ./spans { Span }
-import ./verge { Form, Verge }
+import ./verge { Form, Verge, VergeSpan }
 
 // Verges lie this many meters outside the buffer, so that rounding can't have an edge cover its
 // own, or leave land between two parts that just touch.
-const hair = 1e-6
+const verge_offset = 1e-6
 
 // So many edges are remembered for having covered a verge.
 const max_blockers = 8
@@ -26,7 +26,8 @@ pub fn deep_parts(course: Shape, width: F64, leg: Leg, shallow: [Span], doubt: F
 
   // A leg's length may be rounded up.
   whole = Span { from: 0, to: geo.to_millimeters(leg.meters) + 1 }
-  spans.shared_by(shallow, [whole]).flat_map(road => buffer.beyond_reach(road, doubt + 2.0 * hair))
+  spans.shared_by(shallow, [whole])
+    .flat_map(road => buffer.beyond_reach(road, doubt + 2.0 * verge_offset))
 }
 
 fn ends_of(road: Span) -> Segment {
@@ -51,7 +52,7 @@ fn Buffer.beyond_reach(self, road: Span, reach: F64) -> List<Span> {
 
   var deep: List<Span> = [road], blockers = List<Int>()
   for (at, form) in turns {
-    for curve in verge.around(@edge(at), @width + hair, form) {
+    for curve in verge.around(@edge(at), @width + verge_offset, form) {
       if deep.is_empty() { return [] }
       var open = @open_near(curve, at, deep, reach)
       @cover_by_all(curve, edit open, edit blockers)
@@ -65,7 +66,7 @@ fn Buffer.beyond_reach(self, road: Span, reach: F64) -> List<Span> {
 }
 
 // Returns the parts of an edge's verge that could be boundary within `reach` meters of the road.
-fn Buffer.open_near(self, curve: Verge, at: Int, road: [Span], reach: F64) -> List<Span> {
+fn Buffer.open_near(self, curve: Verge, at: Int, road: [Span], reach: F64) -> List<VergeSpan> {
   whole = ends_of(Span { from: road[0].from, to: road[road.size - 1].to })
   var open = curve.parts_near(whole, reach + 0.001)
 
@@ -79,20 +80,22 @@ fn Buffer.open_near(self, curve: Verge, at: Int, road: [Span], reach: F64) -> Li
 }
 
 // Takes the buffer of one edge out of the verge's open parts.
-fn Buffer.cover(self, curve: Verge, edit open: List<Span>, at: Int) {
+fn Buffer.cover(self, curve: Verge, edit open: List<VergeSpan>, at: Int) {
   if open.is_empty() { return }
-  for part in curve.parts_near(@edge(at), @width + hair / 2.0) { spans.remove(edit open, part) }
+  for part in curve.parts_near(@edge(at), @width + verge_offset / 2.0) {
+    spans.remove(edit open, part)
+  }
 }
 
 // The same for every edge. `blockers` are the last few that finished a verge, and they go first,
 // since one edge often covers a great many. Then the search narrows as the open parts do.
-fn Buffer.cover_by_all(self, curve: Verge, edit open: List<Span>, edit blockers: List<Int>) {
+fn Buffer.cover_by_all(self, curve: Verge, edit open: List<VergeSpan>, edit blockers: List<Int>) {
   for at in reverse blockers { @cover(curve, edit open, at) }
   if open.is_empty() { return }
 
   var search = @course.index.search()
   loop {
-    (chord, bulge) = curve.chord(Span { from: open[0].from, to: open[open.size - 1].to })
+    (chord, bulge) = curve.chord(VergeSpan { from: open[0].from, to: open[open.size - 1].to })
     at = search.next(bounds => @leg.segment_may_reach(chord, bounds, @width + bulge)) else return
     @cover(curve, edit open, at)
     if open.is_empty() {

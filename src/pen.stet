@@ -66,7 +66,7 @@ pub fn Pen.lift(edit self) -> List<Stroke> {
   meters = geo.meters_between(@current.first.point, end)
   if edit @halt is some(halt) {
     straight = geo.meters_between(halt.stand.first.point, end)
-    if halt.meters + meters > straight + stand.tolerance {
+    if halt.meters + meters > straight + stand.tie_margin {
       _ = @catch_up()
       return []
     }

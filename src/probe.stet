@@ -87,13 +87,15 @@ pub fn Probe.move_to(edit self, target: Point) -> List<(F64, F64)> {
 }
 
 // Returns the share of the way at which it crosses the edge from `start` to `end`. To settle ties,
-// the way is taken to be a hair farther east, and by far less than that farther north.
+// the way is nudged east by less than any distance on the grid, and north by far less again.
 fn crossing(from: Point, to: Point, start: Point, end: Point) -> F64? {
   (p, q, a, b) = (on_grid(from), on_grid(to), on_grid(start), on_grid(end))
   (before, after) = (leftness(a, b, p), leftness(a, b, q))
-  if is_left(before, a.has_hair_on_left(b)) == is_left(after, a.has_hair_on_left(b)) { return none }
+  if is_left(before, a.has_nudge_on_left(b)) == is_left(after, a.has_nudge_on_left(b)) {
+    return none
+  }
 
-  tie = not p.has_hair_on_left(q)
+  tie = not p.has_nudge_on_left(q)
   if is_left(leftness(p, q, a), tie) == is_left(leftness(p, q, b), tie) { return none }
   F64(before) / (F64(before) - F64(after))
 }
@@ -117,5 +119,5 @@ fn leftness(a: Node, b: Node, spot: Node) -> i128 {
   (b.x - a.x) * (spot.y - a.y) - (b.y - a.y) * (spot.x - a.x)
 }
 
-// The hair is to the left of a line that heads south, or due east.
-fn Node.has_hair_on_left(self, to: Node) -> Bool { to.y < @y or (to.y == @y and to.x > @x) }
+// The nudge is to the left of a line that heads south, or due east.
+fn Node.has_nudge_on_left(self, to: Node) -> Bool { to.y < @y or (to.y == @y and to.x > @x) }

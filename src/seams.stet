@@ -4,8 +4,8 @@ import vectors { Vec2 }
 import ./geo { Leg, Point }
 import ./shape { Edge, Shape }
 
-// A corner that's within this many meters of an edge touches it.
-const tolerance = 0.001
+// Edges run together within this many meters, and a corner that's so close to an edge touches it.
+const seam_width = 0.001
 
 // Where an edge is touched this close to its end, all the corners that close become one. Merging
 // just some of them could part edges that ran together.
@@ -68,8 +68,8 @@ fn gather(own: Edge, leg: Leg, nearby: [Edge], edit moves: Moves) {
       cluster.push(corner)
 
       // A ring that's drawn in tiny steps isn't touching itself.
-      if corner == own.end or (edge.line == own.line and leg.meters <= tolerance) { continue }
-      is_touched = is_touched or geo.distance_to_segment(spot, segment) <= tolerance
+      if corner == own.end or (edge.line == own.line and leg.meters <= seam_width) { continue }
+      is_touched = is_touched or geo.distance_to_segment(spot, segment) <= seam_width
     }
   }
 
@@ -94,12 +94,12 @@ fn cuts_in(leg: Leg, nearby: [Edge]) -> List<Point> {
 
 // Returns true if an edge begins on a leg of this length, and stays on it until one of them ends.
 fn runs_along(from: Vec2<F64>, to: Vec2<F64>, meters: F64) -> Bool {
-  if from.y.abs() > tolerance or not (0.0 < from.x < meters) { return false }
+  if from.y.abs() > seam_width or not (0.0 < from.x < meters) { return false }
   last = if 0.0 <= to.x <= meters {
     to
   } else {
     from.mix(to, (to.x.clamp(0.0, meters) - from.x) / (to.x - from.x))
   }
 
-  last.y.abs() <= tolerance
+  last.y.abs() <= seam_width
 }

@@ -1,4 +1,7 @@
-// Parts of a leg of road, in whole millimeters from its start.
+// Parts of a line, in whole steps along it. Nothing here depends on how long a step is.
+//
+// Elsewhere, a plain Span is in millimeters from the start of a leg, unless it says otherwise.
+// Those in finer steps have their own names: border.stet's FineSpan, and verge.stet's VergeSpan.
 
 // It includes `from` and not `to`.
 pub data Span { from: Int, to: Int }

@@ -9,7 +9,7 @@ import ./rim { Rim }
 import ./track { Fix }
 
 // Lengths that differ by less than a millimeter are the same, so that rounding can't decide a tie.
-pub const tolerance = 0.001
+pub const tie_margin = 0.001
 
 // With this many fixes, a stand forgets all but the outermost in each of `directions`. It then
 // admits a little more, and never less.
@@ -24,7 +24,7 @@ fn disc_of(point: Point, radius: F64, origin: Point) -> Disc {
 }
 
 fn Disc.touches(self, other: Disc) -> Bool {
-  (@center - other.center).length_squared() <= (@radius + other.radius + tolerance).powi(2)
+  (@center - other.center).length_squared() <= (@radius + other.radius + tie_margin).powi(2)
 }
 
 pub type Stand {
@@ -103,7 +103,7 @@ pub fn doubtful_detour(before: Stand, after: Stand) -> F64 {
   to = geo.offset_between(corner, after.last.point)
   by_corner = from.length() + to.length()
   detour = by_corner - (to - from).length()
-  if detour <= tolerance { return 0.0 }
+  if detour <= tie_margin { return 0.0 }
   if before.has_forgotten or after.has_forgotten { return detour }
 
   // Is it shorter to walk to one fix, stand until another, and walk on from there?
@@ -113,7 +113,7 @@ pub fn doubtful_detour(before: Stand, after: Stand) -> F64 {
     for departure in after.discs {
       if not arrival.touches(departure) { break }
       from_spot = departure.radius + (to - departure.center).length()
-      if to_spot + from_spot < by_corner - tolerance { return detour }
+      if to_spot + from_spot < by_corner - tie_margin { return detour }
     }
   }
 

@@ -4,7 +4,10 @@ import vectors { Vec2, vec2 }
 import ./geo { Segment }
 import ./spans { Span }
 
-// A place on a verge is from -1 at one end to 1 at the other, and a span of it is in these steps.
+// A place on a verge is from -1 at one end to 1 at the other. A VergeSpan is the part between two
+// places, each multiplied by `steps`. A plain Span here is road.
+pub type VergeSpan = Span
+
 const steps = 1e15
 
 pub type Form = side | cap
@@ -54,18 +57,18 @@ fn Verge.point_at(self, place: F64) -> Vec2<F64> {
   @center + offset.scale(@size)
 }
 
-fn places_of(part: Span) -> (F64, F64) { (F64(part.from) / steps, F64(part.to) / steps) }
+fn places_of(part: VergeSpan) -> (F64, F64) { (F64(part.from) / steps, F64(part.to) / steps) }
 
 // What lies past the verge's ends is left out.
-fn part_between(from: F64, to: F64) -> Span {
+fn part_between(from: F64, to: F64) -> VergeSpan {
   [first, last] = [from, to].map(
     place => (place.clamp(-1.0, 1.0) * steps).to_int() else panic("it's a number")
   ) else panic("two")
-  Span { from: first, to: last }
+  VergeSpan { from: first, to: last }
 }
 
 // Returns the part's ends, and how far it strays from the straight line between them.
-pub fn Verge.chord(self, part: Span) -> (Segment, F64) {
+pub fn Verge.chord(self, part: VergeSpan) -> (Segment, F64) {
   (from, to) = places_of(part)
   (start, end) = (@point_at(from), @point_at(to))
   bulge = if @form is :cap { @size - (start.mix(end, 0.5) - @center).length() } else { 0.0 }
@@ -73,7 +76,7 @@ pub fn Verge.chord(self, part: Span) -> (Segment, F64) {
 }
 
 // Returns the parts of the verge that are within `radius` meters of the segment.
-pub fn Verge.parts_near(self, segment: Segment, radius: F64) -> List<Span> {
+pub fn Verge.parts_near(self, segment: Segment, radius: F64) -> List<VergeSpan> {
   (a, b) = (@locate(segment.0), @locate(segment.1))
   if @form is :side {
     (from, to) = geo.axis_near(a, b, radius) else return []
@@ -81,7 +84,7 @@ pub fn Verge.parts_near(self, segment: Segment, radius: F64) -> List<Span> {
   }
 
   stops = @cap_crossings(a, b, radius)
-  var parts = List<Span>()
+  var parts = List<VergeSpan>()
   for i in 1..stops.size {
     middle = @point_at((stops[i - 1] + stops[i]) / 2.0)
     if geo.distance_to_segment(middle, segment) <= radius {
@@ -130,7 +133,7 @@ fn road_within(radius: F64, a: Vec2<F64>, b: Vec2<F64>) -> List<Span> {
 }
 
 // Returns the road that's within `reach` meters of this part of the verge.
-pub fn Verge.road_near(self, part: Span, reach: F64) -> List<Span> {
+pub fn Verge.road_near(self, part: VergeSpan, reach: F64) -> List<Span> {
   (start, end) = @chord(part).0
   if @form is :side { return road_within(reach, start, end) }
 
