@@ -56,12 +56,13 @@ spec fn has_fact(zone: Zone, fact: Fact, leg: Leg, doubt: F64, spot: Int) -> Boo
   }
 }
 
-// The spot is that much nearer to the stream than the width, or else `deep_parts` finds it deep.
+// The spot is that much nearer to the stream than the width, or else it's in the rest of the buffer
+// and `deep_parts` finds it deep. So whatever that finds, no road outside the buffer is deep in it.
 spec fn is_deep_in_buffer(course: Shape, width: F64, leg: Leg, doubt: F64, spot: Int) -> Bool {
   core = if width <= doubt { List<Span>() } else { course.near(leg, width - doubt) }
   shallow = spans.without(course.near(leg, width), core)
-  spans.covers(core, spot)
-    or spans.covers(buffer.deep_parts(course, width, leg, shallow, doubt), spot)
+  in_bends = buffer.deep_parts(course, width, leg, shallow, doubt)
+  spans.covers(core, spot) or (spans.covers(shallow, spot) and spans.covers(in_bends, spot))
 }
 
 spec fn any_has(

@@ -21,6 +21,11 @@ type Buffer { course: read Shape, width: F64, leg: Leg }
 // `shallow` is road in the buffer of the stream along `course`. Returns the parts of it that are
 // more than `doubt` meters from all land outside that buffer.
 pub fn deep_parts(course: Shape, width: F64, leg: Leg, shallow: [Span], doubt: F64) -> List<Span> {
+  // However the tracing goes, it adds no road from outside the buffer.
+  claim every spot: Int {
+    if spans.covers(result, spot) { spans.covers(shallow, spot) }
+  }
+
   if shallow.is_empty() { return [] }
   buffer = Buffer { course, width, leg }
 
@@ -40,6 +45,10 @@ fn Buffer.edge(self, at: Int) -> Segment {
 
 // Returns the parts of the road that no part of the boundary is within `reach` meters of.
 fn Buffer.beyond_reach(self, road: Span, reach: F64) -> List<Span> {
+  claim every spot: Int {
+    if spans.covers(result, spot) { road.has(spot) }
+  }
+
   nearby =
     @course.index.find(bounds => @leg.segment_may_reach(ends_of(road), bounds, @width + reach))
 

@@ -105,6 +105,10 @@ pub fn remove(edit spans: List<Span>, hole: Span) {
     if not hole.has(spot) { covers(spans, spot) == covers(old spans, spot) }
   }
 
+  claim every spot: Int {
+    if covers(spans, spot) { covers(old spans, spot) }
+  }
+
   (first, end) = overlapping(spans, hole)
   spans.replace_range(first, end, without(spans[first..end], [hole]))
 }
