@@ -140,9 +140,9 @@ pub type Segment = (Vec2<F64>, Vec2<F64>)
 
 // Returns how much of the way along the segment is nearest to the spot.
 pub fn nearest_share(spot: Vec2<F64>, segment: Segment) -> F64 {
-  way = segment.1 - segment.0
-  ahead = (spot - segment.0).dot(way)
-  if ahead <= 0.0 { 0.0 } else { min(ahead / way.length_squared(), 1.0) }
+  (start, end) = segment
+  square = (end - start).length_squared()
+  if square > 0.0 { ((spot - start).dot(end - start) / square).clamp(0.0, 1.0) } else { 0.0 }
 }
 
 pub fn distance_to_segment(spot: Vec2<F64>, segment: Segment) -> F64 {
