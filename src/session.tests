@@ -5,7 +5,14 @@ const example_file: Str = embed "../examples/inspection.txt"
 
 fn example() -> List<Text> { example_file.lines().map(line => "{line}") }
 
-test "the example ends as README.md shows" {
+const readme: Str = embed "../README.md"
+
+test "README.md shows the example, and its whole reply" {
+  shown = each(example(), answer(example())).join("\n")
+  expect readme.replace("\n    ", "\n").contains("\n\n{shown}\n\n")
+}
+
+test "the example ends with its road outside the permit, and its totals" {
   expect answer(example()).last_items(7) == [
     "stretch start=909 meters=274 entry=-0.5080000,11.5180000 land=permit:UFA-12 verdict=allowed",
     "stretch start=1183 meters=13 entry=-0.5093333,11.5200000 land=outside verdict=uncertain",
