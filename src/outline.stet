@@ -112,7 +112,8 @@ fn Walk.winds_wrongly(edit self, edge: RingEdge, nearby: [Edge], strangers: [Edg
   false
 }
 
-// A sound ring is all inside another, or all outside it. `nearby` are the other's edges here.
+// Notes which sides of another ring the edge is on. A sound ring is all inside it, or all outside.
+// `nearby` are the other ring's edges here.
 fn Walk.straddles(edit self, edge: RingEdge, other: Ring, nearby: [Edge], contact: Point) -> Bool {
   edit sides = @met.get_or_insert(other.number, Sides { contact })
   for spot in clear_spots(edge.leg, nearby, touching) {

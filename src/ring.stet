@@ -7,7 +7,7 @@ import ./shape { Edge, Shape }
 pub const touching = 0.2002
 
 // Edges that come within this many meters are in contact. It's a little more than `touching`, so
-// that no other edge can get in the way of the spots that outline.stet samples.
+// that no farther edge can get in the way of the spots that outline.stet samples.
 pub const contact_radius = 1.1 * touching
 
 // Edges go on in one straight line if their corners are within this many meters of it.
